@@ -1,0 +1,40 @@
+//! Checks that values and errors cross between Rust and the library.
+use stet_mixer::{stet, Mixer, Problem, Song};
+
+fn song(id: &str) -> Song {
+    Song { id: id.into(), tempo: 120, length: 200, energy: 3 }
+}
+
+fn mixer_with(ids: &[&str]) -> Mixer {
+    let mut mixer = Mixer::new().unwrap();
+    for id in ids {
+        mixer.add_song(&song(id)).unwrap();
+    }
+    mixer
+}
+
+#[test]
+fn a_song_comes_back_as_it_was_added() {
+    let mut mixer = mixer_with(&["sway"]);
+    assert_eq!(mixer.tick(0).unwrap().playing.unwrap().song, song("sway"));
+}
+
+#[test]
+fn a_refusal_arrives_as_a_problem() {
+    let mut mixer = mixer_with(&["sway"]);
+    let result = mixer.add_song(&song("sway"));
+    assert!(matches!(result, Err(stet::Error::Failed(Problem::DuplicateSong(id))) if id == "sway"));
+}
+
+#[test]
+fn a_number_out_of_range_is_rejected_and_the_party_goes_on() {
+    let mut mixer = mixer_with(&["sway"]);
+    for bad in [
+        Song { tempo: 0, ..song("bad") },
+        Song { length: 0, ..song("bad") },
+        Song { energy: 6, ..song("bad") },
+    ] {
+        assert!(matches!(mixer.add_song(&bad), Err(stet::Error::Call(_))));
+    }
+    assert!(mixer.tick(0).unwrap().playing.is_some());
+}
