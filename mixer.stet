@@ -26,6 +26,20 @@ export fn Mixer.add_song(edit self, song: Song) fails Problem {
   @catalog[song.id] = song
 }
 
+// Bans a song for the rest of the party. If it's playing, the next tick stops it.
+export fn Mixer.ban(edit self, song: Str) fails Problem {
+  // A misspelled id would otherwise seem to be banned, while the real song played.
+  if not @catalog.has(song) { fail :unknown_song(song) }
+  @party.banned.add(song)
+}
+
+// Has the next tick end the song that's playing. It's named so that a skip that arrives late can't
+// end the song after it.
+export fn Mixer.skip(edit self, song: Str) fails Problem {
+  if not (@party.playing is some(track) and track.song.id == song) { fail :not_playing(song) }
+  @party.is_skipped = true
+}
+
 // Moves the party's clock to `now`, and says what to play. Call it every second or so, and straight
 // after each report. Music starts and stops only here.
 export fn Mixer.tick(edit self, now: Seconds) -> Decks fails Problem {
