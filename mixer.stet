@@ -5,6 +5,7 @@
 must only panic explicitly
 
 import ./src/choice
+import ./src/groups { Group }
 import ./src/party { Party, Track }
 import ./src/problems { Problem }
 import ./src/songs { Seconds, Song }
@@ -15,15 +16,44 @@ pub data Decks {
   playing: Track?,
 }
 
-// One party, from its first song to its last.
-pub type Mixer { catalog: Map<Text, Song>, party: Party }
+// How much of the floor a group has had.
+pub data Share { group: Text, seconds_played: Seconds }
 
-export fn Mixer.new() -> Mixer { Mixer { catalog: Map(), party: Party {} } }
+// One party, from its first song to its last.
+pub type Mixer { catalog: Map<Text, Song>, group_of_guest: Map<Text, Text>, party: Party }
+
+// Begins a party whose floor these groups share. When they're tied, the one that's named first goes
+// first.
+export fn Mixer.new(groups: [Text]) -> Mixer fails Problem {
+  var party = Party {}
+  for name in groups {
+    if party.groups.has(name) { fail :duplicate_group(name) }
+    party.groups[name] = Group {}
+  }
+
+  Mixer { catalog: Map(), group_of_guest: Map(), party }
+}
+
+// Adds a guest, before or during the party. A guest is in one group for the whole party.
+export fn Mixer.add_guest(edit self, guest: Str, group: Str) fails Problem {
+  if not @party.groups.has(group) { fail :unknown_group(group) }
+  if @group_of_guest.has(guest) { fail :duplicate_guest(guest) }
+  @group_of_guest[guest] = group
+}
 
 // Adds a song to the catalog, before or during the party.
 export fn Mixer.add_song(edit self, song: Song) fails Problem {
   if @catalog.has(song.id) { fail :duplicate_song(song.id) }
   @catalog[song.id] = song
+}
+
+// Reports that a guest asked for a song. If they already have, nothing changes.
+export fn Mixer.request(edit self, guest: Str, song: Str) fails Problem {
+  group = @group_of_guest.get(guest) else fail :unknown_guest(guest)
+  wanted = @catalog.get(song) else fail :unknown_song(song)
+  if @party.banned.has(song) { fail :banned(song) }
+  if @party.played.has(song) { fail :already_played(song) }
+  @party.group(group).request(guest, wanted)
 }
 
 // Bans a song for the rest of the party. If it's playing, the next tick stops it.
@@ -48,4 +78,9 @@ export fn Mixer.tick(edit self, now: Seconds) -> Decks fails Problem {
   @party.advance(now)
   if @party.playing is none { @party.playing = choice.choose(@party, @catalog) }
   Decks { playing: @party.playing }
+}
+
+// Returns each group's share of the floor, up to the last tick.
+export fn Mixer.shares(self) -> List<Share> {
+  @party.groups.map((name, group) => Share { group: name, seconds_played: group.seconds_played })
 }

@@ -1,5 +1,15 @@
 // Why the mixer refused a call. A call that's refused changes nothing.
-pub type Problem = duplicate_song(Text) | unknown_song(Text) | not_playing(Text) | clock_went_back
+pub type Problem =
+  | duplicate_song(Text)
+  | unknown_song(Text)
+  | not_playing(Text)
+  | duplicate_group(Text)
+  | unknown_group(Text)
+  | duplicate_guest(Text)
+  | unknown_guest(Text)
+  | banned(Text)
+  | already_played(Text)
+  | clock_went_back
 
 Problem is Shown {
   fn text(self) -> Text {
@@ -7,6 +17,12 @@ Problem is Shown {
       :duplicate_song(id) => "the catalog already has {id}"
       :unknown_song(id) => "the catalog doesn't have {id}"
       :not_playing(id) => "{id} isn't playing"
+      :duplicate_group(name) => "there's already a group called {name}"
+      :unknown_group(name) => "there's no group called {name}"
+      :duplicate_guest(name) => "{name} is already on the guest list"
+      :unknown_guest(name) => "{name} isn't on the guest list"
+      :banned(id) => "the family banned {id}"
+      :already_played(id) => "{id} has already played"
       :clock_went_back => "that time is earlier than the last tick"
     }
   }

@@ -5,8 +5,12 @@ pub fn song(id: Str, tempo: Tempo = 120, length: Length = 200, energy: Energy = 
   Song { id, tempo, length, energy }
 }
 
+// A party of two grandparents, one parent and three classmates.
 pub fn mixer_with(catalog: [Song]) -> Mixer {
-  var mixer = Mixer.new()
+  var mixer = Mixer.new(["grandparents", "parents", "classmates"])
+  for guest in ["bubbie", "zaidy"] { mixer.add_guest(guest, "grandparents") }
+  mixer.add_guest("mom", "parents")
+  for guest in ["ari", "noa", "eli"] { mixer.add_guest(guest, "classmates") }
   for entry in catalog { mixer.add_song(entry) }
   mixer
 }
@@ -14,4 +18,9 @@ pub fn mixer_with(catalog: [Song]) -> Mixer {
 // Ticks, and returns the id of the song that's then playing, or "silence".
 pub fn heard(edit mixer: Mixer, now: Seconds) -> Text {
   mixer.tick(now).playing?.song.id else "silence"
+}
+
+// The seconds that the grandparents, the parents and the classmates have had.
+pub fn seconds_played(mixer: Mixer) -> List<Seconds> {
+  mixer.shares().map(share => share.seconds_played)
 }

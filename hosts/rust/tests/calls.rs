@@ -6,7 +6,7 @@ fn song(id: &str) -> Song {
 }
 
 fn mixer_with(ids: &[&str]) -> Mixer {
-    let mut mixer = Mixer::new().unwrap();
+    let mut mixer = Mixer::new(&["grandparents".into(), "classmates".into()]).unwrap();
     for id in ids {
         mixer.add_song(&song(id)).unwrap();
     }

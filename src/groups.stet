@@ -1,0 +1,16 @@
+// The groups of guests that share the floor, and what they've asked for.
+
+import ./songs { Seconds, Song }
+
+// A song that a group wants. Its guests are a set, so one who asks again adds nothing.
+pub data Wish { song: Song, guests: Set<Text> = Set() }
+
+pub data Group {
+  seconds_played: Seconds = 0,
+  // By song id, in the order that they were first asked for.
+  wishes: Map<Text, Wish> = Map(),
+}
+
+pub fn Group.request(edit self, guest: Str, song: Song) {
+  @wishes.get_or_insert(song.id, Wish { song }).guests.add(guest)
+}
