@@ -76,7 +76,7 @@ export fn Mixer.tick(edit self, now: Seconds) -> Decks fails Problem {
   if now < @party.now { fail :clock_went_back }
 
   @party.advance(now)
-  if @party.playing is none { @party.playing = choice.choose(@party, @catalog) }
+  if @party.playing is none { choice.start_next(edit @party, @catalog) }
   Decks { playing: @party.playing }
 }
 

@@ -1,36 +1,113 @@
 // Chooses the track to start.
 
-import ./groups { Group, Wish }
-import ./party { Party, Track }
+import ./groups { Group }
+import ./mood { Mood }
+import ./party { Party, Reason, Track, Transition }
 import ./songs { Song }
+import ./tempo
 
-pub fn choose(party: Party, catalog: Map<Text, Song>) -> Track? {
-  request(party) else filler(party, catalog)
+// What a song has to meet. Each is tried in this order, until some song meets it.
+type Standard = suitable | available
+
+data Pick { song: Song, reason: Reason }
+
+// Starts the next track, if any song may play.
+pub fn start_next(edit party: Party, catalog: Map<Text, Song>) {
+  mood = Mood.of(party)
+  Pick { song, reason } = choose(party, catalog, mood) else return
+
+  note_passed_over(edit party, reason)
+  blends = party.last_tempo is some(last) and tempo.blends(last, song.tempo)
+  transition: Transition = if blends { :blend } else { :cut }
+  party.playing = Track { song, reason, transition, starts_at: party.now }
 }
 
-// The favorite song of the group that has had the least of the floor, among those that have one.
-fn request(party: Party) -> Track? {
-  var best: Track? = none, fewest_seconds = Int.max_value()
+fn choose(party: Party, catalog: Map<Text, Song>, mood: Mood) -> Pick? {
+  // If the group that's owed the turn can't follow this tempo, the song that plays in its place
+  // leads toward the one that it wants.
+  owed = request(party, mood, :available)
+  bridge = Mood { ..mood, aim: owed?.song.tempo }
+
+  for standard in Standard.all {
+    if whose_turn(party, mood, standard) is some(name) {
+      is_owed = owed?.reason == :request(name)
+      return pick_for(party, name, if is_owed { mood } else { bridge }, standard)
+    }
+
+    if filler(party, catalog, bridge, standard) is some(song) {
+      return Pick { song, reason: :filler }
+    }
+  }
+
+  none
+}
+
+// Whether a song meets a standard. For a group that has been passed over, any tempo will do.
+fn meets(party: Party, mood: Mood, standard: Standard, song: Song, any_tempo: Bool) -> Bool {
+  suits = match standard {
+    :suitable => any_tempo or mood.keeps_beat(song)
+    :available => true
+  }
+
+  suits and party.is_available(song.id)
+}
+
+fn has_waiting(party: Party, mood: Mood, standard: Standard, group: Group) -> Bool {
+  group.wishes.any((_, wish) => meets(party, mood, standard, wish.song, group.was_passed_over))
+}
+
+// The group with the fewest seconds played, of those that have a song that meets the standard.
+fn whose_turn(party: Party, mood: Mood, standard: Standard) -> Text? {
+  var turn: Text? = none, fewest_seconds = Int.max_value()
   for name, group in party.groups {
-    if group.seconds_played < fewest_seconds and favorite(party, group) is some(song) {
-      best = Track { song, reason: :request(name), starts_at: party.now }
+    if group.seconds_played < fewest_seconds and has_waiting(party, mood, standard, group) {
+      turn = name
       fewest_seconds = group.seconds_played
     }
+  }
+
+  turn
+}
+
+fn request(party: Party, mood: Mood, standard: Standard) -> Pick? {
+  pick_for(party, try whose_turn(party, mood, standard), mood, standard)
+}
+
+// The group's song that best fits the mood. A tie goes to the one that more of its guests asked
+// for, and then to the one that has waited longest.
+fn pick_for(party: Party, name: Str, mood: Mood, standard: Standard) -> Pick? {
+  group = party.group(name)
+  waiting = group.wishes.values()
+    .filter(wish => meets(party, mood, standard, wish.song, group.was_passed_over))
+  best = try waiting.min_by(wish => (mood.misfit(wish.song), -wish.guests.size))
+  Pick { song: best.song, reason: :request(name) }
+}
+
+// The catalog's song that best fits the mood. It's never one that was asked for, since that would
+// give a group time that isn't counted.
+fn filler(party: Party, catalog: Map<Text, Song>, mood: Mood, standard: Standard) -> Song? {
+  var best: Song? = none
+  for _, song in catalog {
+    if best is some(rival) and mood.misfit(rival) <= mood.misfit(song) { continue }
+    if meets(party, mood, standard, song, false) and not party.is_requested(song.id) { best = song }
   }
 
   best
 }
 
-// The song that most of a group's guests asked for. A tie goes to the one that has waited longest.
-fn favorite(party: Party, group: Group) -> Song? {
-  waiting = group.wishes.values().filter(wish => party.is_available(wish.song.id))
-  waiting.min_by(wish => -wish.guests.size)?.song
-}
-
-fn filler(party: Party, catalog: Map<Text, Song>) -> Track? {
-  for _, song in catalog {
-    if party.is_available(song.id) { return Track { song, reason: :filler, starts_at: party.now } }
+// Marks each group that only the tempo kept from this turn.
+fn note_passed_over(edit party: Party, reason: Reason) {
+  mood = Mood.of(party)
+  winning_seconds = match reason {
+    :request(name) => Int(party.group(name).seconds_played)
+    :filler => Int.max_value()
   }
 
-  none
+  for name in party.groups.keys() {
+    group = party.group(name)
+    is_owed =
+      group.seconds_played <= winning_seconds and has_waiting(party, mood, :available, group)
+    party.group(name).was_passed_over =
+      reason != :request(name) and (group.was_passed_over or is_owed)
+  }
 }

@@ -7,6 +7,8 @@ pub data Wish { song: Song, guests: Set<Text> = Set() }
 
 pub data Group {
   seconds_played: Seconds = 0,
+  // Whether it has lost a turn because none of its songs followed the tempo.
+  was_passed_over: Bool = false,
   // By song id, in the order that they were first asked for.
   wishes: Map<Text, Wish> = Map(),
 }

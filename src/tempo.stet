@@ -1,0 +1,41 @@
+// Which tempos can follow each other.
+
+import ./songs { Tempo }
+
+// A deck's pitch control usually reaches this far.
+const max_stretch_percent = 8
+
+// Whether one song can be mixed into the other on the beat.
+pub fn blends(a: Tempo, b: Tempo) -> Bool { distance(a, b) <= 1 }
+
+// Roughly how many blends it takes to get from one tempo to the other. Half and double time share a
+// beat, so 70 is no distance from 140.
+pub fn distance(a: Tempo, b: Tempo) -> Int {
+  slow = Int(min(a, b))
+  fast = Int(max(a, b))
+  min(stretches(slow, fast), stretches(2 * slow, fast))
+}
+
+fn stretches(a: Int, b: Int) -> Int {
+  (100 * (a - b).abs()).ceil_div(max_stretch_percent * min(a, b))
+}
+
+test blends {
+  100, 100 => true
+  100, 108 => true
+  108, 100 => true
+  100, 109 => false
+  70, 140  => true
+  151, 70  => true
+  152, 70  => false
+  70, 130  => true
+  70, 129  => false
+  90, 128  => false
+}
+
+test distance {
+  70, 140 => 0
+  90, 97  => 1
+  90, 104 => 2
+  90, 120 => 5
+}

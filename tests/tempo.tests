@@ -1,0 +1,63 @@
+import /mixer { Mixer }
+import /src/songs { Song }
+import ./helpers { heard, mixer_with, song }
+
+// A party where the classmates' opener, at 120 beats per minute, plays from 0 to 200.
+fn after_opener(catalog: [Song]) -> Mixer {
+  var mixer = mixer_with([song("opener", 120)] + catalog)
+  mixer.request("ari", "opener")
+  expect heard(edit mixer, 0) == "opener"
+  mixer
+}
+
+test "a song that blends goes before a more popular one that doesn't" {
+  var mixer = after_opener([song("far", 90), song("near", 126)])
+  for guest in ["bubbie", "zaidy"] { mixer.request(guest, "far") }
+  mixer.request("bubbie", "near")
+  expect heard(edit mixer, 200) == "near"
+  expect mixer.tick(200).playing?.transition == :blend
+  expect heard(edit mixer, 400) == "far"
+  expect mixer.tick(400).playing?.transition == :cut
+}
+
+test "a filler follows the tempo, in half time if need be" {
+  var mixer = after_opener([song("far", 90), song("half time", 61)])
+  expect heard(edit mixer, 200) == "half time"
+}
+
+test "the tempo holds a group back for one song, and no more" {
+  var mixer = after_opener([song("waltz", 87), song("pop 1", 120), song("pop 2", 120)])
+  for id in ["pop 1", "pop 2"] { mixer.request("ari", id) }
+  mixer.request("bubbie", "waltz")
+  expect heard(edit mixer, 200) == "pop 1"
+  expect heard(edit mixer, 400) == "waltz"
+}
+
+test "the song that plays in a group's place leads toward its tempo" {
+  var mixer = after_opener([song("sway", 105), song("faster", 128), song("slower", 112)])
+  guest = each("ari", "mom")
+  for id in ["faster", "slower"] { mixer.request(guest, id) }
+  mixer.request("bubbie", "sway")
+  expect heard(edit mixer, 200) == "slower"
+  expect heard(edit mixer, 400) == "sway"
+  expect mixer.tick(400).playing?.transition == :blend
+}
+
+test "a filler bridges to a request that doesn't blend" {
+  var mixer = after_opener([song("sway", 105), song("faster", 128), song("slower", 112)])
+  mixer.request("bubbie", "sway")
+  expect heard(edit mixer, 200) == "slower"
+  expect heard(edit mixer, 400) == "sway"
+}
+
+test "when nothing blends, a request goes before a filler" {
+  var mixer = after_opener([song("filler", 90), song("waltz", 87)])
+  mixer.request("bubbie", "waltz")
+  expect heard(edit mixer, 200) == "waltz"
+}
+
+test "a banned song is cut off, and not blended into the next" {
+  var mixer = after_opener([song("next", 120)])
+  mixer.ban("opener")
+  expect mixer.tick(10).playing?.transition == :cut
+}
