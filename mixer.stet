@@ -14,6 +14,8 @@ import ./src/songs { Seconds, Song }
 pub data Decks {
   // The track that should be heard now. If it's none, there should be no music.
   playing: Track?,
+  // The track to have loaded. Any report can change it, so don't start it until it's `playing`.
+  preload: Track?,
 }
 
 // How much of the floor a group has had.
@@ -77,7 +79,7 @@ export fn Mixer.tick(edit self, now: Seconds) -> Decks fails Problem {
 
   @party.advance(now)
   if @party.playing is none { choice.start_next(edit @party, @catalog) }
-  Decks { playing: @party.playing }
+  Decks { playing: @party.playing, preload: choice.forecast(@party, @catalog) }
 }
 
 // Returns each group's share of the floor, up to the last tick.

@@ -3,7 +3,7 @@
 import ./groups { Group }
 import ./mood { Mood }
 import ./party { Party, Reason, Track, Transition }
-import ./songs { Song }
+import ./songs { Seconds, Song }
 import ./tempo
 
 // What a song has to meet. Each is tried in this order, until some song meets it.
@@ -20,6 +20,16 @@ pub fn start_next(edit party: Party, catalog: Map<Text, Song>) {
   blends = party.last_tempo is some(last) and tempo.blends(last, song.tempo)
   transition: Transition = if blends { :blend } else { :cut }
   party.playing = Track { song, reason, transition, starts_at: party.now }
+}
+
+// The track that will start next if nothing more is reported. It runs a copy of the party forward,
+// so that the forecast can't disagree with the real choice.
+pub fn forecast(party: Party, catalog: Map<Text, Song>) -> Track? {
+  track = try party.playing
+  var later = copy party
+  later.advance(try Seconds.of(party.end_of(track)))
+  start_next(edit later, catalog)
+  later.playing
 }
 
 fn choose(party: Party, catalog: Map<Text, Song>, mood: Mood) -> Pick? {

@@ -41,6 +41,9 @@ pub fn Party.group(self, name: Str) -> edit Group {
   @groups.get(name) else panic("only the names of groups are kept, and no group is removed")
 }
 
+// When a track will end, unless something stops it first.
+pub fn Party.end_of(self, track: Track) -> Int { Int(track.starts_at) + track.song.length }
+
 // Moves the clock on, and takes the track off if it's over.
 pub fn Party.advance(edit self, now: Seconds) {
   before = @now
@@ -48,7 +51,7 @@ pub fn Party.advance(edit self, now: Seconds) {
   @last_tempo = none
   track = @playing else return
 
-  end = Int(track.starts_at) + track.song.length
+  end = @end_of(track)
   if track.reason is :request(name) {
     @group(name).seconds_played += Seconds(min(Int(now), end) - min(Int(before), end))
   }

@@ -1,0 +1,35 @@
+import ./helpers { heard, mixer_with, seconds_played, song }
+
+test "the preload counts the rest of the song that's playing" {
+  var mixer = mixer_with([song("sway"), song("waltz"), song("pop")])
+  for id in ["sway", "waltz"] { mixer.request("bubbie", id) }
+  mixer.request("ari", "pop")
+
+  preload = mixer.tick(0).preload
+  expect preload?.song.id == "pop" and preload?.starts_at == 200
+  expect seconds_played(mixer) == [0, 0, 0]
+  expect mixer.tick(200).playing == preload
+}
+
+test "a song that's banned after it was preloaded doesn't play" {
+  var mixer = mixer_with([song("a"), song("b"), song("c")])
+  expect mixer.tick(0).preload?.song.id == "b"
+  mixer.ban("b")
+  if each(true, false) { expect mixer.tick(199).preload?.song.id == "c" }
+  expect heard(edit mixer, 200) == "c"
+}
+
+test "a late request still gets its turn" {
+  var mixer = mixer_with([song("a"), song("b"), song("sway")])
+  expect mixer.tick(0).preload?.song.id == "b"
+  mixer.request("bubbie", "sway")
+  expect mixer.tick(199).preload?.song.id == "sway"
+}
+
+test "nothing is preloaded after the last song, or past the end of the clock" {
+  var mixer = mixer_with([song("a")])
+  expect mixer.tick(0).preload is none
+  for id in ["b", "c"] { mixer.add_song(song(id)) }
+  decks = mixer.tick(u32.max_value())
+  expect decks.playing?.song.id == "b" and decks.preload is none
+}
