@@ -18,6 +18,15 @@ pub data Decks {
   preload: Track?,
 }
 
+// A special moment, such as the hora.
+pub data Plan {
+  name: Text,
+  // The ids of its songs, which play one after another.
+  songs: List<Text>,
+  // It starts at the first change of song from this time on.
+  at: Seconds,
+}
+
 // How much of the floor a group has had.
 pub data Share { group: Text, seconds_played: Seconds }
 
@@ -54,6 +63,7 @@ export fn Mixer.request(edit self, guest: Str, song: Str) fails Problem {
   group = @group_of_guest.get(guest) else fail :unknown_guest(guest)
   wanted = @catalog.get(song) else fail :unknown_song(song)
   if @party.banned.has(song) { fail :banned(song) }
+  if @party.schedule.reservations.has(song) { fail :reserved(song) }
   if @party.played.has(song) { fail :already_played(song) }
   @party.group(group).request(guest, wanted)
 }
@@ -63,6 +73,7 @@ export fn Mixer.ban(edit self, song: Str) fails Problem {
   // A misspelled id would otherwise seem to be banned, while the real song played.
   if not @catalog.has(song) { fail :unknown_song(song) }
   @party.banned.add(song)
+  @party.schedule.release(song)
 }
 
 // Has the next tick end the song that's playing. It's named so that a skip that arrives late can't
@@ -70,6 +81,42 @@ export fn Mixer.ban(edit self, song: Str) fails Problem {
 export fn Mixer.skip(edit self, song: Str) fails Problem {
   if not (@party.playing is some(track) and track.song.id == song) { fail :not_playing(song) }
   @party.is_skipped = true
+}
+
+// Plans a moment, and reserves its songs until then.
+export fn Mixer.plan_moment(edit self, plan: Plan) fails Problem {
+  if @party.schedule.has_moment(plan.name) { fail :duplicate_moment(plan.name) }
+  if plan.songs.is_empty() { fail :empty_moment(plan.name) }
+
+  var songs = List<Song>(), ids = Set<Text>()
+  for id in plan.songs {
+    song = @catalog.get(id) else fail :unknown_song(id)
+    if @party.banned.has(id) { fail :banned(id) }
+
+    // If two moments shared a song, the first would play it early for the second.
+    if @party.schedule.reservations.has(id) or not ids.add(id) { fail :reserved(id) }
+    songs.push(song)
+  }
+
+  @party.schedule.plan(plan.name, songs, plan.at)
+}
+
+// Reports that the family wants a moment now. The next tick stops any other song for it.
+export fn Mixer.cue_moment(edit self, name: Str) fails Problem {
+  if not @party.schedule.has_moment(name) { fail :unknown_moment(name) }
+  @party.schedule.cue(name, @party.now)
+}
+
+// Gives a moment, or what's left of it, another time.
+export fn Mixer.move_moment(edit self, name: Str, at: Seconds) fails Problem {
+  if not @party.schedule.has_moment(name) { fail :unknown_moment(name) }
+  @party.schedule.move(name, at)
+}
+
+// Calls a moment off. Its songs become ordinary ones.
+export fn Mixer.cancel_moment(edit self, name: Str) fails Problem {
+  if not @party.schedule.has_moment(name) { fail :unknown_moment(name) }
+  @party.schedule.cancel(name)
 }
 
 // Moves the party's clock to `now`, and says what to play. Call it every second or so, and straight

@@ -6,17 +6,28 @@ import ./party { Party, Reason, Track, Transition }
 import ./songs { Seconds, Song }
 import ./tempo
 
-// What a song has to meet. Each is tried in this order, until some song meets it.
-type Standard = suitable | available
+// What a song has to meet, from the strictest down.
+type Standard =
+  // It's timely, and follows the tempo.
+  | suitable
+  // It's available, and won't spoil the next moment.
+  | timely
+  // It isn't banned, reserved or already played.
+  | available
 
 data Pick { song: Song, reason: Reason }
 
 // Starts the next track, if any song may play.
 pub fn start_next(edit party: Party, catalog: Map<Text, Song>) {
   mood = Mood.of(party)
-  Pick { song, reason } = choose(party, catalog, mood) else return
+  Pick { song, reason } = (due_moment(party) else choose(party, catalog, mood)) else return
 
-  note_passed_over(edit party, reason)
+  match reason {
+    :moment(name) => party.schedule.under_way = name
+    :request(name) => note_passed_over(edit party, mood, name)
+    :filler => note_passed_over(edit party, mood, none)
+  }
+
   blends = party.last_tempo is some(last) and tempo.blends(last, song.tempo)
   transition: Transition = if blends { :blend } else { :cut }
   party.playing = Track { song, reason, transition, starts_at: party.now }
@@ -32,30 +43,36 @@ pub fn forecast(party: Party, catalog: Map<Text, Song>) -> Track? {
   later.playing
 }
 
+fn due_moment(party: Party) -> Pick? {
+  reservation = try party.schedule.next()
+  if party.now < party.schedule.due(reservation) { return none }
+  Pick { song: reservation.song, reason: :moment(reservation.moment) }
+}
+
 fn choose(party: Party, catalog: Map<Text, Song>, mood: Mood) -> Pick? {
   // If the group that's owed the turn can't follow this tempo, the song that plays in its place
   // leads toward the one that it wants.
-  owed = request(party, mood, :available)
+  owed = request(party, mood, :timely)
   bridge = Mood { ..mood, aim: owed?.song.tempo }
 
-  for standard in Standard.all {
-    if whose_turn(party, mood, standard) is some(name) {
-      is_owed = owed?.reason == :request(name)
-      return pick_for(party, name, if is_owed { mood } else { bridge }, standard)
-    }
-
-    if filler(party, catalog, bridge, standard) is some(song) {
-      return Pick { song, reason: :filler }
-    }
+  if whose_turn(party, mood, :suitable) is some(name) {
+    is_owed = owed?.reason == :request(name)
+    return pick_for(party, name, if is_owed { mood } else { bridge }, :suitable)
   }
 
-  none
+  // A song that isn't timely may be cut short, so a filler takes that risk before a request does.
+  filler(party, catalog, bridge, :suitable)
+    else owed
+    else filler(party, catalog, mood, :timely)
+    else filler(party, catalog, mood, :available)
+    else request(party, mood, :available)
 }
 
 // Whether a song meets a standard. For a group that has been passed over, any tempo will do.
 fn meets(party: Party, mood: Mood, standard: Standard, song: Song, any_tempo: Bool) -> Bool {
   suits = match standard {
-    :suitable => any_tempo or mood.keeps_beat(song)
+    :suitable => mood.is_timely(song) and (any_tempo or mood.keeps_beat(song))
+    :timely => mood.is_timely(song)
     :available => true
   }
 
@@ -95,29 +112,22 @@ fn pick_for(party: Party, name: Str, mood: Mood, standard: Standard) -> Pick? {
 
 // The catalog's song that best fits the mood. It's never one that was asked for, since that would
 // give a group time that isn't counted.
-fn filler(party: Party, catalog: Map<Text, Song>, mood: Mood, standard: Standard) -> Song? {
+fn filler(party: Party, catalog: Map<Text, Song>, mood: Mood, standard: Standard) -> Pick? {
   var best: Song? = none
   for _, song in catalog {
     if best is some(rival) and mood.misfit(rival) <= mood.misfit(song) { continue }
     if meets(party, mood, standard, song, false) and not party.is_requested(song.id) { best = song }
   }
 
-  best
+  Pick { song: try best, reason: :filler }
 }
 
-// Marks each group that only the tempo kept from this turn.
-fn note_passed_over(edit party: Party, reason: Reason) {
-  mood = Mood.of(party)
-  winning_seconds = match reason {
-    :request(name) => Int(party.group(name).seconds_played)
-    :filler => Int.max_value()
-  }
-
+// Marks each group that only the tempo kept from this turn. With a filler, there's no winner.
+fn note_passed_over(edit party: Party, mood: Mood, winner: Str?) {
+  winning_seconds = winner.map(name => party.group(name).seconds_played) else Seconds.max_value()
   for name in party.groups.keys() {
     group = party.group(name)
-    is_owed =
-      group.seconds_played <= winning_seconds and has_waiting(party, mood, :available, group)
-    party.group(name).was_passed_over =
-      reason != :request(name) and (group.was_passed_over or is_owed)
+    is_owed = group.seconds_played <= winning_seconds and has_waiting(party, mood, :timely, group)
+    party.group(name).was_passed_over = winner != name and (group.was_passed_over or is_owed)
   }
 }

@@ -7,11 +7,22 @@ import ./tempo
 pub data Mood {
   // The tempo that the dancers are following.
   beat: Tempo?,
+  // The longest song that wouldn't hold up the next moment.
+  max_length: Int?,
   // A tempo to move toward.
   aim: Tempo? = none,
 }
 
-pub fn Mood.of(party: Party) -> Mood { Mood { beat: party.last_tempo } }
+pub fn Mood.of(party: Party) -> Mood {
+  max_length = party.schedule.deadline().map(deadline => deadline - party.now)
+  Mood { beat: party.last_tempo, max_length }
+}
+
+// Whether a song can play now without spoiling the next moment.
+pub fn Mood.is_timely(self, song: Song) -> Bool {
+  max_length = @max_length else return true
+  song.length <= max_length
+}
 
 pub fn Mood.keeps_beat(self, song: Song) -> Bool {
   beat = @beat else return true

@@ -1,12 +1,15 @@
 // The state of the party, and what the passing of time does to it.
 
 import ./groups { Group }
+import ./schedule { Schedule }
 import ./songs { Seconds, Song, Tempo }
 
 // Why a song was chosen.
 pub type Reason =
   // It's the turn of this group, which asked for it.
   | request(Text)
+  // It's reserved for this moment.
+  | moment(Text)
   // Nobody asked for it, and the mixer took it from the catalog.
   | filler
 
@@ -30,10 +33,13 @@ pub data Party {
   banned: Set<Text> = Set(),
   // By name, in the order that settles a tie.
   groups: Map<Text, Group> = Map(),
+  schedule: Schedule = Schedule {},
 }
 
 // Whether the mixer is free to choose this song.
-pub fn Party.is_available(self, id: Str) -> Bool { not @banned.has(id) and not @played.has(id) }
+pub fn Party.is_available(self, id: Str) -> Bool {
+  not @banned.has(id) and not @played.has(id) and not @schedule.reservations.has(id)
+}
 
 pub fn Party.is_requested(self, id: Str) -> Bool { @groups.any((_, group) => group.wishes.has(id)) }
 
@@ -41,27 +47,57 @@ pub fn Party.group(self, name: Str) -> edit Group {
   @groups.get(name) else panic("only the names of groups are kept, and no group is removed")
 }
 
-// When a track will end, unless something stops it first.
-pub fn Party.end_of(self, track: Track) -> Int { Int(track.starts_at) + track.song.length }
+fn Track.natural_end(self) -> Int { Int(@starts_at) + @song.length }
 
-// Moves the clock on, and takes the track off if it's over.
+// When a track will end, unless a report stops it first.
+pub fn Party.end_of(self, track: Track) -> Int {
+  if track.reason is :moment(_) { return track.natural_end() }
+  min(track.natural_end(), @schedule.deadline() else track.natural_end())
+}
+
+// Moves the clock on, and takes the track off if it has to stop.
 pub fn Party.advance(edit self, now: Seconds) {
   before = @now
   @now = now
   @last_tempo = none
   track = @playing else return
 
-  end = @end_of(track)
   if track.reason is :request(name) {
+    end = track.natural_end()
     @group(name).seconds_played += Seconds(min(Int(now), end) - min(Int(before), end))
   }
 
-  is_banned = @banned.has(track.song.id)
-  if now < end and not @is_skipped and not is_banned { return }
-
-  // A blend would keep a banned song going under the next one.
-  if not is_banned { @last_tempo = track.song.tempo }
-  @played.add(track.song.id)
+  stop = @why_stop(track) else return
   @playing = none
   @is_skipped = false
+
+  // A blend would keep a forbidden song going under the next one.
+  if stop is :forbidden { return }
+  @last_tempo = track.song.tempo
+
+  // A song that had hardly begun keeps its requests or its reservation, and plays again.
+  if stop is :interrupted and 2 * (Int(now) - track.starts_at) < track.song.length { return }
+  @played.add(track.song.id)
+  @schedule.release(track.song.id)
+}
+
+type Stop = forbidden | finished | interrupted
+
+fn Party.why_stop(self, track: Track) -> Stop? {
+  if @forbids(track) { return :forbidden }
+  if @is_skipped or @now >= track.natural_end() { return :finished }
+  if @now >= @end_of(track) or @is_cued_over(track) { return :interrupted }
+  none
+}
+
+// Whether the family has banned a song since it started, or kept it for later.
+fn Party.forbids(self, track: Track) -> Bool {
+  if @banned.has(track.song.id) { return true }
+  reservation = @schedule.reservations.get(track.song.id) else return false
+  track.reason != :moment(reservation.moment) or @now < reservation.at
+}
+
+fn Party.is_cued_over(self, track: Track) -> Bool {
+  name = @schedule.under_way else return false
+  track.reason != :moment(name) and @schedule.has_moment(name)
 }

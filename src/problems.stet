@@ -9,6 +9,10 @@ pub type Problem =
   | unknown_guest(Text)
   | banned(Text)
   | already_played(Text)
+  | reserved(Text)
+  | duplicate_moment(Text)
+  | unknown_moment(Text)
+  | empty_moment(Text)
   | clock_went_back
 
 Problem is Shown {
@@ -23,6 +27,10 @@ Problem is Shown {
       :unknown_guest(name) => "{name} isn't on the guest list"
       :banned(id) => "the family banned {id}"
       :already_played(id) => "{id} has already played"
+      :reserved(id) => "{id} is reserved for a special moment"
+      :duplicate_moment(name) => "{name} is already planned"
+      :unknown_moment(name) => "{name} isn't planned, or is over"
+      :empty_moment(name) => "{name} has no songs"
       :clock_went_back => "that time is earlier than the last tick"
     }
   }

@@ -1,0 +1,58 @@
+// The special moments that are still to come, such as the hora.
+
+import ./songs { Seconds, Song }
+
+// How long a moment waits for an ordinary song to end, before that song is stopped.
+const max_lateness = 120
+
+// A song that's kept for a moment.
+pub data Reservation { song: Song, moment: Text, at: Seconds }
+
+// A moment is just its reservations, so it's over once the last of them is released.
+pub data Schedule {
+  // By song id, in the order that they were planned.
+  reservations: Map<Text, Reservation> = Map(),
+  // The moment that was last cued or begun. It goes before any other.
+  under_way: Text? = none,
+}
+
+pub fn Schedule.has_moment(self, name: Str) -> Bool {
+  @reservations.any((_, reservation) => reservation.moment == name)
+}
+
+// The reserved song that plays next.
+pub fn Schedule.next(self) -> Reservation? {
+  @reservations.values().min_by(reservation => (@under_way != reservation.moment, reservation.at))
+}
+
+// The earliest that a reserved song starts.
+pub fn Schedule.due(self, reservation: Reservation) -> Int { reservation.at }
+
+// The time by which an ordinary song has to end.
+pub fn Schedule.deadline(self) -> Int? { @due(try @next()) + max_lateness }
+
+pub fn Schedule.plan(edit self, moment: Str, songs: [Song], at: Seconds) {
+  for song in songs { @reservations[song.id] = Reservation { song, moment, at } }
+
+  // An earlier moment may have had the same name.
+  if @under_way == moment { @under_way = none }
+}
+
+pub fn Schedule.move(edit self, moment: Str, at: Seconds) {
+  for _, edit reservation in @reservations {
+    if reservation.moment == moment { reservation.at = at }
+  }
+
+  if @under_way == moment { @under_way = none }
+}
+
+pub fn Schedule.cue(edit self, moment: Str, now: Seconds) {
+  @move(moment, now)
+  @under_way = moment
+}
+
+pub fn Schedule.cancel(edit self, moment: Str) {
+  @reservations.retain((_, reservation) => reservation.moment != moment)
+}
+
+pub fn Schedule.release(edit self, song: Str) { @reservations.retain((id, _) => id != song) }

@@ -1,0 +1,122 @@
+import /mixer { Mixer, Plan }
+import /src/songs { Seconds }
+import ./helpers { heard, mixer_with, seconds_played, song }
+
+// A party with a hora of two songs and three ordinary ones, all of 200 seconds.
+fn hora_at(at: Seconds) -> Mixer {
+  var mixer = mixer_with(["siman tov", "hava nagila", "a", "b", "c"].map(id => song(id)))
+  mixer.plan_moment(Plan { name: "hora", songs: ["hava nagila", "siman tov"], at })
+  mixer
+}
+
+test "a moment's songs play in order, at the first change of song from its time on" {
+  var mixer = hora_at(each(100, 200))
+  expect heard(edit mixer, 0) == "a" and heard(edit mixer, 199) == "a"
+  expect heard(edit mixer, 200) == "hava nagila"
+  expect mixer.tick(200).playing?.reason == :moment("hora")
+  expect heard(edit mixer, 400) == "siman tov"
+  expect heard(edit mixer, 600) == "b"
+  expect seconds_played(mixer) == [0, 0, 0]
+}
+
+test "a reserved song doesn't play early, even in a silence" {
+  var mixer = hora_at(5000)
+  for now in [0, 200, 400] { expect heard(edit mixer, Seconds(now)) != "silence" }
+  expect heard(edit mixer, 4999) == "silence"
+  expect mixer.request("ari", "hava nagila") fails :reserved("hava nagila")
+  expect heard(edit mixer, 5000) == "hava nagila"
+}
+
+test "reserving a song stops it, and beats the requests that came before" {
+  var mixer = mixer_with([song("a"), song("b")])
+  mixer.request("ari", "a")
+  expect heard(edit mixer, 0) == "a"
+  mixer.plan_moment(Plan { name: "candles", songs: ["a"], at: 350 })
+  expect heard(edit mixer, 150) == "b"
+  expect heard(edit mixer, 350) == "a"
+}
+
+test "a request that would hold up a moment waits until after it" {
+  var mixer = hora_at(200)
+  mixer.add_song(song("long", length: 321))
+  mixer.request("bubbie", "long")
+  expect heard(edit mixer, 0) == "a"
+  expect heard(edit mixer, 200) == "hava nagila" and heard(edit mixer, 400) == "siman tov"
+  expect heard(edit mixer, 600) == "long"
+}
+
+test "the songs of a moment that's called off become ordinary ones" {
+  var mixer = hora_at(5000)
+  mixer.cancel_moment("hora")
+  expect heard(edit mixer, 0) == "siman tov"
+  expect mixer.tick(0).playing?.reason == :filler
+}
+
+test "a moment waits two minutes at most, and it's a filler that gets cut short" {
+  var mixer = hora_at(10)
+  mixer.request("bubbie", "c")
+  expect mixer.tick(0).preload?.starts_at == 130
+  expect heard(edit mixer, 129) == "a"
+  expect heard(edit mixer, 130) == "hava nagila"
+}
+
+test "a cue starts a moment at once, and a song that had hardly begun plays again" {
+  var mixer = hora_at(5000)
+  mixer.request("bubbie", "c")
+  expect heard(edit mixer, 0) == "c"
+  cued_at: Seconds = each(99, 100)
+  mixer.cue_moment("hora")
+  expect heard(edit mixer, cued_at) == "hava nagila"
+  expect heard(edit mixer, cued_at + 200) == "siman tov"
+  expect heard(edit mixer, cued_at + 400) == if cued_at == 99 { "c" } else { "a" }
+}
+
+test "a moment that's under way is interrupted by a cue, but not by the clock" {
+  var mixer = hora_at(0)
+  expect heard(edit mixer, 0) == "hava nagila"
+  mixer.plan_moment(Plan { name: "cake", songs: ["c"], at: 0 })
+  expect heard(edit mixer, 199) == "hava nagila" and heard(edit mixer, 200) == "siman tov"
+  mixer.cue_moment("cake")
+  expect heard(edit mixer, 210) == "c"
+  expect heard(edit mixer, 410) == "siman tov"
+}
+
+test "putting a moment off stops its song, and keeps it" {
+  var mixer = hora_at(0)
+  expect heard(edit mixer, 0) == "hava nagila"
+  mixer.move_moment("hora", 390)
+  expect heard(edit mixer, 190) == "a"
+  expect heard(edit mixer, 390) == "hava nagila"
+}
+
+test "a ban or a skip takes one song out of a moment" {
+  var mixer = hora_at(0)
+  expect heard(edit mixer, 0) == "hava nagila"
+  if each(true, false) { mixer.ban("hava nagila") } else { mixer.skip("hava nagila") }
+  expect heard(edit mixer, 1) == "siman tov"
+  expect heard(edit mixer, 201) == "a"
+  expect mixer.cue_moment("hora") fails :unknown_moment("hora")
+}
+
+test "a second hora can reuse the first one's name and song, and waits for its own time" {
+  var mixer = hora_at(0)
+  for now in [0, 200, 400] { _ = mixer.tick(Seconds(now)) }
+  mixer.plan_moment(Plan { name: "hora", songs: ["hava nagila"], at: 600 })
+  expect heard(edit mixer, 550) == "a"
+  expect heard(edit mixer, 600) == "hava nagila"
+}
+
+test "a bad plan is refused whole" {
+  var mixer = hora_at(5000)
+  mixer.ban("c")
+  cake = Plan { name: "cake", songs: ["a"], at: 1000 }
+  expect mixer.plan_moment(Plan { ..cake, name: "hora" }) fails :duplicate_moment("hora")
+  expect mixer.plan_moment(Plan { ..cake, songs: [] }) fails :empty_moment("cake")
+  expect mixer.plan_moment(Plan { ..cake, songs: ["a", "z"] }) fails :unknown_song("z")
+  expect mixer.plan_moment(Plan { ..cake, songs: ["a", "c"] }) fails :banned("c")
+  expect mixer.plan_moment(Plan { ..cake, songs: ["a", "a"] }) fails :reserved("a")
+  expect mixer.plan_moment(Plan { ..cake, songs: ["a", "siman tov"] }) fails :reserved("siman tov")
+  expect mixer.move_moment("cake", 0) fails :unknown_moment("cake")
+  expect mixer.cancel_moment("cake") fails :unknown_moment("cake")
+  expect heard(edit mixer, 0) == "a"
+}
