@@ -25,6 +25,8 @@ pub data Plan {
   songs: List<Text>,
   // It starts at the first change of song from this time on.
   at: Seconds,
+  // How long before that the music starts to build toward its first song.
+  build_up: Seconds = 0,
 }
 
 // How much of the floor a group has had.
@@ -98,7 +100,7 @@ export fn Mixer.plan_moment(edit self, plan: Plan) fails Problem {
     songs.push(song)
   }
 
-  @party.schedule.plan(plan.name, songs, plan.at)
+  @party.schedule.plan(plan.name, songs, plan.at, plan.build_up)
 }
 
 // Reports that the family wants a moment now. The next tick stops any other song for it.

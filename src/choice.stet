@@ -53,7 +53,7 @@ fn choose(party: Party, catalog: Map<Text, Song>, mood: Mood) -> Pick? {
   // If the group that's owed the turn can't follow this tempo, the song that plays in its place
   // leads toward the one that it wants.
   owed = request(party, mood, :timely)
-  bridge = Mood { ..mood, aim: owed?.song.tempo }
+  bridge = Mood { ..mood, aim: owed?.song.tempo else mood.aim }
 
   if whose_turn(party, mood, :suitable) is some(name) {
     is_owed = owed?.reason == :request(name)

@@ -1,27 +1,41 @@
 // What the party calls for next, and how well a song meets that.
 
 import ./party { Party }
-import ./songs { Song, Tempo }
+import ./songs { Energy, Song, Tempo }
 import ./tempo
 
 pub data Mood {
   // The tempo that the dancers are following.
   beat: Tempo?,
-  // The longest song that wouldn't hold up the next moment.
-  max_length: Int?,
   // A tempo to move toward.
   aim: Tempo? = none,
+  // The energies that are preferred.
+  low: Energy = 1,
+  high: Energy = 5,
+  // A song with less energy would spoil the build-up to the next moment.
+  min_energy: Int = 1,
+  // A longer song would hold up the next moment.
+  max_length: Int?,
 }
 
 pub fn Mood.of(party: Party) -> Mood {
   max_length = party.schedule.deadline().map(deadline => deadline - party.now)
-  Mood { beat: party.last_tempo, max_length }
+  mood = Mood { beat: party.last_tempo, max_length }
+
+  next = party.schedule.next() else return mood
+  time_left = party.schedule.due(next) - party.now
+  if not 0 < time_left <= next.build_up { return mood }
+
+  // The energy rises a step in each third of the build-up, and ends at the moment's own.
+  steps_left = 3 * (time_left - 1) / next.build_up
+  energy = max(next.song.energy - steps_left, 1)
+  Mood { ..mood, aim: next.song.tempo, low: energy, high: energy, min_energy: energy - 1 }
 }
 
 // Whether a song can play now without spoiling the next moment.
 pub fn Mood.is_timely(self, song: Song) -> Bool {
-  max_length = @max_length else return true
-  song.length <= max_length
+  if @max_length is some(max_length) and song.length > max_length { return false }
+  song.energy >= @min_energy
 }
 
 pub fn Mood.keeps_beat(self, song: Song) -> Bool {
@@ -30,7 +44,8 @@ pub fn Mood.keeps_beat(self, song: Song) -> Bool {
 }
 
 // How far a song is from what's called for, with the most important part first. Less is better.
-pub fn Mood.misfit(self, song: Song) -> (Bool, Int) {
+pub fn Mood.misfit(self, song: Song) -> (Int, Bool, Int) {
+  energy_gap = max(max(@low - song.energy, song.energy - @high), 0)
   tempo_gap = if @aim is some(aim) { tempo.distance(song.tempo, aim) } else { 0 }
-  (not @keeps_beat(song), tempo_gap)
+  (energy_gap, not @keeps_beat(song), tempo_gap)
 }

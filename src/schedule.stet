@@ -6,7 +6,7 @@ import ./songs { Seconds, Song }
 const max_lateness = 120
 
 // A song that's kept for a moment.
-pub data Reservation { song: Song, moment: Text, at: Seconds }
+pub data Reservation { song: Song, moment: Text, at: Seconds, build_up: Seconds }
 
 // A moment is just its reservations, so it's over once the last of them is released.
 pub data Schedule {
@@ -31,8 +31,10 @@ pub fn Schedule.due(self, reservation: Reservation) -> Int { reservation.at }
 // The time by which an ordinary song has to end.
 pub fn Schedule.deadline(self) -> Int? { @due(try @next()) + max_lateness }
 
-pub fn Schedule.plan(edit self, moment: Str, songs: [Song], at: Seconds) {
-  for song in songs { @reservations[song.id] = Reservation { song, moment, at } }
+pub fn Schedule.plan(edit self, moment: Str, songs: [Song], at: Seconds, build_up: Seconds) {
+  for song in songs {
+    @reservations[song.id] = Reservation { song, moment, at, build_up }
+  }
 
   // An earlier moment may have had the same name.
   if @under_way == moment { @under_way = none }

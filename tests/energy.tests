@@ -1,0 +1,61 @@
+import /mixer { Mixer, Plan }
+import /src/songs { Song }
+import ./helpers { heard, mixer_with, song }
+
+// A party with a hora at 600, which the music builds toward from the start.
+fn building(catalog: [Song]) -> Mixer {
+  var mixer = mixer_with([song("hava nagila", 140, energy: 5)] + catalog)
+  mixer.plan_moment(Plan { name: "hora", songs: ["hava nagila"], at: 600, build_up: 600 })
+  mixer
+}
+
+test "the energy rises toward the hora" {
+  var mixer = building([
+    song("five", energy: 5),
+    song("one", energy: 1),
+    song("four", energy: 4),
+    song("three", energy: 3),
+  ])
+
+  if each(true, false) {
+    for id in ["five", "one", "four", "three"] { mixer.request("ari", id) }
+  }
+
+  expect heard(edit mixer, 0) == "three"
+  expect heard(edit mixer, 200) == "four"
+  expect heard(edit mixer, 400) == "five"
+  expect heard(edit mixer, 600) == "hava nagila"
+}
+
+test "the tempo moves toward the hora's" {
+  var mixer = building([song("slower", 110), song("faster", 130)])
+  expect heard(edit mixer, 0) == "faster"
+}
+
+test "a slow dance waits until after the hora, even if its group is owed the turn" {
+  var mixer = building([song("waltz", 140, energy: 1), song("pop", 140, energy: 4)])
+  mixer.request("bubbie", "waltz")
+  mixer.request("ari", "pop")
+  expect heard(edit mixer, 400) == "pop"
+  expect heard(edit mixer, 600) == "hava nagila"
+  expect heard(edit mixer, 800) == "waltz"
+}
+
+test "before the build-up, a slow dance plays as usual" {
+  var mixer = building([song("waltz", energy: 1), song("pop", energy: 4)])
+  mixer.move_moment("hora", 601)
+  mixer.request("bubbie", "waltz")
+  expect heard(edit mixer, 0) == "waltz"
+}
+
+test "the music calms down toward a slow moment" {
+  var mixer = mixer_with([song("pop", energy: 5), song("calm", energy: 2), song("slow", energy: 1)])
+  mixer.plan_moment(Plan { name: "mother and son", songs: ["slow"], at: 200, build_up: 300 })
+  expect heard(edit mixer, 0) == "calm"
+}
+
+test "a song that doesn't suit the build-up is better than silence" {
+  var mixer = building([song("waltz", energy: 1)])
+  mixer.request("bubbie", "waltz")
+  expect heard(edit mixer, 400) == "waltz"
+}
