@@ -6,7 +6,7 @@ must only panic explicitly
 
 import ./src/choice
 import ./src/groups { Group }
-import ./src/party { Party, Track }
+import ./src/party { Crowding, Party, Track }
 import ./src/problems { Problem }
 import ./src/songs { Seconds, Song }
 
@@ -84,6 +84,9 @@ export fn Mixer.skip(edit self, song: Str) fails Problem {
   if not (@party.playing is some(track) and track.song.id == song) { fail :not_playing(song) }
   @party.is_skipped = true
 }
+
+// Reports how full the floor is. That holds until it's next reported.
+export fn Mixer.report_floor(edit self, crowding: Crowding) { @party.crowding = crowding }
 
 // Plans a moment, and reserves its songs until then.
 export fn Mixer.plan_moment(edit self, plan: Plan) fails Problem {

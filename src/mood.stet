@@ -10,8 +10,8 @@ pub data Mood {
   // A tempo to move toward.
   aim: Tempo? = none,
   // The energies that are preferred.
-  low: Energy = 1,
-  high: Energy = 5,
+  low: Energy,
+  high: Energy,
   // A song with less energy would spoil the build-up to the next moment.
   min_energy: Int = 1,
   // A longer song would hold up the next moment.
@@ -20,7 +20,13 @@ pub data Mood {
 
 pub fn Mood.of(party: Party) -> Mood {
   max_length = party.schedule.deadline().map(deadline => deadline - party.now)
-  mood = Mood { beat: party.last_tempo, max_length }
+  mood = match party.crowding {
+    // Nobody is following the beat, so anything lively may draw them in.
+    :empty => Mood { beat: none, low: 4, high: 5, max_length }
+    :dancing => Mood { beat: party.last_tempo, low: 1, high: 5, max_length }
+    // Something calmer gives people room.
+    :packed => Mood { beat: party.last_tempo, low: 1, high: 3, max_length }
+  }
 
   next = party.schedule.next() else return mood
   time_left = party.schedule.due(next) - party.now

@@ -20,6 +20,9 @@ pub type Transition =
   // Stop any other song first.
   | cut
 
+// How full the dance floor is.
+pub type Crowding = empty | dancing | packed
+
 // One playing of a song.
 pub data Track { song: Song, reason: Reason, transition: Transition, starts_at: Seconds }
 
@@ -29,6 +32,7 @@ pub data Party {
   is_skipped: Bool = false,
   // The tempo of the song that has just ended, if the next one may be mixed into it.
   last_tempo: Tempo? = none,
+  crowding: Crowding = :dancing,
   played: Set<Text> = Set(),
   banned: Set<Text> = Set(),
   // By name, in the order that settles a tie.

@@ -59,3 +59,25 @@ test "a song that doesn't suit the build-up is better than silence" {
   mixer.request("bubbie", "waltz")
   expect heard(edit mixer, 400) == "waltz"
 }
+
+test "an empty floor gets something lively, at any tempo" {
+  var mixer = mixer_with([song("opener"), song("same again"), song("lively", 90, energy: 4)])
+  expect mixer.tick(0).preload?.song.id == "same again"
+  mixer.report_floor(:empty)
+  expect heard(edit mixer, 200) == "lively"
+  expect mixer.tick(200).playing?.transition == :cut
+}
+
+test "a packed floor gets something calmer, but the turn stays with the same group" {
+  var mixer = mixer_with([song("wild", energy: 5), song("lively", energy: 4), song("calm")])
+  for id in ["wild", "lively"] { mixer.request("bubbie", id) }
+  mixer.request("ari", "calm")
+  mixer.report_floor(:packed)
+  expect heard(edit mixer, 0) == "lively"
+}
+
+test "a build-up goes on, however packed the floor is" {
+  var mixer = building([song("three", energy: 3), song("five", energy: 5)])
+  mixer.report_floor(:packed)
+  expect heard(edit mixer, 400) == "five"
+}
