@@ -29,6 +29,9 @@ pub data Plan {
   build_up: Seconds = 0,
 }
 
+// The moment that's next or under way, and the earliest that its next song starts.
+pub data Upcoming { name: Text, due: Int }
+
 // How much of the floor a group has had.
 pub data Share { group: Text, seconds_played: Seconds }
 
@@ -124,17 +127,29 @@ export fn Mixer.cancel_moment(edit self, name: Str) fails Problem {
   @party.schedule.cancel(name)
 }
 
+// Reports that someone has taken the microphone. The next tick stops the music.
+export fn Mixer.start_speech(edit self) { @party.is_speech = true }
+
+// Reports that the speech is over. The next tick starts the music again.
+export fn Mixer.end_speech(edit self) { @party.is_speech = false }
+
 // Moves the party's clock to `now`, and says what to play. Call it every second or so, and straight
 // after each report. Music starts and stops only here.
 export fn Mixer.tick(edit self, now: Seconds) -> Decks fails Problem {
   if now < @party.now { fail :clock_went_back }
 
   @party.advance(now)
-  if @party.playing is none { choice.start_next(edit @party, @catalog) }
+  if @party.playing is none and not @party.is_speech { choice.start_next(edit @party, @catalog) }
   Decks { playing: @party.playing, preload: choice.forecast(@party, @catalog) }
 }
 
 // Returns each group's share of the floor, up to the last tick.
 export fn Mixer.shares(self) -> List<Share> {
   @party.groups.map((name, group) => Share { group: name, seconds_played: group.seconds_played })
+}
+
+// Returns the next moment, with any delay that a speech has caused up to the last tick.
+export fn Mixer.next_moment(self) -> Upcoming? {
+  reservation = try @party.schedule.next()
+  Upcoming { name: reservation.moment, due: @party.schedule.due(reservation) }
 }

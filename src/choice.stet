@@ -36,9 +36,12 @@ pub fn start_next(edit party: Party, catalog: Map<Text, Song>) {
 // The track that will start next if nothing more is reported. It runs a copy of the party forward,
 // so that the forecast can't disagree with the real choice.
 pub fn forecast(party: Party, catalog: Map<Text, Song>) -> Track? {
-  track = try party.playing
+  // During a speech, it's the track that would start if the speech ended now.
+  change = if party.is_speech { party.now } else { try Seconds.of(party.end_of(try party.playing)) }
+
   var later = copy party
-  later.advance(try Seconds.of(party.end_of(track)))
+  later.is_speech = false
+  later.advance(change)
   start_next(edit later, catalog)
   later.playing
 }

@@ -32,6 +32,9 @@ pub data Party {
   is_skipped: Bool = false,
   // The tempo of the song that has just ended, if the next one may be mixed into it.
   last_tempo: Tempo? = none,
+  // Whether a speech is going on, by the latest report and as of the last tick.
+  is_speech: Bool = false,
+  was_speech: Bool = false,
   crowding: Crowding = :dancing,
   played: Set<Text> = Set(),
   banned: Set<Text> = Set(),
@@ -64,6 +67,8 @@ pub fn Party.advance(edit self, now: Seconds) {
   before = @now
   @now = now
   @last_tempo = none
+  if @is_speech or @was_speech { @schedule.last_speech = now }
+  @was_speech = @is_speech
   track = @playing else return
 
   if track.reason is :request(name) {
@@ -90,7 +95,7 @@ type Stop = forbidden | finished | interrupted
 fn Party.why_stop(self, track: Track) -> Stop? {
   if @forbids(track) { return :forbidden }
   if @is_skipped or @now >= track.natural_end() { return :finished }
-  if @now >= @end_of(track) or @is_cued_over(track) { return :interrupted }
+  if @is_speech or @now >= @end_of(track) or @is_cued_over(track) { return :interrupted }
   none
 }
 

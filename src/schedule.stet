@@ -5,6 +5,9 @@ import ./songs { Seconds, Song }
 // How long a moment waits for an ordinary song to end, before that song is stopped.
 const max_lateness = 120
 
+// How much of its build-up a moment still gets when a speech has eaten into that.
+const warm_up = 240
+
 // A song that's kept for a moment.
 pub data Reservation { song: Song, moment: Text, at: Seconds, build_up: Seconds }
 
@@ -14,6 +17,8 @@ pub data Schedule {
   reservations: Map<Text, Reservation> = Map(),
   // The moment that was last cued or begun. It goes before any other.
   under_way: Text? = none,
+  // The last time that a speech held the floor.
+  last_speech: Seconds? = none,
 }
 
 pub fn Schedule.has_moment(self, name: Str) -> Bool {
@@ -25,8 +30,15 @@ pub fn Schedule.next(self) -> Reservation? {
   @reservations.values().min_by(reservation => (@under_way != reservation.moment, reservation.at))
 }
 
-// The earliest that a reserved song starts.
-pub fn Schedule.due(self, reservation: Reservation) -> Int { reservation.at }
+// The earliest that a reserved song starts. A speech puts it off for long enough to warm the floor
+// up again, but doesn't change the plan, so later moments keep their times.
+pub fn Schedule.due(self, reservation: Reservation) -> Int {
+  if @last_speech is some(speech) and @under_way != reservation.moment {
+    return max(Int(reservation.at), Int(speech) + min(reservation.build_up, warm_up))
+  }
+
+  reservation.at
+}
 
 // The time by which an ordinary song has to end.
 pub fn Schedule.deadline(self) -> Int? { @due(try @next()) + max_lateness }

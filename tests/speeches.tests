@@ -1,0 +1,79 @@
+import /mixer { Mixer, Plan, Upcoming }
+import ./helpers { heard, mixer_with, seconds_played, song }
+
+// A party with the hora at 1000 and the cake at 1500, where a speech began at 0.
+fn during_speech() -> Mixer {
+  ids = ["hava nagila", "birthday", "a", "b", "c"]
+  var mixer = mixer_with([song("waltz", energy: 1)] + ids.map(id => song(id, energy: 5)))
+  mixer.plan_moment(Plan { name: "hora", songs: ["hava nagila"], at: 1000, build_up: 900 })
+  mixer.plan_moment(Plan { name: "cake", songs: ["birthday"], at: 1500 })
+  mixer.start_speech()
+  expect heard(edit mixer, 0) == "silence"
+  mixer
+}
+
+test "a speech stops the music, and costs the interrupted group only what it heard" {
+  var mixer = mixer_with([song("a"), song("sway")])
+  mixer.request("bubbie", "sway")
+  expect heard(edit mixer, 0) == "sway"
+  mixer.start_speech()
+  expect heard(edit mixer, 20) == "silence"
+
+  preload = mixer.tick(500).preload
+  expect preload?.song.id == "sway" and preload?.transition == :cut
+  mixer.end_speech()
+  expect mixer.tick(500).playing == preload
+  expect seconds_played(mixer) == [20, 0, 0]
+}
+
+test "a speech that ends in good time changes no plans" {
+  var mixer = during_speech()
+  mixer.end_speech()
+  expect heard(edit mixer, 760) == "a"
+  expect mixer.next_moment() == Upcoming { name: "hora", due: 1000 }
+}
+
+test "after a long speech the floor warms up for the hora, and the cake keeps its time" {
+  var mixer = during_speech()
+  expect heard(edit mixer, 1050) == "silence"
+  mixer.end_speech()
+  expect heard(edit mixer, 1100) == "a"
+  expect mixer.next_moment() == Upcoming { name: "hora", due: 1340 }
+  expect heard(edit mixer, 1300) == "b"
+  expect heard(edit mixer, 1460) == "hava nagila"
+  expect heard(edit mixer, 1660) == "birthday"
+  expect mixer.next_moment() == Upcoming { name: "cake", due: 1500 }
+}
+
+test "moments that a speech ran past keep their order" {
+  var mixer = during_speech()
+  mixer.end_speech()
+  expect heard(edit mixer, 3000) == "a"
+  expect heard(edit mixer, 3240) == "hava nagila"
+  expect heard(edit mixer, 3440) == "birthday"
+}
+
+test "a moment without a build-up follows the speech at once" {
+  var mixer = during_speech()
+  mixer.cancel_moment("hora")
+  mixer.end_speech()
+  expect heard(edit mixer, 3000) == "birthday"
+}
+
+test "a cue waits for the speech to end, and needs no warm-up" {
+  var mixer = during_speech()
+  mixer.cue_moment("hora")
+  expect heard(edit mixer, 100) == "silence"
+  mixer.end_speech()
+  expect heard(edit mixer, 110) == "hava nagila"
+}
+
+test "a hora that a speech interrupts starts again straight after it" {
+  var mixer = during_speech()
+  mixer.end_speech()
+  expect heard(edit mixer, 0) != "silence" and heard(edit mixer, 1000) == "hava nagila"
+  mixer.start_speech()
+  expect heard(edit mixer, 1030) == "silence"
+  mixer.end_speech()
+  expect heard(edit mixer, 1100) == "hava nagila"
+}
