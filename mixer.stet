@@ -37,6 +37,12 @@ pub data Share { group: Text, seconds_played: Seconds }
 
 // One party, from its first song to its last.
 pub type Mixer { catalog: Map<Text, Song>, group_of_guest: Map<Text, Text>, party: Party }
+  claim @party.is_sound()
+  claim every id, song in @catalog { song.id == id }
+  // A ban is never lifted.
+  claim every method {
+    every id in old @party.banned { @party.banned.has(id) }
+  }
 
 // Begins a party whose floor these groups share. When they're tied, the one that's named first goes
 // first.
@@ -75,6 +81,9 @@ export fn Mixer.request(edit self, guest: Str, song: Str) fails Problem {
 
 // Bans a song for the rest of the party. If it's playing, the next tick stops it.
 export fn Mixer.ban(edit self, song: Str) fails Problem {
+  claim succeeds == @catalog.has(song)
+  claim if succeeds { @party.banned.has(song) }
+
   // A misspelled id would otherwise seem to be banned, while the real song played.
   if not @catalog.has(song) { fail :unknown_song(song) }
   @party.banned.add(song)
@@ -93,11 +102,24 @@ export fn Mixer.report_floor(edit self, crowding: Crowding) { @party.crowding = 
 
 // Plans a moment, and reserves its songs until then.
 export fn Mixer.plan_moment(edit self, plan: Plan) fails Problem {
+  claim if succeeds {
+    every id in plan.songs {
+      @party.schedule.reservations.get(id) is some(kept)
+        and kept.moment == plan.name
+        and kept.at == plan.at
+    }
+  }
+
   if @party.schedule.has_moment(plan.name) { fail :duplicate_moment(plan.name) }
   if plan.songs.is_empty() { fail :empty_moment(plan.name) }
 
   var songs = List<Song>(), ids = Set<Text>()
-  for id in plan.songs {
+  for at, id in plan.songs {
+    invariant songs.map(song => song.id) == plan.songs[..at]
+    invariant every song in songs {
+      not @party.banned.has(song.id) and not @party.schedule.reservations.has(song.id)
+    }
+
     song = @catalog.get(id) else fail :unknown_song(id)
     if @party.banned.has(id) { fail :banned(id) }
 
@@ -136,6 +158,16 @@ export fn Mixer.end_speech(edit self) { @party.is_speech = false }
 // Moves the party's clock to `now`, and says what to play. Call it every second or so, and straight
 // after each report. Music starts and stops only here.
 export fn Mixer.tick(edit self, now: Seconds) -> Decks fails Problem {
+  claim fails == (now < old @party.now)
+
+  // Nothing is played or preloaded that's banned, or reserved for a later time.
+  claim if succeeds and result.playing is some(track) { (old @party).allows(track, now) }
+  claim if succeeds and result.preload is some(track) { @party.allows(track, track.starts_at) }
+  claim @party.keeps_promises_of(old @party)
+
+  // No music plays over a speech.
+  claim if succeeds and old @party.is_speech { result.playing is none }
+
   if now < @party.now { fail :clock_went_back }
 
   @party.advance(now)

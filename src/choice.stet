@@ -17,8 +17,28 @@ type Standard =
 
 data Pick { song: Song, reason: Reason }
 
+spec fn may_start(party: Party, song: Song, reason: Reason) -> Bool {
+  if reason is :moment(name) {
+    party.schedule.reservations.get(song.id) is some(kept)
+      and kept.moment == name
+      and kept.at <= party.now
+  } else {
+    party.is_available(song.id)
+  }
+}
+
 // Starts the next track, if any song may play.
 pub fn start_next(edit party: Party, catalog: Map<Text, Song>) {
+  proved require party.is_sound() and party.playing is none and not party.was_speech
+  claim party.is_sound() and party.now == old party.now and party.is_speech == old party.is_speech
+  claim identical(party.banned, old party.banned)
+  claim identical(party.schedule.reservations, old party.schedule.reservations)
+  claim if party.playing is some(track) {
+    track.starts_at == party.now
+      and party.now < party.end_of(track)
+      and may_start(old party, track.song, track.reason)
+  }
+
   mood = Mood.of(party)
   Pick { song, reason } = (due_moment(party) else choose(party, catalog, mood)) else return
 
@@ -36,6 +56,13 @@ pub fn start_next(edit party: Party, catalog: Map<Text, Song>) {
 // The track that will start next if nothing more is reported. It runs a copy of the party forward,
 // so that the forecast can't disagree with the real choice.
 pub fn forecast(party: Party, catalog: Map<Text, Song>) -> Track? {
+  proved require party.is_sound()
+  proved require if party.playing is some(track) {
+    not party.is_speech and party.now < party.end_of(track)
+  }
+
+  claim if result is some(track) { party.allows(track, track.starts_at) }
+
   // During a speech, it's the track that would start if the speech ended now.
   change = if party.is_speech { party.now } else { try Seconds.of(party.end_of(try party.playing)) }
 
@@ -47,12 +74,23 @@ pub fn forecast(party: Party, catalog: Map<Text, Song>) -> Track? {
 }
 
 fn due_moment(party: Party) -> Pick? {
+  proved require party.is_sound()
+  claim if result is some(pick) {
+    pick.reason is :moment(_) and may_start(party, pick.song, pick.reason)
+  }
+
+  claim if result is none and party.schedule.deadline() is some(deadline) { party.now < deadline }
+
   reservation = try party.schedule.next()
   if party.now < party.schedule.due(reservation) { return none }
   Pick { song: reservation.song, reason: :moment(reservation.moment) }
 }
 
 fn choose(party: Party, catalog: Map<Text, Song>, mood: Mood) -> Pick? {
+  claim if result is some(pick) {
+    pick.reason is not :moment(_) and party.is_available(pick.song.id)
+  }
+
   // If the group that's owed the turn can't follow this tempo, the song that plays in its place
   // leads toward the one that it wants.
   owed = request(party, mood, :timely)
@@ -106,6 +144,10 @@ fn request(party: Party, mood: Mood, standard: Standard) -> Pick? {
 // The group's song that best fits the mood. A tie goes to the one that more of its guests asked
 // for, and then to the one that has waited longest.
 fn pick_for(party: Party, name: Str, mood: Mood, standard: Standard) -> Pick? {
+  claim if result is some(pick) {
+    pick.reason == :request(name) and party.is_available(pick.song.id)
+  }
+
   group = party.group(name)
   waiting = group.wishes.values()
     .filter(wish => meets(party, mood, standard, wish.song, group.was_passed_over))
@@ -116,8 +158,12 @@ fn pick_for(party: Party, name: Str, mood: Mood, standard: Standard) -> Pick? {
 // The catalog's song that best fits the mood. It's never one that was asked for, since that would
 // give a group time that isn't counted.
 fn filler(party: Party, catalog: Map<Text, Song>, mood: Mood, standard: Standard) -> Pick? {
+  claim if result is some(pick) { pick.reason is :filler and party.is_available(pick.song.id) }
+
   var best: Song? = none
   for _, song in catalog {
+    invariant if best is some(chosen) { party.is_available(chosen.id) }
+
     if best is some(rival) and mood.misfit(rival) <= mood.misfit(song) { continue }
     if meets(party, mood, standard, song, false) and not party.is_requested(song.id) { best = song }
   }

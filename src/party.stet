@@ -43,6 +43,29 @@ pub data Party {
   schedule: Schedule = Schedule {},
 }
 
+// What's true of a party between any two calls.
+pub spec fn Party.is_sound(self) -> Bool {
+  @schedule.is_sound()
+    and (not @was_speech or @playing is none)
+    and (every id, _ in @schedule.reservations { not @banned.has(id) })
+    and (every _, group in @groups { group.seconds_played <= @now })
+}
+
+// The family's two rules: the song isn't banned, and if it's reserved, its moment has come.
+pub spec fn Party.allows(self, track: Track, time: Int) -> Bool {
+  not @banned.has(track.song.id)
+    and if @schedule.reservations.get(track.song.id) is some(kept) {
+      track.reason == :moment(kept.moment) and kept.at <= time
+    }
+}
+
+// Whether every ban still stands, and every reservation whose time hasn't come.
+pub spec fn Party.keeps_promises_of(self, earlier: Party) -> Bool {
+  identical(@banned, earlier.banned) and every id, kept in earlier.schedule.reservations {
+    if @now < kept.at { @schedule.reservations.get(id) == kept }
+  }
+}
+
 // Whether the mixer is free to choose this song.
 pub fn Party.is_available(self, id: Str) -> Bool {
   not @banned.has(id) and not @played.has(id) and not @schedule.reservations.has(id)
@@ -64,6 +87,22 @@ pub fn Party.end_of(self, track: Track) -> Int {
 
 // Moves the clock on, and takes the track off if it has to stop.
 pub fn Party.advance(edit self, now: Seconds) {
+  proved require @is_sound() and now >= @now
+  claim @is_sound() and @now == now and @keeps_promises_of(old self)
+  claim @is_speech == old @is_speech and @was_speech == @is_speech
+  claim if @playing is some(track) {
+    @allows(track, now) and not @is_speech and now < @end_of(track)
+  }
+
+  claim if (old @playing) is some(track) and now >= (old self).end_of(track) { @playing is none }
+  claim if (old @playing) is none { @playing is none }
+
+  // The only change to the reservations is that a song that has played is released.
+  claim every id, kept in @schedule.reservations { (old @schedule.reservations).get(id) == kept }
+  claim every id, _ in old @schedule.reservations {
+    @schedule.reservations.has(id) or @played.has(id)
+  }
+
   before = @now
   @now = now
   @last_tempo = none

@@ -21,6 +21,10 @@ pub data Schedule {
   last_speech: Seconds? = none,
 }
 
+pub spec fn Schedule.is_sound(self) -> Bool {
+  every id, reservation in @reservations { reservation.song.id == id }
+}
+
 pub fn Schedule.has_moment(self, name: Str) -> Bool {
   @reservations.any((_, reservation) => reservation.moment == name)
 }
@@ -44,6 +48,16 @@ pub fn Schedule.due(self, reservation: Reservation) -> Int {
 pub fn Schedule.deadline(self) -> Int? { @due(try @next()) + max_lateness }
 
 pub fn Schedule.plan(edit self, moment: Str, songs: [Song], at: Seconds, build_up: Seconds) {
+  proved require @is_sound()
+  claim @is_sound()
+  claim every song in songs {
+    @reservations.get(song.id) is some(kept) and kept.moment == moment and kept.at == at
+  }
+
+  claim every id: Text {
+    songs.any(song => song.id == id) or @reservations.get(id) == (old @reservations).get(id)
+  }
+
   for song in songs {
     @reservations[song.id] = Reservation { song, moment, at, build_up }
   }

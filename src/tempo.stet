@@ -5,6 +5,8 @@ import ./songs { Tempo }
 // A deck's pitch control usually reaches this far.
 const max_stretch_percent = 8
 
+const max_tempo = Int(u16.max_value())
+
 // Whether one song can be mixed into the other on the beat.
 pub fn blends(a: Tempo, b: Tempo) -> Bool { distance(a, b) <= 1 }
 
@@ -17,6 +19,8 @@ pub fn distance(a: Tempo, b: Tempo) -> Int {
 }
 
 fn stretches(a: Int, b: Int) -> Int {
+  require 1 <= a <= 2 * max_tempo and 1 <= b <= max_tempo
+
   (100 * (a - b).abs()).ceil_div(max_stretch_percent * min(a, b))
 }
 
