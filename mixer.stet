@@ -165,8 +165,11 @@ export fn Mixer.tick(edit self, now: Seconds) -> Decks fails Problem {
   claim if succeeds and result.preload is some(track) { @party.allows(track, track.starts_at) }
   claim @party.keeps_promises_of(old @party)
 
-  // No music plays over a speech.
+  // No music plays over a speech. Otherwise it only stops when nothing may play.
   claim if succeeds and old @party.is_speech { result.playing is none }
+  claim if succeeds and result.playing is none and not old @party.is_speech {
+    every id, _ in @catalog { not @party.is_available(id) }
+  }
 
   if now < @party.now { fail :clock_went_back }
 

@@ -27,8 +27,37 @@ spec fn may_start(party: Party, song: Song, reason: Reason) -> Bool {
   }
 }
 
+// Whether a song is waiting on nothing but the tempo.
+spec fn is_ready(party: Party, mood: Mood, song: Song) -> Bool {
+  not party.banned.has(song.id)
+    and not party.played.has(song.id)
+    and not party.schedule.reservations.has(song.id)
+    and song.energy >= mood.min_energy
+    and if mood.max_length is some(max_length) { song.length <= max_length }
+}
+
+spec fn is_suitable(party: Party, mood: Mood, group: Group, song: Song) -> Bool {
+  is_ready(party, mood, song)
+    and (group.was_passed_over or if mood.beat is some(beat) { tempo.blends(beat, song.tempo) })
+}
+
+// If any group has a suitable song waiting, one of those plays, and no group that has one has had
+// fewer seconds than the group that it plays for.
+spec fn is_fair(party: Party, mood: Mood, song: Song, reason: Reason) -> Bool {
+  every _, rival in party.groups {
+    if any _, wish in rival.wishes { is_suitable(party, mood, rival, wish.song) } {
+      reason is :request(name)
+        and party.groups.get(name) is some(group)
+        and group.seconds_played <= rival.seconds_played
+        and is_suitable(party, mood, group, song)
+        and any _, wish in group.wishes { wish.song == song }
+    }
+  }
+}
+
 // Starts the next track, if any song may play.
 pub fn start_next(edit party: Party, catalog: Map<Text, Song>) {
+  proved require every id, song in catalog { song.id == id }
   proved require party.is_sound() and party.playing is none and not party.was_speech
   claim party.is_sound() and party.now == old party.now and party.is_speech == old party.is_speech
   claim identical(party.banned, old party.banned)
@@ -37,6 +66,15 @@ pub fn start_next(edit party: Party, catalog: Map<Text, Song>) {
     track.starts_at == party.now
       and party.now < party.end_of(track)
       and may_start(old party, track.song, track.reason)
+  }
+
+  claim if party.playing is some(track) and track.reason is not :moment(_) {
+    is_fair(old party, Mood.of(old party), track.song, track.reason)
+  }
+
+  // The music only stops when nothing may play.
+  claim if party.playing is none {
+    every id, _ in catalog { not party.is_available(id) }
   }
 
   mood = Mood.of(party)
@@ -56,7 +94,7 @@ pub fn start_next(edit party: Party, catalog: Map<Text, Song>) {
 // The track that will start next if nothing more is reported. It runs a copy of the party forward,
 // so that the forecast can't disagree with the real choice.
 pub fn forecast(party: Party, catalog: Map<Text, Song>) -> Track? {
-  proved require party.is_sound()
+  proved require party.is_sound() and every id, song in catalog { song.id == id }
   proved require if party.playing is some(track) {
     not party.is_speech and party.now < party.end_of(track)
   }
@@ -89,6 +127,11 @@ fn due_moment(party: Party) -> Pick? {
 fn choose(party: Party, catalog: Map<Text, Song>, mood: Mood) -> Pick? {
   claim if result is some(pick) {
     pick.reason is not :moment(_) and party.is_available(pick.song.id)
+  }
+
+  claim if result is some(pick) { is_fair(party, mood, pick.song, pick.reason) }
+  claim if result is none and party.is_sound() {
+    every _, song in catalog { not party.is_available(song.id) }
   }
 
   // If the group that's owed the turn can't follow this tempo, the song that plays in its place
@@ -126,8 +169,30 @@ fn has_waiting(party: Party, mood: Mood, standard: Standard, group: Group) -> Bo
 
 // The group with the fewest seconds played, of those that have a song that meets the standard.
 fn whose_turn(party: Party, mood: Mood, standard: Standard) -> Text? {
+  claim if result is some(name) {
+    party.groups.get(name) is some(group) and has_waiting(party, mood, standard, group)
+  }
+
+  claim every _, rival in party.groups {
+    if has_waiting(party, mood, standard, rival) {
+      result is some(name) and party.groups[name].seconds_played <= rival.seconds_played
+    }
+  }
+
   var turn: Text? = none, fewest_seconds = Int.max_value()
   for name, group in party.groups {
+    invariant if turn is some(leader) {
+      party.groups.get(leader) is some(best) and best.seconds_played == fewest_seconds
+    } else {
+      fewest_seconds == Int.max_value()
+    }
+
+    invariant every other, rival in party.groups {
+      if not _rest.has(other) and has_waiting(party, mood, standard, rival) {
+        fewest_seconds <= rival.seconds_played
+      }
+    }
+
     if group.seconds_played < fewest_seconds and has_waiting(party, mood, standard, group) {
       turn = name
       fewest_seconds = group.seconds_played
@@ -148,6 +213,12 @@ fn pick_for(party: Party, name: Str, mood: Mood, standard: Standard) -> Pick? {
     pick.reason == :request(name) and party.is_available(pick.song.id)
   }
 
+  claim (result is not none) == has_waiting(party, mood, standard, party.group(name))
+  claim if result is some(pick) {
+    meets(party, mood, standard, pick.song, party.group(name).was_passed_over)
+      and any _, wish in party.group(name).wishes { wish.song == pick.song }
+  }
+
   group = party.group(name)
   waiting = group.wishes.values()
     .filter(wish => meets(party, mood, standard, wish.song, group.was_passed_over))
@@ -159,6 +230,11 @@ fn pick_for(party: Party, name: Str, mood: Mood, standard: Standard) -> Pick? {
 // give a group time that isn't counted.
 fn filler(party: Party, catalog: Map<Text, Song>, mood: Mood, standard: Standard) -> Pick? {
   claim if result is some(pick) { pick.reason is :filler and party.is_available(pick.song.id) }
+  claim if result is none {
+    every _, song in catalog {
+      not meets(party, mood, standard, song, false) or party.is_requested(song.id)
+    }
+  }
 
   var best: Song? = none
   for _, song in catalog {

@@ -13,6 +13,10 @@ pub data Group {
   wishes: Map<Text, Wish> = Map(),
 }
 
+pub spec fn Group.is_sound(self) -> Bool {
+  every id, wish in @wishes { wish.song.id == id }
+}
+
 pub fn Group.request(edit self, guest: Str, song: Song) {
   @wishes.get_or_insert(song.id, Wish { song }).guests.add(guest)
 }

@@ -48,7 +48,7 @@ pub spec fn Party.is_sound(self) -> Bool {
   @schedule.is_sound()
     and (not @was_speech or @playing is none)
     and (every id, _ in @schedule.reservations { not @banned.has(id) })
-    and (every _, group in @groups { group.seconds_played <= @now })
+    and (every _, group in @groups { group.is_sound() and group.seconds_played <= @now })
 }
 
 // The family's two rules: the song isn't banned, and if it's reserved, its moment has come.

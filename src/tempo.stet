@@ -8,7 +8,13 @@ const max_stretch_percent = 8
 const max_tempo = Int(u16.max_value())
 
 // Whether one song can be mixed into the other on the beat.
-pub fn blends(a: Tempo, b: Tempo) -> Bool { distance(a, b) <= 1 }
+pub fn blends(a: Tempo, b: Tempo) -> Bool {
+  claim result == (is_near(a, b) or is_near(2 * a, b) or is_near(a, 2 * b))
+
+  distance(a, b) <= 1
+}
+
+spec fn is_near(a: Int, b: Int) -> Bool { 100 * a <= 108 * b and 100 * b <= 108 * a }
 
 // Roughly how many blends it takes to get from one tempo to the other. Half and double time share a
 // beat, so 70 is no distance from 140.
