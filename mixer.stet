@@ -43,6 +43,19 @@ pub type Mixer { catalog: Map<Text, Song>, group_of_guest: Map<Text, Text>, part
   claim every method {
     every id in old @party.banned { @party.banned.has(id) }
   }
+  // A request is never forgotten, so it can't be made afresh.
+  claim every method {
+    every guest: Text, song: Text {
+      if (old self).has_asked(guest, song) { @has_asked(guest, song) }
+    }
+  }
+
+spec fn Mixer.has_asked(self, guest: Str, song: Str) -> Bool {
+  @group_of_guest.get(guest) is some(name)
+    and @party.groups.get(name) is some(group)
+    and group.wishes.get(song) is some(wish)
+    and wish.guests.has(guest)
+}
 
 // Begins a party whose floor these groups share. When they're tied, the one that's named first goes
 // first.
@@ -71,6 +84,11 @@ export fn Mixer.add_song(edit self, song: Song) fails Problem {
 
 // Reports that a guest asked for a song. If they already have, nothing changes.
 export fn Mixer.request(edit self, guest: Str, song: Str) fails Problem {
+  claim succeeds
+    == (@group_of_guest.has(guest) and @catalog.has(song) and @party.is_available(song))
+  claim if succeeds { @has_asked(guest, song) }
+  claim if fails or (old self).has_asked(guest, song) { identical(self, old self) }
+
   group = @group_of_guest.get(guest) else fail :unknown_guest(guest)
   wanted = @catalog.get(song) else fail :unknown_song(song)
   if @party.banned.has(song) { fail :banned(song) }
@@ -169,6 +187,14 @@ export fn Mixer.tick(edit self, now: Seconds) -> Decks fails Problem {
   claim if succeeds and old @party.is_speech { result.playing is none }
   claim if succeeds and result.playing is none and not old @party.is_speech {
     every id, _ in @catalog { not @party.is_available(id) }
+  }
+
+  // A group is charged for each second that its turn was heard, and for nothing else.
+  claim if succeeds {
+    every name, was in old @party.groups {
+      @party.groups.get(name) is some(group)
+        and group.seconds_played == was.seconds_played + (old @party).seconds_heard(name, now)
+    }
   }
 
   if now < @party.now { fail :clock_went_back }

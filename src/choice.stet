@@ -72,6 +72,12 @@ pub fn start_next(edit party: Party, catalog: Map<Text, Song>) {
     is_fair(old party, Mood.of(old party), track.song, track.reason)
   }
 
+  claim every name, was in old party.groups {
+    party.groups.get(name) is some(group)
+      and group.seconds_played == was.seconds_played
+      and identical(group.wishes, was.wishes)
+  }
+
   // The music only stops when nothing may play.
   claim if party.playing is none {
     every id, _ in catalog { not party.is_available(id) }

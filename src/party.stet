@@ -66,6 +66,15 @@ pub spec fn Party.keeps_promises_of(self, earlier: Party) -> Bool {
   }
 }
 
+// How long a group's turn plays for, between the last tick and `time`.
+pub spec fn Party.seconds_heard(self, group: Str, time: Int) -> Int {
+  if @playing is some(track) and track.reason is :request(name) and name == group {
+    max(min(time, track.starts_at + track.song.length) - @now, 0)
+  } else {
+    0
+  }
+}
+
 // Whether the mixer is free to choose this song.
 pub fn Party.is_available(self, id: Str) -> Bool {
   not @banned.has(id) and not @played.has(id) and not @schedule.reservations.has(id)
@@ -96,6 +105,12 @@ pub fn Party.advance(edit self, now: Seconds) {
 
   claim if (old @playing) is some(track) and now >= (old self).end_of(track) { @playing is none }
   claim if (old @playing) is none { @playing is none }
+
+  claim every name, was in old @groups {
+    @groups.get(name) is some(group)
+      and group.seconds_played == was.seconds_played + (old self).seconds_heard(name, now)
+      and identical(group.wishes, was.wishes)
+  }
 
   // The only change to the reservations is that a song that has played is released.
   claim every id, kept in @schedule.reservations { (old @schedule.reservations).get(id) == kept }
