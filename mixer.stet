@@ -43,6 +43,18 @@ pub type Mixer { catalog: Map<Text, Song>, group_of_guest: Map<Text, Text>, part
   claim every method {
     every id in old @party.banned { @party.banned.has(id) }
   }
+  // Only the family brings a reserved song forward, or releases it.
+  claim every method except [ban, cue_moment, move_moment, cancel_moment] {
+    @party.keeps_promises_of(old @party)
+  }
+  // No report changes who is owed a turn.
+  claim every method except [tick] {
+    every name, was in old @party.groups {
+      @party.groups.get(name) is some(group)
+        and group.seconds_played == was.seconds_played
+        and group.was_passed_over == was.was_passed_over
+    }
+  }
   // A request is never forgotten, so it can't be made afresh.
   claim every method {
     every guest: Text, song: Text {
@@ -101,6 +113,9 @@ export fn Mixer.request(edit self, guest: Str, song: Str) fails Problem {
 export fn Mixer.ban(edit self, song: Str) fails Problem {
   claim succeeds == @catalog.has(song)
   claim if succeeds { @party.banned.has(song) }
+  claim every id, kept in old @party.schedule.reservations {
+    id == song or @party.schedule.reservations.get(id) == kept
+  }
 
   // A misspelled id would otherwise seem to be banned, while the real song played.
   if not @catalog.has(song) { fail :unknown_song(song) }
@@ -151,18 +166,24 @@ export fn Mixer.plan_moment(edit self, plan: Plan) fails Problem {
 
 // Reports that the family wants a moment now. The next tick stops any other song for it.
 export fn Mixer.cue_moment(edit self, name: Str) fails Problem {
+  claim @party.schedule.has_moved(name, @party.now, old @party.schedule)
+
   if not @party.schedule.has_moment(name) { fail :unknown_moment(name) }
   @party.schedule.cue(name, @party.now)
 }
 
 // Gives a moment, or what's left of it, another time.
 export fn Mixer.move_moment(edit self, name: Str, at: Seconds) fails Problem {
+  claim @party.schedule.has_moved(name, at, old @party.schedule)
+
   if not @party.schedule.has_moment(name) { fail :unknown_moment(name) }
   @party.schedule.move(name, at)
 }
 
 // Calls a moment off. Its songs become ordinary ones.
 export fn Mixer.cancel_moment(edit self, name: Str) fails Problem {
+  claim @party.schedule.changes_only(name, old @party.schedule)
+
   if not @party.schedule.has_moment(name) { fail :unknown_moment(name) }
   @party.schedule.cancel(name)
 }
@@ -181,7 +202,6 @@ export fn Mixer.tick(edit self, now: Seconds) -> Decks fails Problem {
   // Nothing is played or preloaded that's banned, or reserved for a later time.
   claim if succeeds and result.playing is some(track) { (old @party).allows(track, now) }
   claim if succeeds and result.preload is some(track) { @party.allows(track, track.starts_at) }
-  claim @party.keeps_promises_of(old @party)
 
   // No music plays over a speech. Otherwise it only stops when nothing may play.
   claim if succeeds and old @party.is_speech { result.playing is none }

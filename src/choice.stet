@@ -55,6 +55,16 @@ spec fn is_fair(party: Party, mood: Mood, song: Song, reason: Reason) -> Bool {
   }
 }
 
+// Whether a group had a song ready, and saw the turn go to a filler or to a group that's had more.
+spec fn loses_turn(party: Party, mood: Mood, group: Group, reason: Reason) -> Bool {
+  (any _, wish in group.wishes { is_ready(party, mood, wish.song) }) and match reason {
+    :request(name) =>
+      party.groups.get(name) is some(winner) and winner.seconds_played > group.seconds_played
+    :moment(_) => false
+    :filler => true
+  }
+}
+
 // Starts the next track, if any song may play.
 pub fn start_next(edit party: Party, catalog: Map<Text, Song>) {
   proved require every id, song in catalog { song.id == id }
@@ -76,6 +86,18 @@ pub fn start_next(edit party: Party, catalog: Map<Text, Song>) {
     party.groups.get(name) is some(group)
       and group.seconds_played == was.seconds_played
       and identical(group.wishes, was.wishes)
+  }
+
+  // A group that loses a turn doesn't lose another before it has had one, however far off its tempo
+  // is.
+  claim if party.playing is some(track) {
+    every name, was in old party.groups {
+      is_lost = loses_turn(old party, Mood.of(old party), was, track.reason)
+      not (is_lost and was.was_passed_over)
+        and if is_lost or was.was_passed_over {
+          party.groups[name].was_passed_over or track.reason == :request(name)
+        }
+    }
   }
 
   // The music only stops when nothing may play.
@@ -256,9 +278,11 @@ fn filler(party: Party, catalog: Map<Text, Song>, mood: Mood, standard: Standard
 // Marks each group that only the tempo kept from this turn. With a filler, there's no winner.
 fn note_passed_over(edit party: Party, mood: Mood, winner: Str?) {
   winning_seconds = winner.map(name => party.group(name).seconds_played) else Seconds.max_value()
-  for name in party.groups.keys() {
-    group = party.group(name)
-    is_owed = group.seconds_played <= winning_seconds and has_waiting(party, mood, :timely, group)
-    party.group(name).was_passed_over = winner != name and (group.was_passed_over or is_owed)
+  owed = party.groups.filter((_, group) => {
+    group.seconds_played <= winning_seconds and has_waiting(party, mood, :timely, group)
+  })
+
+  for name, edit group in party.groups {
+    group.was_passed_over = winner != name and (group.was_passed_over or owed.has(name))
   }
 }

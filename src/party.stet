@@ -110,6 +110,7 @@ pub fn Party.advance(edit self, now: Seconds) {
     @groups.get(name) is some(group)
       and group.seconds_played == was.seconds_played + (old self).seconds_heard(name, now)
       and identical(group.wishes, was.wishes)
+      and group.was_passed_over == was.was_passed_over
   }
 
   // The only change to the reservations is that a song that has played is released.

@@ -25,6 +25,18 @@ pub spec fn Schedule.is_sound(self) -> Bool {
   every id, reservation in @reservations { reservation.song.id == id }
 }
 
+// Whether the songs of every other moment are reserved as they were.
+pub spec fn Schedule.changes_only(self, moment: Str, earlier: Schedule) -> Bool {
+  every id, kept in earlier.reservations { kept.moment == moment or @reservations.get(id) == kept }
+}
+
+// Whether a moment has the songs that it had, and they're all kept until `at`.
+pub spec fn Schedule.has_moved(self, moment: Str, at: Seconds, earlier: Schedule) -> Bool {
+  every id, kept in earlier.reservations {
+    @reservations.get(id) == if kept.moment == moment { Reservation { ..kept, at } } else { kept }
+  }
+}
+
 pub fn Schedule.has_moment(self, name: Str) -> Bool {
   @reservations.any((_, reservation) => reservation.moment == name)
 }
