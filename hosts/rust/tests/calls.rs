@@ -38,3 +38,12 @@ fn a_number_out_of_range_is_rejected_and_the_party_goes_on() {
     }
     assert!(mixer.tick(0).unwrap().playing.is_some());
 }
+
+#[test]
+fn a_refusal_can_be_shown_to_a_guest() {
+    let mut mixer = mixer_with(&["chicken dance"]);
+    mixer.add_guest("ari", "classmates").unwrap();
+    mixer.ban("chicken dance").unwrap();
+    let problem = mixer.request("ari", "chicken dance").unwrap_err();
+    assert_eq!(problem.to_string(), "the family banned chicken dance");
+}
