@@ -198,6 +198,11 @@ export fn Mixer.end_speech(edit self) { @party.is_speech = false }
 // after each report. Music starts and stops only here.
 export fn Mixer.tick(edit self, now: Seconds) -> Decks fails Problem {
   claim fails == (now < old @party.now)
+  claim if succeeds {
+    result.playing == @party.playing and @party.now == now
+  } else {
+    identical(self, old self)
+  }
 
   // Nothing is played or preloaded that's banned, or reserved for a later time.
   claim if succeeds and result.playing is some(track) { (old @party).allows(track, now) }
@@ -206,7 +211,9 @@ export fn Mixer.tick(edit self, now: Seconds) -> Decks fails Problem {
   // No music plays over a speech. Otherwise it only stops when nothing may play.
   claim if succeeds and old @party.is_speech { result.playing is none }
   claim if succeeds and result.playing is none and not old @party.is_speech {
-    every id, _ in @catalog { not @party.is_available(id) }
+    every id, _ in @catalog {
+      @party.banned.has(id) or @party.played.has(id) or @party.schedule.reservations.has(id)
+    }
   }
 
   // A group is charged for each second that its turn was heard, and for nothing else.

@@ -102,7 +102,7 @@ pub fn start_next(edit party: Party, catalog: Map<Text, Song>) {
 
   // The music only stops when nothing may play.
   claim if party.playing is none {
-    every id, _ in catalog { not party.is_available(id) }
+    identical(party, old party) and every id, _ in catalog { not party.is_available(id) }
   }
 
   mood = Mood.of(party)
