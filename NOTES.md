@@ -18,3 +18,37 @@
 5. The classmates' tempo can't keep the grandparents' songs off the floor.
 6. No music plays over a speech.
 7. Otherwise the music never stops while there's a song that may play.
+
+## Other rules
+**Requests**
+- A group's song is the one that best fits the energy that's wanted, then one that blends, then the one
+  nearest any tempo that's being aimed for, then the one with the most guests, then the oldest request.
+- A song that plays in a passed-over group's place aims for that group's tempo.
+- Groups with equal seconds go in the order that they were named. Equal fillers go in catalog order.
+- A song that two groups want plays once, and only the group whose turn it was is charged.
+- Fillers and moments are charged to nobody. A group that arrives late starts from no seconds.
+- A song plays once in a party, unless the family then reserves it for a moment.
+- A request for a song that's banned, reserved or already played is refused, with the reason.
+- A ban has to name a song in the catalog, and a skip the song that's playing.
+
+**The floor**
+- An empty floor prefers an energy of 4 or 5, and a packed one 3 or less. A build-up overrides both.
+
+**Moments**
+- A moment starts at the first change of song from its time on. An ordinary song is stopped once it has
+  held a moment up for 2 minutes. A filler takes that risk before a request does.
+- A moment's songs play one after another, and only the family puts another moment between them.
+- In each third of a build-up the preferred energy rises a step, ending at that of the moment's first
+  song, and the tempo aims for that song's. A song that's more than one step too calm isn't ready.
+- A song can be reserved only once at a time. Banning it takes it out of its moment, and calling the
+  moment off makes it an ordinary song.
+
+**Stopping a song**
+- A cue stops any other song at the next tick. So does a speech, and a cue waits for a speech to end.
+- A song that a speech or a moment stops before halfway can play again from its start, and keeps its
+  requests or its reservation. A skipped song doesn't come back.
+- A song that's banned, reserved or put off while it's playing is cut at the next tick, with no blend.
+
+**After a speech**
+- A moment waits until 4 minutes after the speech, or for the length of its build-up if that's less,
+  unless it was cued or had begun. Later moments keep their order, and their times if they can.
