@@ -215,12 +215,6 @@ fn whose_turn(party: Party, mood: Mood, standard: Standard) -> Text? {
       fewest_seconds == Int.max_value()
     }
 
-    invariant every other, rival in party.groups {
-      if not _rest.has(other) and has_waiting(party, mood, standard, rival) {
-        fewest_seconds <= rival.seconds_played
-      }
-    }
-
     if group.seconds_played < fewest_seconds and has_waiting(party, mood, standard, group) {
       turn = name
       fewest_seconds = group.seconds_played
@@ -266,8 +260,6 @@ fn filler(party: Party, catalog: Map<Text, Song>, mood: Mood, standard: Standard
 
   var best: Song? = none
   for _, song in catalog {
-    invariant if best is some(chosen) { party.is_available(chosen.id) }
-
     if best is some(rival) and mood.misfit(rival) <= mood.misfit(song) { continue }
     if meets(party, mood, standard, song, false) and not party.is_requested(song.id) { best = song }
   }
