@@ -88,9 +88,14 @@ pub fn Party.group(self, name: Str) -> edit Group {
 
 fn Track.natural_end(self) -> Int { Int(@starts_at) + @song.length }
 
+// The moment that a track is part of now. Its reason still names one that has been called off.
+fn Party.moment_of(self, track: Track) -> Text? {
+  @schedule.reservations.get(track.song.id)?.moment
+}
+
 // When a track will end, unless a report stops it first.
 pub fn Party.end_of(self, track: Track) -> Int {
-  if track.reason is :moment(_) { return track.natural_end() }
+  if @moment_of(track) is not none { return track.natural_end() }
   min(track.natural_end(), @schedule.deadline() else track.natural_end())
 }
 
@@ -163,5 +168,5 @@ fn Party.forbids(self, track: Track) -> Bool {
 
 fn Party.is_cued_over(self, track: Track) -> Bool {
   name = @schedule.under_way else return false
-  track.reason != :moment(name) and @schedule.has_moment(name)
+  @moment_of(track) != name and @schedule.has_moment(name)
 }

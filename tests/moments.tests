@@ -52,6 +52,24 @@ test "the songs of a moment that's called off become ordinary ones" {
   expect mixer.tick(0).playing?.reason == :filler
 }
 
+test "a song whose moment is called off plays on, but can't hold up the next moment" {
+  var mixer = hora_at(0)
+  mixer.plan_moment(Plan { name: "cake", songs: ["c"], at: 50 })
+  expect heard(edit mixer, 0) == "hava nagila"
+  mixer.cancel_moment("hora")
+  expect heard(edit mixer, 169) == "hava nagila"
+  expect heard(edit mixer, 170) == "c"
+}
+
+test "a cue stops a song whose moment was called off, even one of the same name" {
+  var mixer = hora_at(0)
+  expect heard(edit mixer, 0) == "hava nagila"
+  mixer.cancel_moment("hora")
+  mixer.plan_moment(Plan { name: "hora", songs: ["c"], at: 5000 })
+  mixer.cue_moment("hora")
+  expect heard(edit mixer, 10) == "c"
+}
+
 test "a moment waits two minutes at most, and it's a filler that gets cut short" {
   var mixer = hora_at(10)
   mixer.request("bubbie", "c")
