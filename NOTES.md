@@ -38,6 +38,8 @@
 - A moment starts at the first change of song from its time on. An ordinary song is stopped once it has
   held a moment up for 2 minutes. A filler takes that risk before a request does.
 - A moment's songs play one after another, and only the family puts another moment between them.
+- Moments that were cued or have begun go first, the latest cue first. The rest go by their times, and
+  then in the order that they were planned. A moment that's moved counts as neither cued nor begun.
 - In each third of a build-up the preferred energy rises a step, ending at that of the moment's first
   song, and the tempo aims for that song's. A song that's more than one step too calm isn't ready.
 - A song can be reserved only once at a time. Banning it takes it out of its moment, and calling the

@@ -109,7 +109,7 @@ pub fn start_next(edit party: Party, catalog: Map<Text, Song>) {
   Pick { song, reason } = (due_moment(party) else choose(party, catalog, mood)) else return
 
   match reason {
-    :moment(name) => party.schedule.under_way = name
+    :moment(name) => party.schedule.under_way.push_unique(name)
     :request(name) => note_passed_over(edit party, mood, name)
     :filler => note_passed_over(edit party, mood, none)
   }

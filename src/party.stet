@@ -167,6 +167,6 @@ fn Party.forbids(self, track: Track) -> Bool {
 }
 
 fn Party.is_cued_over(self, track: Track) -> Bool {
-  name = @schedule.under_way else return false
-  @moment_of(track) != name and @schedule.has_moment(name)
+  next = @schedule.next() else return false
+  @schedule.under_way.has(next.moment) and @moment_of(track) != next.moment
 }

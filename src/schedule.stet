@@ -15,8 +15,9 @@ pub data Reservation { song: Song, moment: Text, at: Seconds, build_up: Seconds 
 pub data Schedule {
   // By song id, in the order that they were planned.
   reservations: Map<Text, Reservation> = Map(),
-  // The moment that was last cued or begun. It goes before any other.
-  under_way: Text? = none,
+  // The moments that were cued or have begun, with the latest cue first. They go before any other.
+  // A name stays here after its moment is over.
+  under_way: List<Text> = [],
   // The last time that a speech held the floor.
   last_speech: Seconds? = none,
 }
@@ -43,13 +44,15 @@ pub fn Schedule.has_moment(self, name: Str) -> Bool {
 
 // The reserved song that plays next.
 pub fn Schedule.next(self) -> Reservation? {
-  @reservations.values().min_by(reservation => (@under_way != reservation.moment, reservation.at))
+  @reservations.values().min_by(reservation => (@rank(reservation.moment), reservation.at))
 }
+
+fn Schedule.rank(self, moment: Text) -> Int { @under_way.find(moment) else @under_way.size }
 
 // The earliest that a reserved song starts. A speech puts it off for long enough to warm the floor
 // up again, but doesn't change the plan, so later moments keep their times.
 pub fn Schedule.due(self, reservation: Reservation) -> Int {
-  if @last_speech is some(speech) and @under_way != reservation.moment {
+  if @last_speech is some(speech) and not @under_way.has(reservation.moment) {
     return max(Int(reservation.at), Int(speech) + min(reservation.build_up, warm_up))
   }
 
@@ -75,7 +78,7 @@ pub fn Schedule.plan(edit self, moment: Str, songs: [Song], at: Seconds, build_u
   }
 
   // An earlier moment may have had the same name.
-  if @under_way == moment { @under_way = none }
+  @under_way.retain(name => name != moment)
 }
 
 pub fn Schedule.move(edit self, moment: Str, at: Seconds) {
@@ -83,12 +86,12 @@ pub fn Schedule.move(edit self, moment: Str, at: Seconds) {
     if reservation.moment == moment { reservation.at = at }
   }
 
-  if @under_way == moment { @under_way = none }
+  @under_way.retain(name => name != moment)
 }
 
 pub fn Schedule.cue(edit self, moment: Str, now: Seconds) {
   @move(moment, now)
-  @under_way = moment
+  @under_way.insert(0, moment)
 }
 
 pub fn Schedule.cancel(edit self, moment: Str) {

@@ -99,6 +99,26 @@ test "a moment that's under way is interrupted by a cue, but not by the clock" {
   expect heard(edit mixer, 410) == "siman tov"
 }
 
+test "a moment that a cue interrupted goes on before one that's only overdue" {
+  var mixer = hora_at(100)
+  expect heard(edit mixer, 100) == "hava nagila"
+  mixer.plan_moment(Plan { name: "candles", songs: ["b"], at: 50 })
+  mixer.plan_moment(Plan { name: "cake", songs: ["c"], at: 5000 })
+  mixer.cue_moment("cake")
+  expect heard(edit mixer, 250) == "c"
+  expect heard(edit mixer, 450) == "siman tov"
+  expect heard(edit mixer, 650) == "b"
+}
+
+test "taking one cue back leaves another standing" {
+  var mixer = hora_at(5000)
+  mixer.plan_moment(Plan { name: "cake", songs: ["c"], at: 6000 })
+  expect heard(edit mixer, 0) == "a"
+  for name in ["hora", "cake"] { mixer.cue_moment(name) }
+  if each(true, false) { mixer.cancel_moment("cake") } else { mixer.move_moment("cake", 6000) }
+  expect heard(edit mixer, 10) == "hava nagila"
+}
+
 test "putting a moment off stops its song, and keeps it" {
   var mixer = hora_at(0)
   expect heard(edit mixer, 0) == "hava nagila"

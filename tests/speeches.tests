@@ -77,3 +77,11 @@ test "a hora that a speech interrupts starts again straight after it" {
   mixer.end_speech()
   expect heard(edit mixer, 1100) == "hava nagila"
 }
+
+test "two moments that are cued during a speech both follow it, the later cue first" {
+  var mixer = during_speech()
+  for name in ["hora", "cake"] { mixer.cue_moment(name) }
+  mixer.end_speech()
+  expect heard(edit mixer, 100) == "birthday"
+  expect heard(edit mixer, 300) == "hava nagila"
+}
