@@ -25,6 +25,8 @@
   nearest any tempo that's being aimed for, then the one with the most guests, then the oldest request.
 - A song that plays in a passed-over group's place aims for that group's tempo.
 - Groups with equal seconds go in the order that they were named. Equal fillers go in catalog order.
+- The tempo has cost a group a turn if it had songs ready, none of them followed the tempo, and the turn
+  went to a filler or to a group with at least as many seconds.
 - A song that two groups want plays once, and only the group whose turn it was is charged.
 - Fillers and moments are charged to nobody. A group that arrives late starts from no seconds.
 - A song plays once in a party, unless the family then reserves it for a moment.

@@ -269,9 +269,25 @@ fn filler(party: Party, catalog: Map<Text, Song>, mood: Mood, standard: Standard
 
 // Marks each group that only the tempo kept from this turn. With a filler, there's no winner.
 fn note_passed_over(edit party: Party, mood: Mood, winner: Str?) {
+  claim identical(party, Party { ..old party, groups: party.groups })
+  claim every name, _ in party.groups { (old party.groups).has(name) }
+  claim every name, was in old party.groups {
+    is_owed = has_waiting(old party, mood, :timely, was)
+      and not has_waiting(old party, mood, :suitable, was)
+      and if winner is some(other) {
+        was.seconds_played <= (old party).group(other).seconds_played
+      }
+
+    party.groups.get(name) is some(group)
+      and identical(group, Group { ..was, was_passed_over: group.was_passed_over })
+      and group.was_passed_over == (winner != name and (was.was_passed_over or is_owed))
+  }
+
   winning_seconds = winner.map(name => party.group(name).seconds_played) else Seconds.max_value()
   owed = party.groups.filter((_, group) => {
-    group.seconds_played <= winning_seconds and has_waiting(party, mood, :timely, group)
+    group.seconds_played <= winning_seconds
+      and has_waiting(party, mood, :timely, group)
+      and not has_waiting(party, mood, :suitable, group)
   })
 
   for name, edit group in party.groups {

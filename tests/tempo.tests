@@ -33,6 +33,15 @@ test "the tempo holds a group back for one song, and no more" {
   expect heard(edit mixer, 400) == "waltz"
 }
 
+test "a group that only lost a tie still has to follow the tempo" {
+  var mixer = mixer_with([song("sway", 105), song("pop", 120), song("bridge", 112)])
+  mixer.request("bubbie", "sway")
+  mixer.request("ari", "pop")
+  expect heard(edit mixer, 0) == "sway"
+  expect heard(edit mixer, 200) == "bridge"
+  expect heard(edit mixer, 400) == "pop"
+}
+
 test "the song that plays in a group's place leads toward its tempo" {
   var mixer = after_opener([song("sway", 105), song("faster", 128), song("slower", 112)])
   guest = each("ari", "mom")
