@@ -2,7 +2,7 @@
 // and judges each tick by the rules in NOTES.md and README.md, with none of the mixer's code.
 
 import sim
-import /mixer { Decks, Mixer, Plan }
+import /mixer { Decks, Mixer, Plan, Upcoming }
 import /src/party { Crowding, Track }
 import /src/songs { Seconds }
 import ./helpers { mixer_with, seconds_played, song }
@@ -17,6 +17,12 @@ table Tune | tempo: u16 | length: u32 | energy: Int {
   swing    | 170        | 90          | 4
   medley   | 140        | 600         | 5
   jingle   | 100        | 1           | 3
+  funk     | 108        | 120         | 4
+  polka    | 130        | 121         | 3
+  tango    | 66         | 200         | 2
+  techno   | 135        | 300         | 5
+  lullaby  | 94         | 60          | 1
+  twist    | 120        | 200         | 4
 }
 
 table Guest | group: Str {
@@ -27,7 +33,7 @@ table Guest | group: Str {
   noa       | "classmates"
 }
 
-type Occasion = hora | cake
+type Occasion = hora | cake | candles
 
 type Report =
   | request(Guest, Tune)
@@ -44,20 +50,24 @@ type Report =
 fn draw_report(now: Seconds) -> Report {
   tune = Tune.all[Sim.below(Tune.all.size)]
   other_tune = Tune.all[Sim.below(Tune.all.size)]
-  occasion = Occasion.all[Sim.below(2)]
-  at = Seconds(max(Int(now) + Sim.below(900) - 100, 0))
+  occasion = Occasion.all[Sim.below(Occasion.all.size)]
+  build_up = Seconds(sim.one_of([0, 1, 60, 239, 241, 600, Sim.below(900)]))
 
-  match Sim.below(30) {
+  // Round times are often tied.
+  time = max(Int(now) + Sim.below(900) - 100, 0)
+  at = Seconds(sim.one_of([time, time / 300 * 300]))
+
+  match Sim.below(34) {
     0 => :ban(tune)
     1 => :skip
     2 | 3 => :floor(Crowding.all[Sim.below(3)])
     4 => :speech(true)
     5..=7 => :speech(false)
-    8 => :plan(occasion, [tune], at, Seconds(300 * Sim.below(3)))
-    9 => :plan(occasion, [tune, other_tune], at, 0)
-    10 => :cue(occasion)
-    11 => :move(occasion, at)
-    12 => :cancel(occasion)
+    8 | 9 => :plan(occasion, [tune], at, build_up)
+    10 | 11 => :plan(occasion, [tune, other_tune], at, build_up)
+    12 | 13 => :cue(occasion)
+    14 | 15 => :move(occasion, at)
+    16 => :cancel(occasion)
     else => :request(Guest.all[Sim.below(Guest.all.size)], tune)
   }
 }
@@ -87,20 +97,44 @@ fn send(edit mixer: Mixer, report: Report, playing: Track?) -> Bool {
   true
 }
 
-data Booking { tune: Tune, occasion: Occasion, at: Seconds }
+// A moment, with the tunes that it has yet to finish.
+data Booking {
+  occasion: Occasion,
+  tunes: List<Tune>,
+  at: Int,
+  build_up: Int,
+  // It's 0 until the moment is cued or begins, and each cue is more urgent than the last.
+  urgency: Int = 0,
+}
 
 type Referee {
   now: Seconds = 0,
   playing: Track? = none,
   is_speech: Bool = false,
+  // Whether the last tick came during a speech, and the tick that found the last speech over.
+  was_speech: Bool = false,
+  speech_end: Int? = none,
   is_skipped: Bool = false,
   banned: List<Tune> = [],
   played: List<Tune> = [],
   bookings: List<Booking> = [],
+  top_urgency: Int = 0,
   requests: List<(Guest, Tune)> = [],
   seconds: Map<Text, Int> = Map.of_pairs([("grandparents", 0), ("parents", 0), ("classmates", 0)]),
   // The groups that were owed a turn, and have waited for it since.
   passed_over: Set<Text> = Set(),
+}
+
+fn Referee.accepts(self, report: Report) -> Bool {
+  match report {
+    :request(_, tune) => @is_free(tune)
+    :skip => @playing is not none
+    :ban(_) | :floor(_) | :speech(_) => true
+    :plan(occasion, tunes, _, _) => not @is_planned(occasion)
+      and Set.of(tunes).size == tunes.size
+      and tunes.all(tune => not @banned.has(tune) and @booking_of(tune) is none)
+    :cue(occasion) | :move(occasion, _) | :cancel(occasion) => @is_planned(occasion)
+  }
 }
 
 fn Referee.note(edit self, report: Report) {
@@ -108,19 +142,53 @@ fn Referee.note(edit self, report: Report) {
     :request(guest, tune) => @requests.push((guest, tune))
     :ban(tune) => {
       @banned.push(tune)
-      @bookings.retain(booking => booking.tune != tune)
+      @unbook(tune)
     }
     :skip => @is_skipped = true
     :floor(_) => {}
     :speech(is_on) => @is_speech = is_on
-    :plan(occasion, tunes, at, _) =>
-      @bookings.append(tunes.map(tune => Booking { tune, occasion, at }))
-    :cue(occasion) => @note(:move(occasion, @now))
-    :move(occasion, at) => for edit booking in @bookings {
-      if booking.occasion == occasion { booking.at = at }
+    :plan(occasion, tunes, at, build_up) =>
+      @bookings.push(Booking { occasion, tunes, at, build_up })
+    :cue(occasion) => {
+      @top_urgency += 1
+      @rebook(occasion, at: @now, urgency: @top_urgency)
     }
+    :move(occasion, at) => @rebook(occasion, at, urgency: 0)
     :cancel(occasion) => @bookings.retain(booking => booking.occasion != occasion)
   }
+}
+
+fn Referee.rebook(edit self, occasion: Occasion, at: Int, urgency: Int) {
+  for edit booking in @bookings {
+    if booking.occasion == occasion { booking = Booking { ..booking, at, urgency } }
+  }
+}
+
+fn Referee.unbook(edit self, tune: Tune) {
+  for edit booking in @bookings { booking.tunes.retain(other => other != tune) }
+  @bookings.retain(booking => not booking.tunes.is_empty())
+}
+
+fn Referee.is_planned(self, occasion: Occasion) -> Bool {
+  @bookings.any(booking => booking.occasion == occasion)
+}
+
+fn Referee.booking_of(self, tune: Tune) -> Booking? {
+  @bookings.first_where(booking => booking.tunes.has(tune))
+}
+
+fn Referee.next_booking(self) -> Booking? {
+  @bookings.sorted_by(booking => (-booking.urgency, booking.at)).first()
+}
+
+fn Referee.due(self, booking: Booking) -> Int {
+  speech_end = @speech_end else return booking.at
+  if booking.urgency > 0 { return booking.at }
+  max(booking.at, min(speech_end + 4 * 60, speech_end + booking.build_up))
+}
+
+fn Referee.upcoming(self) -> Upcoming? {
+  @next_booking().map(next => Upcoming { name: next.occasion.name, due: @due(next) })
 }
 
 fn tune_of(track: Track) -> Tune {
@@ -128,18 +196,17 @@ fn tune_of(track: Track) -> Tune {
 }
 
 fn Referee.is_free(self, tune: Tune) -> Bool {
-  not @banned.has(tune) and not @played.has(tune) and @bookings.all(booking => booking.tune != tune)
+  not @banned.has(tune) and not @played.has(tune) and @booking_of(tune) is none
 }
 
 fn Referee.waiting(self, group: Str) -> List<Tune> {
   @requests.filter(((guest, tune)) => guest.group == group and @is_free(tune)).map(pair => pair.1)
 }
 
-fn Referee.is_too_early(self, track: Track, now: Seconds) -> Bool {
-  @bookings.any(booking => {
-    booking.tune == tune_of(track)
-      and (now < booking.at or track.reason != :moment(booking.occasion.name))
-  })
+fn Referee.is_forbidden(self, track: Track, now: Seconds) -> Bool {
+  if @banned.has(tune_of(track)) { return true }
+  booking = @booking_of(tune_of(track)) else return false
+  now < booking.at or track.reason != :moment(booking.occasion.name)
 }
 
 fn follows(last: Track?, tune: Tune) -> Bool {
@@ -148,42 +215,69 @@ fn follows(last: Track?, tune: Tune) -> Bool {
   [0.5, 1.0, 2.0].any(time => 1.0 / 1.08 <= time * ratio <= 1.08)
 }
 
-fn Referee.judge(edit self, now: Seconds, decks: Decks) {
-  last = copy @playing
-  if last is some(track) {
-    heard = min(Int(now) - track.starts_at, Int(track.song.length))
-    if track.reason is :request(group) { @seconds[group] += heard - (@now - track.starts_at) }
+// Whether a moment needs the floor, and won't wait for this tune to end.
+fn Referee.must_yield(self, tune: Tune) -> Bool {
+  next = @next_booking() else return false
+  if next.urgency > 0 { return not next.tunes.has(tune) }
+  @booking_of(tune) is none and @now >= @due(next) + 2 * 60
+}
 
-    is_used_up = @is_skipped or 2 * heard >= track.song.length
-    if decks.playing != track and is_used_up and not @is_too_early(track, now) {
-      @played.push(tune_of(track))
-      @bookings.retain(booking => booking.tune != tune_of(track))
+// Moves the clock on, and takes the track off if it has a reason to stop.
+fn Referee.pass_time(edit self, now: Seconds) {
+  before = replace(edit @now, now)
+  if @is_speech or @was_speech { @speech_end = now }
+  @was_speech = @is_speech
+  is_skipped = replace(edit @is_skipped, false)
+
+  track = @playing else return
+  tune = tune_of(track)
+  heard = min(Int(now) - track.starts_at, Int(tune.length))
+  if track.reason is :request(group) { @seconds[group] += heard - (before - track.starts_at) }
+
+  if @is_forbidden(track, now) {
+    @playing = none
+  } else if is_skipped or heard == tune.length or @is_speech or @must_yield(tune) {
+    @playing = none
+    if is_skipped or 2 * heard >= tune.length {
+      @played.push(tune)
+      @unbook(tune)
     }
   }
+}
 
-  (@now, @playing, @is_skipped) = (now, decks.playing, false)
-  if decks.preload is some(next) {
-    expect not @banned.has(tune_of(next)) and not @is_too_early(next, next.starts_at)
-  }
-
-  track = decks.playing else {
-    expect @is_speech or not Tune.all.any(tune => @is_free(tune))
+fn Referee.judge(edit self, now: Seconds, decks: Decks) {
+  last = copy @playing
+  @pass_time(now)
+  if decks.preload is some(next) { expect not @is_forbidden(next, next.starts_at) }
+  if @playing is not none or @is_speech {
+    expect decks.playing == @playing
     return
   }
 
-  expect not @is_speech and not @banned.has(tune_of(track)) and not @is_too_early(track, now)
-  if track != last { @judge_choice(track, last) }
+  @playing = decks.playing
+  is_due = @next_booking().map(next => @due(next) <= now) else false
+  track = decks.playing else {
+    expect not is_due and not Tune.all.any(tune => @is_free(tune))
+    return
+  }
+
+  expect track.starts_at == now and not @is_forbidden(track, now)
+  if track.transition is :blend { expect last is not none and follows(last, tune_of(track)) }
+  if is_due and @next_booking() is some(next) {
+    expect track.reason == :moment(next.occasion.name) and tune_of(track) == next.tunes[0]
+    if next.urgency == 0 {
+      @top_urgency += 1
+      @rebook(next.occasion, next.at, urgency: @top_urgency)
+    }
+  } else {
+    @judge_choice(track, last)
+  }
 }
 
 fn Referee.judge_choice(edit self, track: Track, last: Track?) {
   tune = tune_of(track)
-  if track.transition is :blend { expect last is not none and follows(last, tune) }
-
   winning_seconds = match track.reason {
-    :moment(_) => {
-      expect @bookings.any(booking => booking.tune == tune)
-      return
-    }
+    :moment(_) => panic("a moment started before it was due")
     :request(group) => {
       expect @waiting(group).has(tune)
       @passed_over.swap_remove(group)
@@ -205,6 +299,19 @@ fn Referee.judge_choice(edit self, track: Track, last: Track?) {
   }
 }
 
+// A time for the next tick. It's often within a second of one at which some rule changes its
+// answer.
+fn Referee.draw_time(self) -> Seconds {
+  var edges: List<Int> = [@now]
+  if @playing is some(track) {
+    edges.extend([2, 1].map(parts => Int(track.starts_at) + track.song.length / parts))
+  }
+
+  if @next_booking() is some(next) { edges.extend([@due(next), @due(next) + 2 * 60]) }
+  time = sim.one_of([sim.one_of(edges) + Sim.below(3) - 1, Int(@now) + Sim.below(150)])
+  Seconds(max(time, @now))
+}
+
 fn new_party() -> Mixer {
   mixer_with(Tune.all.map(tune => song(tune.name, tune.tempo, tune.length, tune.energy)))
 }
@@ -220,16 +327,14 @@ test "a generated party keeps every rule" (_seed: u32) {
         report = draw_report(referee.now)
         is_accepted = send(edit mixer, report, referee.playing)
         expect send(edit nagged, report, referee.playing) == is_accepted
+        expect is_accepted == referee.accepts(report)
         if is_accepted { referee.note(report) }
+        expect mixer.next_moment() == referee.upcoming()
         for (guest, tune) in referee.requests { _ = send(edit nagged, :request(guest, tune), none) }
       }
 
       is_on_time = Sim.below(2) == 0 and not referee.is_speech
-      now = if is_on_time and preload is some(next) {
-        next.starts_at
-      } else {
-        referee.now + Seconds(Sim.below(150))
-      }
+      now = if is_on_time and preload is some(next) { next.starts_at } else { referee.draw_time() }
 
       decks = mixer.tick(now)
       expect nagged.tick(now) == decks
@@ -240,6 +345,7 @@ test "a generated party keeps every rule" (_seed: u32) {
       preload = decks.preload
 
       referee.judge(now, decks)
+      expect mixer.next_moment() == referee.upcoming()
       expect seconds_played(mixer).map(seconds => Int(seconds)) == referee.seconds.values()
     }
   }
