@@ -3,7 +3,7 @@
 
 import sim
 import /mixer { Decks, Mixer, Plan, Upcoming }
-import /src/party { Crowding, Track }
+import /src/party { Crowding, Reason, Track }
 import /src/songs { Seconds }
 import ./helpers { mixer_with, seconds_played, song }
 
@@ -115,6 +115,9 @@ type Referee {
   was_speech: Bool = false,
   speech_end: Int? = none,
   is_skipped: Bool = false,
+  floor: Crowding = :dancing,
+  // The tune that ended at this tick, unless it was cut for being forbidden.
+  just_ended: Tune? = none,
   banned: List<Tune> = [],
   played: List<Tune> = [],
   bookings: List<Booking> = [],
@@ -145,7 +148,7 @@ fn Referee.note(edit self, report: Report) {
       @unbook(tune)
     }
     :skip => @is_skipped = true
-    :floor(_) => {}
+    :floor(crowding) => @floor = crowding
     :speech(is_on) => @is_speech = is_on
     :plan(occasion, tunes, at, build_up) =>
       @bookings.push(Booking { occasion, tunes, at, build_up })
@@ -199,20 +202,10 @@ fn Referee.is_free(self, tune: Tune) -> Bool {
   not @banned.has(tune) and not @played.has(tune) and @booking_of(tune) is none
 }
 
-fn Referee.waiting(self, group: Str) -> List<Tune> {
-  @requests.filter(((guest, tune)) => guest.group == group and @is_free(tune)).map(pair => pair.1)
-}
-
 fn Referee.is_forbidden(self, track: Track, now: Seconds) -> Bool {
   if @banned.has(tune_of(track)) { return true }
   booking = @booking_of(tune_of(track)) else return false
   now < booking.at or track.reason != :moment(booking.occasion.name)
-}
-
-fn follows(last: Track?, tune: Tune) -> Bool {
-  track = last else return true
-  ratio = F64(tune.tempo) / F64(track.song.tempo)
-  [0.5, 1.0, 2.0].any(time => 1.0 / 1.08 <= time * ratio <= 1.08)
 }
 
 // Whether a moment needs the floor, and won't wait for this tune to end.
@@ -228,6 +221,7 @@ fn Referee.pass_time(edit self, now: Seconds) {
   if @is_speech or @was_speech { @speech_end = now }
   @was_speech = @is_speech
   is_skipped = replace(edit @is_skipped, false)
+  @just_ended = none
 
   track = @playing else return
   tune = tune_of(track)
@@ -238,6 +232,7 @@ fn Referee.pass_time(edit self, now: Seconds) {
     @playing = none
   } else if is_skipped or heard == tune.length or @is_speech or @must_yield(tune) {
     @playing = none
+    @just_ended = tune
     if is_skipped or 2 * heard >= tune.length {
       @played.push(tune)
       @unbook(tune)
@@ -246,7 +241,6 @@ fn Referee.pass_time(edit self, now: Seconds) {
 }
 
 fn Referee.judge(edit self, now: Seconds, decks: Decks) {
-  last = copy @playing
   @pass_time(now)
   if decks.preload is some(next) { expect not @is_forbidden(next, next.starts_at) }
   if @playing is not none or @is_speech {
@@ -262,7 +256,8 @@ fn Referee.judge(edit self, now: Seconds, decks: Decks) {
   }
 
   expect track.starts_at == now and not @is_forbidden(track, now)
-  if track.transition is :blend { expect last is not none and follows(last, tune_of(track)) }
+  expect (track.transition is :blend)
+    == (@just_ended is some(last) and blends(last, tune_of(track)))
   if is_due and @next_booking() is some(next) {
     expect track.reason == :moment(next.occasion.name) and tune_of(track) == next.tunes[0]
     if next.urgency == 0 {
@@ -270,33 +265,124 @@ fn Referee.judge(edit self, now: Seconds, decks: Decks) {
       @rebook(next.occasion, next.at, urgency: @top_urgency)
     }
   } else {
-    @judge_choice(track, last)
+    @judge_choice(track)
   }
 }
 
-fn Referee.judge_choice(edit self, track: Track, last: Track?) {
-  tune = tune_of(track)
-  winning_seconds = match track.reason {
-    :moment(_) => panic("a moment started before it was due")
-    :request(group) => {
-      expect @waiting(group).has(tune)
-      @passed_over.swap_remove(group)
-      @seconds[group]
-    }
-    :filler => {
-      expect @is_free(tune) and @requests.all(pair => pair.1 != tune)
-      Int.max_value()
-    }
+// How many stretches of 8% lie between two tempos, in the same, half or double time.
+fn stretches(a: Tune, b: Tune) -> Int {
+  x = Int(a.tempo)
+  y = Int(b.tempo)
+  pairs = [(x, y), (2 * x, y), (x, 2 * y)]
+  var count = 0
+  while pairs.all(((p, q)) => 100 * max(p, q) > (100 + 8 * count) * min(p, q)) { count += 1 }
+  count
+}
+
+fn blends(a: Tune, b: Tune) -> Bool { stretches(a, b) <= 1 }
+
+fn Referee.follows(self, tune: Tune) -> Bool {
+  last = @just_ended else return true
+  @floor is :empty or blends(last, tune)
+}
+
+// During a build-up, the tune that it leads to and the energy that it has reached.
+fn Referee.build_up(self) -> (Tune, Int)? {
+  next = try @next_booking()
+  time_left = @due(next) - @now
+  if time_left > next.build_up { return none }
+
+  // A second that straddles two thirds belongs to the later one.
+  steps_left = [1, 2].count(thirds => 3 * (time_left - 1) >= thirds * next.build_up)
+  (next.tunes[0], max(next.tunes[0].energy - steps_left, 1))
+}
+
+fn Referee.is_ready(self, tune: Tune) -> Bool {
+  if @next_booking() is some(next) and Int(@now) + tune.length > @due(next) + 2 * 60 {
+    return false
   }
 
-  // A coming moment has its own say in what's suitable, which the examples cover.
-  if not @bookings.is_empty() { return }
-  for group, seconds in @seconds {
-    if seconds >= winning_seconds or @waiting(group).is_empty() { continue }
-    expect not @waiting(group).any(wanted => follows(last, wanted))
-    expect not @passed_over.has(group)
-    @passed_over.add(group)
+  if @build_up() is some((_, energy)) and tune.energy + 1 < energy { return false }
+  @is_free(tune)
+}
+
+fn Referee.energy_gap(self, tune: Tune) -> Int {
+  if @build_up() is some((_, energy)) { return (tune.energy - energy).abs() }
+  match @floor {
+    :empty => max(4 - tune.energy, 0)
+    :dancing => 0
+    :packed => max(tune.energy - 3, 0)
   }
+}
+
+// The first of the tunes that fit best.
+fn Referee.best_fit(self, tunes: [Tune], aim: Tune?) -> Tune? {
+  tunes
+    .sorted_by(tune => {
+      (@energy_gap(tune), not @follows(tune), aim.map(goal => stretches(tune, goal)) else 0)
+    })
+    .first()
+}
+
+// A group's free requests, by most guests and then oldest first.
+fn Referee.waiting(self, group: Str) -> List<Tune> {
+  asks = Set.of(@requests).keys().filter(((guest, tune)) => guest.group == group and @is_free(tune))
+  tunes = asks.map(pair => pair.1)
+  Set.of(tunes).keys().sorted_by(tune => -tunes.count(other => other == tune))
+}
+
+fn Referee.ready(self, group: Str) -> List<Tune> { @waiting(group).filter(tune => @is_ready(tune)) }
+
+fn Referee.suitable(self, group: Str) -> List<Tune> {
+  @ready(group).filter(tune => @passed_over.has(group) or @follows(tune))
+}
+
+// The group with the fewest seconds of those that offer any tunes, and the best of its offer.
+fn Referee.turn(self, offer: fn(Str) -> List<Tune>, aim: Tune?) -> (Reason, Tune)? {
+  groups = @seconds.keys().sorted_by(group => @seconds[group])
+  group = try groups.first_where(group => not offer(group).is_empty())
+  (:request(group), try @best_fit(offer(group), aim))
+}
+
+fn Referee.filler(self, is_allowed: fn(Tune) -> Bool, aim: Tune?) -> (Reason, Tune)? {
+  tunes = Tune.all.filter(tune => is_allowed(tune) and @requests.all(pair => pair.1 != tune))
+  (:filler, try @best_fit(tunes, aim))
+}
+
+// What should start when no moment is due.
+fn Referee.choice(self) -> (Reason, Tune)? {
+  goal = @build_up().map(pair => pair.0)
+  owed = @turn(group => @ready(group), goal)
+  turn = @turn(group => @suitable(group), goal)
+  if turn is some((reason, _)) and owed is some((owed_reason, _)) and reason == owed_reason {
+    return turn
+  }
+
+  bridge = owed.map(pair => pair.1) else goal
+  @turn(group => @suitable(group), bridge)
+    else @filler(tune => @is_ready(tune) and @follows(tune), bridge)
+    else owed
+    else @filler(tune => @is_ready(tune), goal)
+    else @filler(tune => @is_free(tune), goal)
+    else @turn(group => @waiting(group), goal)
+}
+
+fn Referee.judge_choice(edit self, track: Track) {
+  expect @choice() == (track.reason, tune_of(track))
+
+  winning_seconds = if track.reason is :request(name) { @seconds[name] } else { Int.max_value() }
+  for group, seconds in @seconds {
+    // These two don't rely on `choice`. A turn is lost only to the tempo, and only once.
+    if seconds < winning_seconds and not @ready(group).is_empty() {
+      expect not @ready(group).any(tune => @follows(tune))
+      expect not @passed_over.has(group)
+    }
+
+    is_held_back = @suitable(group).is_empty() and not @ready(group).is_empty()
+    if seconds <= winning_seconds and is_held_back { @passed_over.add(group) }
+  }
+
+  if track.reason is :request(name) { @passed_over.swap_remove(name) }
 }
 
 // A time for the next tick. It's often within a second of one at which some rule changes its
@@ -307,7 +393,12 @@ fn Referee.draw_time(self) -> Seconds {
     edges.extend([2, 1].map(parts => Int(track.starts_at) + track.song.length / parts))
   }
 
-  if @next_booking() is some(next) { edges.extend([@due(next), @due(next) + 2 * 60]) }
+  if @next_booking() is some(next) {
+    deadline = @due(next) + 2 * 60
+    edges.extend([deadline, deadline - sim.one_of(Tune.all).length])
+    edges.extend([0, 1, 2, 3].map(thirds => @due(next) - thirds * next.build_up / 3))
+  }
+
   time = sim.one_of([sim.one_of(edges) + Sim.below(3) - 1, Int(@now) + Sim.below(150)])
   Seconds(max(time, @now))
 }
