@@ -8,6 +8,9 @@
 - **What makes a song suitable?** We took it to mean that it may play, follows the last song's tempo,
   and doesn't spoil the coming moment. Tempo alone could then shut a group out, so it holds a group
   back for one song at most.
+- **Should a warm-up hold a moment back when no other song is left?** It does, so the floor is then
+  silent for up to 4 minutes after a speech, unless the family cues the moment. We read "a song that may
+  play" in rule 7 as an ordinary one that's free, or the next moment's once it's due.
 - **Is a remix the same song?** The mixer knows only ids, so each version has to be banned or reserved.
 
 ## Rules that must always hold

@@ -45,6 +45,15 @@ test "a request that would hold up a moment waits until after it" {
   expect heard(edit mixer, 600) == "long"
 }
 
+test "a group keeps its turn with a song that holds a moment up for just two minutes" {
+  var mixer = hora_at(200)
+  mixer.add_song(song("long", length: 320))
+  mixer.request("bubbie", "long")
+  mixer.request("ari", "a")
+  expect heard(edit mixer, 0) == "long" and heard(edit mixer, 319) == "long"
+  expect heard(edit mixer, 320) == "hava nagila"
+}
+
 test "the songs of a moment that's called off become ordinary ones" {
   var mixer = hora_at(5000)
   mixer.cancel_moment("hora")
@@ -125,6 +134,15 @@ test "putting a moment off stops its song, and keeps it" {
   mixer.move_moment("hora", 390)
   expect heard(edit mixer, 190) == "a"
   expect heard(edit mixer, 390) == "hava nagila"
+}
+
+test "once a moment that was cued or begun is put off, other songs play to their ends" {
+  var mixer = hora_at(0)
+  if each(true, false) { mixer.cue_moment("hora") } else { _ = mixer.tick(0) }
+  mixer.move_moment("hora", 5000)
+  track = mixer.tick(10).playing
+  expect track?.song.id == "a"
+  expect mixer.tick(11).playing == track and mixer.tick(209).playing == track
 }
 
 test "a ban or a skip takes one song out of a moment" {

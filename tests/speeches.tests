@@ -1,4 +1,5 @@
 import /mixer { Mixer, Plan, Upcoming }
+import /src/songs { Seconds }
 import ./helpers { heard, mixer_with, seconds_played, song }
 
 // A party with the hora at 1000 and the cake at 1500, where a speech began at 0.
@@ -43,6 +44,32 @@ test "after a long speech the floor warms up for the hora, and the cake keeps it
   expect heard(edit mixer, 1460) == "hava nagila"
   expect heard(edit mixer, 1660) == "birthday"
   expect mixer.next_moment() == Upcoming { name: "cake", due: 1500 }
+}
+
+test "the warm-up is as long as the build-up, and four minutes at most" {
+  (build_up, due) = each((1, 1001), (60, 1060), (239, 1239), (240, 1240), (241, 1240))
+  var mixer = mixer_with([song("hava nagila"), song("a", length: Seconds(due - 1000))])
+  mixer.plan_moment(Plan {
+    name: "hora",
+    songs: ["hava nagila"],
+    at: 500,
+    build_up: Seconds(build_up),
+  })
+
+  mixer.start_speech()
+  expect heard(edit mixer, 0) == "silence"
+  mixer.end_speech()
+  expect heard(edit mixer, 1000) == "a"
+  expect mixer.next_moment() == Upcoming { name: "hora", due }
+  expect heard(edit mixer, Seconds(due)) == "hava nagila"
+}
+
+test "a moment waits for its warm-up even when no other song is left" {
+  var mixer = during_speech()
+  for id in ["waltz", "a", "b", "c"] { mixer.ban(id) }
+  mixer.end_speech()
+  expect heard(edit mixer, 1100) == "silence" and heard(edit mixer, 1339) == "silence"
+  expect heard(edit mixer, 1340) == "hava nagila"
 }
 
 test "moments that a speech ran past keep their order" {

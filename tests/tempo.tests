@@ -1,4 +1,5 @@
 import /mixer { Mixer }
+import /src/party { Crowding }
 import /src/songs { Song }
 import ./helpers { heard, mixer_with, song }
 
@@ -23,6 +24,15 @@ test "a song that blends goes before a more popular one that doesn't" {
 test "a filler follows the tempo, in half time if need be" {
   var mixer = after_opener([song("far", 90), song("half time", 61)])
   expect heard(edit mixer, 200) == "half time"
+}
+
+test "the tempo counts on a packed floor too, and not on an empty one" {
+  var mixer = after_opener([song("waltz", 87), song("pop", 120)])
+  mixer.request("bubbie", "waltz")
+  mixer.request("ari", "pop")
+  crowding = each(Crowding.all)
+  mixer.report_floor(crowding)
+  expect heard(edit mixer, 200) == if crowding is :empty { "waltz" } else { "pop" }
 }
 
 test "the tempo holds a group back for one song, and no more" {
