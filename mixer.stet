@@ -140,7 +140,12 @@ export fn Mixer.plan_moment(edit self, plan: Plan) fails Problem {
       @party.schedule.reservations.get(id) is some(kept)
         and kept.moment == plan.name
         and kept.at == plan.at
+        and kept.build_up == plan.build_up
     }
+  }
+
+  claim if succeeds {
+    @party.schedule.under_way == (old @party.schedule).under_way_besides(plan.name)
   }
 
   if @party.schedule.has_moment(plan.name) { fail :duplicate_moment(plan.name) }
@@ -167,6 +172,10 @@ export fn Mixer.plan_moment(edit self, plan: Plan) fails Problem {
 // Reports that the family wants a moment now. The next tick stops any other song for it.
 export fn Mixer.cue_moment(edit self, name: Str) fails Problem {
   claim @party.schedule.has_moved(name, @party.now, old @party.schedule)
+  claim succeeds == (old @party.schedule).has_moment(name)
+  claim if succeeds {
+    @party.schedule.under_way == [name] + (old @party.schedule).under_way_besides(name)
+  }
 
   if not @party.schedule.has_moment(name) { fail :unknown_moment(name) }
   @party.schedule.cue(name, @party.now)
@@ -175,6 +184,10 @@ export fn Mixer.cue_moment(edit self, name: Str) fails Problem {
 // Gives a moment, or what's left of it, another time.
 export fn Mixer.move_moment(edit self, name: Str, at: Seconds) fails Problem {
   claim @party.schedule.has_moved(name, at, old @party.schedule)
+  claim succeeds == (old @party.schedule).has_moment(name)
+  claim if succeeds {
+    @party.schedule.under_way == (old @party.schedule).under_way_besides(name)
+  }
 
   if not @party.schedule.has_moment(name) { fail :unknown_moment(name) }
   @party.schedule.move(name, at)
@@ -183,6 +196,8 @@ export fn Mixer.move_moment(edit self, name: Str, at: Seconds) fails Problem {
 // Calls a moment off. Its songs become ordinary ones.
 export fn Mixer.cancel_moment(edit self, name: Str) fails Problem {
   claim @party.schedule.changes_only(name, old @party.schedule)
+  claim succeeds == (old @party.schedule).has_moment(name)
+  claim not @party.schedule.has_moment(name)
 
   if not @party.schedule.has_moment(name) { fail :unknown_moment(name) }
   @party.schedule.cancel(name)

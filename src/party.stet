@@ -47,7 +47,9 @@ pub data Party {
 pub spec fn Party.is_sound(self) -> Bool {
   @schedule.is_sound()
     and (not @was_speech or @playing is none)
-    and (every id, _ in @schedule.reservations { not @banned.has(id) })
+    and (every id, kept in @schedule.reservations {
+      not @banned.has(id) and if @schedule.under_way.has(kept.moment) { kept.at <= @now }
+    })
     and (every _, group in @groups { group.is_sound() and group.seconds_played <= @now })
 }
 

@@ -23,7 +23,25 @@ pub data Schedule {
 }
 
 pub spec fn Schedule.is_sound(self) -> Bool {
-  every id, reservation in @reservations { reservation.song.id == id }
+  every id, kept in @reservations {
+    kept.song.id == id and every _, other in @reservations {
+      if other.moment == kept.moment { other.at == kept.at }
+    }
+  }
+}
+
+// Whether one reserved song has a better right to the floor than another. Moments that are under
+// way go first, the latest cue first, and the rest go by their times.
+spec fn Schedule.outranks(self, one: Reservation, other: Reservation) -> Bool {
+  place = @under_way.find(one.moment)
+  other_place = @under_way.find(other.moment)
+  if place == other_place { return one.at < other.at }
+  place is some(at) and if other_place is some(other_at) { at < other_at }
+}
+
+// The other moments that are under way, in their order.
+pub spec fn Schedule.under_way_besides(self, moment: Str) -> [Text] {
+  @under_way.filter(name => name != moment)
 }
 
 // Whether the songs of every other moment are reserved as they were.
@@ -44,6 +62,16 @@ pub fn Schedule.has_moment(self, name: Str) -> Bool {
 
 // The reserved song that plays next.
 pub fn Schedule.next(self) -> Reservation? {
+  claim (result is none) == @reservations.is_empty()
+
+  // Nothing outranks it, and it outranks all that were planned before it.
+  claim if result is some(next) {
+    all = @reservations.values()
+    (every other in all { not @outranks(other, next) }) and any at, kept in all {
+      kept == next and every other in all[..at] { @outranks(next, other) }
+    }
+  }
+
   @reservations.values().min_by(reservation => (@rank(reservation.moment), reservation.at))
 }
 
@@ -52,6 +80,18 @@ fn Schedule.rank(self, moment: Text) -> Int { @under_way.find(moment) else @unde
 // The earliest that a reserved song starts. A speech puts it off for long enough to warm the floor
 // up again, but doesn't change the plan, so later moments keep their times.
 pub fn Schedule.due(self, reservation: Reservation) -> Int {
+  claim if @last_speech is some(speech) and not @under_way.has(reservation.moment) {
+    warm_at = if reservation.build_up < 4 * 60 {
+      speech + reservation.build_up
+    } else {
+      speech + 4 * 60
+    }
+
+    result == if warm_at > reservation.at { warm_at } else { reservation.at }
+  } else {
+    result == reservation.at
+  }
+
   if @last_speech is some(speech) and not @under_way.has(reservation.moment) {
     return max(Int(reservation.at), Int(speech) + min(reservation.build_up, warm_up))
   }
@@ -63,10 +103,14 @@ pub fn Schedule.due(self, reservation: Reservation) -> Int {
 pub fn Schedule.deadline(self) -> Int? { @due(try @next()) + max_lateness }
 
 pub fn Schedule.plan(edit self, moment: Str, songs: [Song], at: Seconds, build_up: Seconds) {
-  proved require @is_sound()
-  claim @is_sound()
+  proved require @is_sound() and not @has_moment(moment)
+  claim @is_sound() and @last_speech == old @last_speech
+  claim @under_way == (old self).under_way_besides(moment)
   claim every song in songs {
-    @reservations.get(song.id) is some(kept) and kept.moment == moment and kept.at == at
+    @reservations.get(song.id) is some(kept)
+      and kept.moment == moment
+      and kept.at == at
+      and kept.build_up == build_up
   }
 
   claim every id: Text {
@@ -74,6 +118,9 @@ pub fn Schedule.plan(edit self, moment: Str, songs: [Song], at: Seconds, build_u
   }
 
   for song in songs {
+    invariant @is_sound()
+      and every _, kept in @reservations { kept.moment != moment or kept.at == at }
+
     @reservations[song.id] = Reservation { song, moment, at, build_up }
   }
 
