@@ -231,6 +231,22 @@ export fn Mixer.tick(edit self, now: Seconds) -> Decks fails Problem {
     }
   }
 
+  // A song plays on until it has a reason to stop, and no longer.
+  claim if succeeds {
+    if (old @party).plays_on(now) {
+      result.playing == old @party.playing
+    } else if result.playing is some(track) {
+      track.starts_at == now
+    }
+  }
+
+  claim if succeeds { @party.records_time_since(old @party) }
+
+  // A song that has played starts again only for a moment.
+  claim if succeeds and not (old @party).plays_on(now) and result.playing is some(track) {
+    track.reason is :moment(_) or not @party.played.has(track.song.id)
+  }
+
   // A group is charged for each second that its turn was heard, and for nothing else.
   claim if succeeds {
     every name, was in old @party.groups {

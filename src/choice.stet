@@ -3,6 +3,7 @@
 import ./groups { Group }
 import ./mood { Mood }
 import ./party { Party, Reason, Track, Transition }
+import ./schedule { Schedule }
 import ./songs { Seconds, Song }
 import ./tempo
 
@@ -69,9 +70,14 @@ spec fn loses_turn(party: Party, mood: Mood, group: Group, reason: Reason) -> Bo
 pub fn start_next(edit party: Party, catalog: Map<Text, Song>) {
   proved require every id, song in catalog { song.id == id }
   proved require party.is_sound() and party.playing is none and not party.was_speech
-  claim party.is_sound() and party.now == old party.now and party.is_speech == old party.is_speech
-  claim identical(party.banned, old party.banned)
-  claim identical(party.schedule.reservations, old party.schedule.reservations)
+  claim party.is_sound()
+  claim identical(party, Party {
+    ..old party,
+    playing: party.playing,
+    groups: party.groups,
+    schedule: Schedule { ..old party.schedule, under_way: party.schedule.under_way },
+  })
+
   claim if party.playing is some(track) {
     track.starts_at == party.now
       and party.now < party.end_of(track)

@@ -47,6 +47,7 @@ pub data Party {
 pub spec fn Party.is_sound(self) -> Bool {
   @schedule.is_sound()
     and (not @was_speech or @playing is none)
+    and (not @is_skipped or @playing is not none)
     and (every id, kept in @schedule.reservations {
       not @banned.has(id) and if @schedule.under_way.has(kept.moment) { kept.at <= @now }
     })
@@ -75,6 +76,60 @@ pub spec fn Party.seconds_heard(self, group: Str, time: Int) -> Int {
   } else {
     0
   }
+}
+
+// Whether the track that's playing has no reason to stop by `time`.
+pub spec fn Party.plays_on(self, time: Int) -> Bool {
+  @playing is some(track) and not @ends_anyway(track, time) and not @yields_to_moment(track, time)
+}
+
+// Whether a track is over, skipped, spoken over or forbidden.
+pub spec fn Party.ends_anyway(self, track: Track, time: Int) -> Bool {
+  time >= track.starts_at + track.song.length
+    or @is_skipped
+    or @is_speech
+    or not @allows(track, time)
+}
+
+// A cue stops any other song, and the clock stops an ordinary one that's two minutes over.
+spec fn Party.yields_to_moment(self, track: Track, time: Int) -> Bool {
+  next = @schedule.next() else return false
+  kept = @schedule.reservations.get(track.song.id)
+  if @schedule.under_way.has(next.moment) { return kept?.moment != next.moment }
+  kept is none and time >= @schedule.due(next) + 2 * 60
+}
+
+// The track that stops at `time`, unless that's because it's forbidden.
+spec fn Party.ending(self, time: Int) -> Track? {
+  if @playing is some(track) and not @plays_on(time) and @allows(track, time) {
+    track
+  } else {
+    none
+  }
+}
+
+// Whether a song stops at `time` and counts as played: it was skipped, or at least half was heard.
+spec fn Party.uses_up(self, id: Str, time: Int) -> Bool {
+  @ending(time) is some(track)
+    and track.song.id == id
+    and (@is_skipped or 2 * (time - track.starts_at) >= track.song.length)
+}
+
+// Whether the party has an exact record of what happened since the tick before.
+pub spec fn Party.records_time_since(self, earlier: Party) -> Bool {
+  speech = if earlier.is_speech or earlier.was_speech { @now } else { earlier.schedule.last_speech }
+  @schedule.last_speech == speech
+    and @was_speech == earlier.is_speech
+    and @last_tempo == earlier.ending(@now)?.song.tempo
+    and not @is_skipped
+    and every id: Text {
+      if earlier.uses_up(id, @now) {
+        @played.has(id) and not @schedule.reservations.has(id)
+      } else {
+        @played.has(id) == earlier.played.has(id)
+          and @schedule.reservations.get(id) == earlier.schedule.reservations.get(id)
+      }
+    }
 }
 
 // Whether the mixer is free to choose this song.
@@ -110,8 +165,9 @@ pub fn Party.advance(edit self, now: Seconds) {
     @allows(track, now) and not @is_speech and now < @end_of(track)
   }
 
-  claim if (old @playing) is some(track) and now >= (old self).end_of(track) { @playing is none }
-  claim if (old @playing) is none { @playing is none }
+  claim @playing == if (old self).plays_on(now) { old @playing } else { none }
+  claim @records_time_since(old self)
+  claim @crowding == old @crowding and @schedule.under_way == old @schedule.under_way
 
   claim every name, was in old @groups {
     @groups.get(name) is some(group)
