@@ -212,6 +212,8 @@ export fn Mixer.end_speech(edit self) { @party.is_speech = false }
 // Moves the party's clock to `now`, and says what to play. Call it every second or so, and straight
 // after each report. Music starts and stops only here.
 export fn Mixer.tick(edit self, now: Seconds) -> Decks fails Problem {
+  spec is_change_of_song = not old @party.is_speech and not (old @party).plays_on(now)
+
   claim fails == (now < old @party.now)
   claim if succeeds {
     result.playing == @party.playing and @party.now == now
@@ -231,6 +233,27 @@ export fn Mixer.tick(edit self, now: Seconds) -> Decks fails Problem {
     }
   }
 
+  // Moments start on time and in order, so one that's due also ends a silence.
+  claim if succeeds {
+    if is_change_of_song {
+      choice.keeps_schedule(@party, old @party.schedule.under_way)
+    } else {
+      @party.schedule.under_way == old @party.schedule.under_way
+    }
+  }
+
+  // No moment is left waiting through a silence, or for long behind ordinary songs.
+  claim if succeeds and not old @party.is_speech {
+    every _, kept in @party.schedule.reservations {
+      overdue = now - @party.schedule.latest_due(kept)
+      if result.playing is some(track) {
+        overdue < 2 * 60 or @party.schedule.reservations.has(track.song.id)
+      } else {
+        overdue < 0
+      }
+    }
+  }
+
   // A song plays on until it has a reason to stop, and no longer.
   claim if succeeds {
     if (old @party).plays_on(now) {
@@ -240,10 +263,17 @@ export fn Mixer.tick(edit self, now: Seconds) -> Decks fails Problem {
     }
   }
 
+  // The mixer never cuts a song short by itself, except to start a moment.
+  claim if succeeds
+      and (old @party.playing) is some(was)
+      and not (old @party).ends_anyway(was, now) {
+    result.playing is some(track) and (track == was or track.reason is :moment(_))
+  }
+
   claim if succeeds { @party.records_time_since(old @party) }
 
   // A song that has played starts again only for a moment.
-  claim if succeeds and not (old @party).plays_on(now) and result.playing is some(track) {
+  claim if succeeds and is_change_of_song and result.playing is some(track) {
     track.reason is :moment(_) or not @party.played.has(track.song.id)
   }
 

@@ -28,6 +28,26 @@ spec fn may_start(party: Party, song: Song, reason: Reason) -> Bool {
   }
 }
 
+// Whether a change of song started the next moment's song if that was due, and no moment's if not.
+// What was due depends on the moments that were under way before the change.
+pub spec fn keeps_schedule(party: Party, was_under_way: List<Text>) -> Bool {
+  schedule = Schedule { ..party.schedule, under_way: was_under_way }
+  if schedule.next() is some(next) and schedule.due(next) <= party.now {
+    party.playing is some(track)
+      and track.song == next.song
+      and track.reason == :moment(next.moment)
+      and party.schedule.under_way
+        == if was_under_way.has(next.moment) {
+          was_under_way
+        } else {
+          was_under_way + [next.moment]
+        }
+  } else {
+    party.schedule.under_way == was_under_way
+      and if party.playing is some(track) { track.reason is not :moment(_) }
+  }
+}
+
 // Whether a song is waiting on nothing but the tempo.
 spec fn is_ready(party: Party, mood: Mood, song: Song) -> Bool {
   not party.banned.has(song.id)
@@ -84,6 +104,7 @@ pub fn start_next(edit party: Party, catalog: Map<Text, Song>) {
       and may_start(old party, track.song, track.reason)
   }
 
+  claim keeps_schedule(party, old party.schedule.under_way)
   claim if party.playing is some(track) and track.reason is not :moment(_) {
     is_fair(old party, Mood.of(old party), track.song, track.reason)
   }
@@ -151,7 +172,11 @@ fn due_moment(party: Party) -> Pick? {
     pick.reason is :moment(_) and may_start(party, pick.song, pick.reason)
   }
 
-  claim if result is none and party.schedule.deadline() is some(deadline) { party.now < deadline }
+  claim if party.schedule.next() is some(next) and party.schedule.due(next) <= party.now {
+    result == Pick { song: next.song, reason: :moment(next.moment) }
+  } else {
+    result is none
+  }
 
   reservation = try party.schedule.next()
   if party.now < party.schedule.due(reservation) { return none }

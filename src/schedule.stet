@@ -39,6 +39,12 @@ spec fn Schedule.outranks(self, one: Reservation, other: Reservation) -> Bool {
   place is some(at) and if other_place is some(other_at) { at < other_at }
 }
 
+// A time by which a reserved song is due, whatever the build-ups and cues have been. It still waits
+// for the songs that outrank it.
+pub spec fn Schedule.latest_due(self, kept: Reservation) -> Int {
+  if @last_speech is some(speech) { max(kept.at, speech + 4 * 60) } else { kept.at }
+}
+
 // The other moments that are under way, in their order.
 pub spec fn Schedule.under_way_besides(self, moment: Str) -> [Text] {
   @under_way.filter(name => name != moment)
