@@ -9,6 +9,7 @@ import ./src/groups { Group }
 import ./src/party { Crowding, Party, Track }
 import ./src/problems { Problem }
 import ./src/songs { Seconds, Song }
+import ./src/turns
 
 // What the DJ's program should be doing.
 pub data Decks {
@@ -275,6 +276,25 @@ export fn Mixer.tick(edit self, now: Seconds) -> Decks fails Problem {
   // A song that has played starts again only for a moment.
   claim if succeeds and is_change_of_song and result.playing is some(track) {
     track.reason is :moment(_) or not @party.played.has(track.song.id)
+  }
+
+  // Outside a moment, the turn goes to a group with the fewest seconds of those with a suitable
+  // song.
+  claim if succeeds and is_change_of_song and result.playing is some(track) {
+    track.reason is :moment(_) or turns.is_fair(@party, old @party, track.song, track.reason)
+  }
+
+  // A group that loses a turn doesn't lose another before it has had one, however far off its tempo
+  // is. Nothing else lets a group ignore the tempo.
+  claim if succeeds {
+    if is_change_of_song and result.playing is some(track) {
+      turns.shuts_nobody_out(@party, old @party, track.reason)
+        and turns.waives_tempo_rightly(@party, old @party, track.reason)
+    } else {
+      every name, group in @party.groups {
+        group.was_passed_over == turns.is_passed_over(old @party, name)
+      }
+    }
   }
 
   // A group is charged for each second that its turn was heard, and for nothing else.

@@ -6,6 +6,7 @@ import ./party { Party, Reason, Track, Transition }
 import ./schedule { Schedule }
 import ./songs { Seconds, Song }
 import ./tempo
+import ./turns
 
 // What a song has to meet, from the strictest down.
 type Standard =
@@ -48,44 +49,6 @@ pub spec fn keeps_schedule(party: Party, was_under_way: List<Text>) -> Bool {
   }
 }
 
-// Whether a song is waiting on nothing but the tempo.
-spec fn is_ready(party: Party, mood: Mood, song: Song) -> Bool {
-  not party.banned.has(song.id)
-    and not party.played.has(song.id)
-    and not party.schedule.reservations.has(song.id)
-    and song.energy >= mood.min_energy
-    and if mood.max_length is some(max_length) { song.length <= max_length }
-}
-
-spec fn is_suitable(party: Party, mood: Mood, group: Group, song: Song) -> Bool {
-  is_ready(party, mood, song)
-    and (group.was_passed_over or if mood.beat is some(beat) { tempo.blends(beat, song.tempo) })
-}
-
-// If any group has a suitable song waiting, one of those plays, and no group that has one has had
-// fewer seconds than the group that it plays for.
-spec fn is_fair(party: Party, mood: Mood, song: Song, reason: Reason) -> Bool {
-  every _, rival in party.groups {
-    if any _, wish in rival.wishes { is_suitable(party, mood, rival, wish.song) } {
-      reason is :request(name)
-        and party.groups.get(name) is some(group)
-        and group.seconds_played <= rival.seconds_played
-        and is_suitable(party, mood, group, song)
-        and any _, wish in group.wishes { wish.song == song }
-    }
-  }
-}
-
-// Whether a group had a song ready, and saw the turn go to a filler or to a group that's had more.
-spec fn loses_turn(party: Party, mood: Mood, group: Group, reason: Reason) -> Bool {
-  (any _, wish in group.wishes { is_ready(party, mood, wish.song) }) and match reason {
-    :request(name) =>
-      party.groups.get(name) is some(winner) and winner.seconds_played > group.seconds_played
-    :moment(_) => false
-    :filler => true
-  }
-}
-
 // Starts the next track, if any song may play.
 pub fn start_next(edit party: Party, catalog: Map<Text, Song>) {
   proved require every id, song in catalog { song.id == id }
@@ -106,7 +69,7 @@ pub fn start_next(edit party: Party, catalog: Map<Text, Song>) {
 
   claim keeps_schedule(party, old party.schedule.under_way)
   claim if party.playing is some(track) and track.reason is not :moment(_) {
-    is_fair(old party, Mood.of(old party), track.song, track.reason)
+    turns.is_fair(party, old party, track.song, track.reason)
   }
 
   claim every name, was in old party.groups {
@@ -115,17 +78,12 @@ pub fn start_next(edit party: Party, catalog: Map<Text, Song>) {
       and identical(group.wishes, was.wishes)
   }
 
-  // A group that loses a turn doesn't lose another before it has had one, however far off its tempo
-  // is.
+  claim every name, _ in party.groups { (old party.groups).has(name) }
   claim if party.playing is some(track) {
-    every name, was in old party.groups {
-      is_lost = loses_turn(old party, Mood.of(old party), was, track.reason)
-      not (is_lost and was.was_passed_over)
-        and if is_lost or was.was_passed_over {
-          party.groups[name].was_passed_over or track.reason == :request(name)
-        }
-    }
+    turns.waives_tempo_rightly(party, old party, track.reason)
   }
+
+  claim if party.playing is some(track) { turns.shuts_nobody_out(party, old party, track.reason) }
 
   // The music only stops when nothing may play.
   claim if party.playing is none {
@@ -137,8 +95,7 @@ pub fn start_next(edit party: Party, catalog: Map<Text, Song>) {
 
   match reason {
     :moment(name) => party.schedule.under_way.push_unique(name)
-    :request(name) => note_passed_over(edit party, mood, name)
-    :filler => note_passed_over(edit party, mood, none)
+    :request(_) | :filler => note_passed_over(edit party, mood, reason)
   }
 
   blends = party.last_tempo is some(last) and tempo.blends(last, song.tempo)
@@ -184,11 +141,12 @@ fn due_moment(party: Party) -> Pick? {
 }
 
 fn choose(party: Party, catalog: Map<Text, Song>, mood: Mood) -> Pick? {
+  proved require mood.is_true_to(party)
   claim if result is some(pick) {
     pick.reason is not :moment(_) and party.is_available(pick.song.id)
   }
 
-  claim if result is some(pick) { is_fair(party, mood, pick.song, pick.reason) }
+  claim if result is some(pick) { turns.is_fair(party, party, pick.song, pick.reason) }
   claim if result is none and party.is_sound() {
     every _, song in catalog { not party.is_available(song.id) }
   }
@@ -299,21 +257,18 @@ fn filler(party: Party, catalog: Map<Text, Song>, mood: Mood, standard: Standard
 }
 
 // Marks each group that only the tempo kept from this turn. With a filler, there's no winner.
-fn note_passed_over(edit party: Party, mood: Mood, winner: Str?) {
+fn note_passed_over(edit party: Party, mood: Mood, reason: Reason) {
+  proved require mood.is_true_to(party) and reason is not :moment(_)
   claim identical(party, Party { ..old party, groups: party.groups })
   claim every name, _ in party.groups { (old party.groups).has(name) }
   claim every name, was in old party.groups {
-    is_owed = has_waiting(old party, mood, :timely, was)
-      and not has_waiting(old party, mood, :suitable, was)
-      and if winner is some(other) {
-        was.seconds_played <= (old party).group(other).seconds_played
-      }
-
     party.groups.get(name) is some(group)
       and identical(group, Group { ..was, was_passed_over: group.was_passed_over })
-      and group.was_passed_over == (winner != name and (was.was_passed_over or is_owed))
   }
 
+  claim turns.waives_tempo_rightly(party, old party, reason)
+
+  winner: Str? = if reason is :request(name) { name } else { none }
   winning_seconds = winner.map(name => party.group(name).seconds_played) else Seconds.max_value()
   owed = party.groups.filter((_, group) => {
     group.seconds_played <= winning_seconds
@@ -321,7 +276,25 @@ fn note_passed_over(edit party: Party, mood: Mood, winner: Str?) {
       and not has_waiting(party, mood, :suitable, group)
   })
 
+  spec before = party
+  prove every name, was in before.groups {
+    was.was_passed_over or owed.has(name) == turns.is_held_back(before, was, reason)
+  }
+
   for name, edit group in party.groups {
     group.was_passed_over = winner != name and (group.was_passed_over or owed.has(name))
+  }
+
+  prove every name, group in party.groups {
+    before.groups.get(name) is some(was)
+      and identical(group.wishes, was.wishes)
+      and group.seconds_played == was.seconds_played
+      and group.was_passed_over
+        == (reason != :request(name) and (was.was_passed_over or owed.has(name)))
+  }
+
+  prove every name, group in party.groups {
+    turns.is_held_back(party, group, reason)
+      == turns.is_held_back(before, before.groups[name], reason)
   }
 }

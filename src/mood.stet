@@ -3,6 +3,7 @@
 import ./party { Party }
 import ./songs { Energy, Song, Tempo }
 import ./tempo
+import ./turns
 
 pub data Mood {
   // The tempo that the dancers are following.
@@ -18,7 +19,17 @@ pub data Mood {
   max_length: Int?,
 }
 
+// Whether a mood lets through just the songs that the rules on turns do.
+pub spec fn Mood.is_true_to(self, party: Party) -> Bool {
+  every song: Song {
+    @is_timely(song) == turns.is_timely(party, song)
+      and @keeps_beat(song) == turns.follows_tempo(party, song)
+  }
+}
+
 pub fn Mood.of(party: Party) -> Mood {
+  claim result.is_true_to(party)
+
   max_length = party.schedule.deadline().map(deadline => deadline - party.now)
   mood = match party.crowding {
     // Nobody is following the beat, so anything lively may draw them in.

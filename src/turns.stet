@@ -1,0 +1,97 @@
+// The rules on turns, as the README gives them. Only claims use these, and they share no code with
+// `Mood`, so that a slip there can't change both.
+//
+// A choice changes which groups have been passed over, so the rules read that from `earlier`, which
+// is the party at any time from the last tick up to the choice.
+
+import ./groups { Group }
+import ./party { Party, Reason }
+import ./songs { Song }
+import ./tempo
+
+// Whether a song would hold the next moment up for two minutes at most, and is no more than a step
+// too calm for its build-up.
+pub spec fn is_timely(party: Party, song: Song) -> Bool {
+  next = party.schedule.next() else return true
+  time_left = party.schedule.due(next) - party.now
+  if song.length > time_left + 2 * 60 { return false }
+  if time_left <= 0 or time_left > next.build_up { return true }
+
+  // A second that straddles two thirds of the build-up belongs to the later one.
+  thirds = 3 * (time_left - 1)
+  steps_left = if thirds < next.build_up { 0 } else if thirds < 2 * next.build_up { 1 } else { 2 }
+  song.energy + 1 >= next.song.energy - steps_left
+}
+
+pub spec fn follows_tempo(party: Party, song: Song) -> Bool {
+  party.crowding is :empty or if party.last_tempo is some(last) { tempo.blends(last, song.tempo) }
+}
+
+// Whether a song is waiting on nothing but the tempo.
+spec fn is_ready(party: Party, song: Song) -> Bool {
+  not party.banned.has(song.id)
+    and not party.played.has(song.id)
+    and not party.schedule.reservations.has(song.id)
+    and is_timely(party, song)
+}
+
+spec fn has_song_ready(party: Party, group: Group) -> Bool {
+  any _, wish in group.wishes { is_ready(party, wish.song) }
+}
+
+spec fn is_suitable(party: Party, song: Song, any_tempo: Bool) -> Bool {
+  is_ready(party, song) and (any_tempo or follows_tempo(party, song))
+}
+
+pub spec fn is_passed_over(party: Party, name: Str) -> Bool {
+  party.groups.get(name) is some(group) and group.was_passed_over
+}
+
+// If any group has a suitable song waiting, one of those plays, and no group that has one has had
+// fewer seconds than the group that it plays for.
+pub spec fn is_fair(party: Party, earlier: Party, song: Song, reason: Reason) -> Bool {
+  every rival_name, rival in party.groups {
+    any_tempo = is_passed_over(earlier, rival_name)
+    if any _, wish in rival.wishes { is_suitable(party, wish.song, any_tempo) } {
+      reason is :request(name)
+        and party.groups.get(name) is some(group)
+        and group.seconds_played <= rival.seconds_played
+        and is_suitable(party, song, is_passed_over(earlier, name))
+        and any _, wish in group.wishes { wish.song == song }
+    }
+  }
+}
+
+// Whether the turn went to a filler, or to a group that has had at least so many seconds.
+spec fn went_past(party: Party, reason: Reason, seconds: Int) -> Bool {
+  match reason {
+    :request(name) => party.groups.get(name) is some(winner) and winner.seconds_played >= seconds
+    :moment(_) => false
+    :filler => true
+  }
+}
+
+// Whether the tempo kept a group from a turn that it was owed, or tied for.
+pub spec fn is_held_back(party: Party, group: Group, reason: Reason) -> Bool {
+  has_song_ready(party, group)
+    and (every _, wish in group.wishes { not is_suitable(party, wish.song, false) })
+    and went_past(party, reason, group.seconds_played)
+}
+
+// Whether the tempo is now waived for just those groups that it has cost a turn since their last.
+pub spec fn waives_tempo_rightly(party: Party, earlier: Party, reason: Reason) -> Bool {
+  every name, group in party.groups {
+    has_lost_turn = is_passed_over(earlier, name) or is_held_back(party, group, reason)
+    group.was_passed_over == (has_lost_turn and reason != :request(name))
+  }
+}
+
+// Whether each group that had a song ready, and saw the turn go to a filler or to a group that has
+// had more, was losing its first turn that way, and is now known to have lost it.
+pub spec fn shuts_nobody_out(party: Party, earlier: Party, reason: Reason) -> Bool {
+  every name, group in party.groups {
+    if has_song_ready(party, group) and went_past(party, reason, group.seconds_played + 1) {
+      not is_passed_over(earlier, name) and group.was_passed_over
+    }
+  }
+}
