@@ -40,6 +40,15 @@ pub data Share { group: Text, seconds_played: Seconds }
 pub type Mixer { catalog: Map<Text, Song>, group_of_guest: Map<Text, Text>, party: Party }
   claim @party.is_sound()
   claim every id, song in @catalog { song.id == id }
+  // What's requested or reserved is the catalog's song, with its real tempo, length and energy.
+  claim every _, group in @party.groups {
+    every id, wish in group.wishes { @catalog.get(id) == wish.song }
+  }
+  claim every id, kept in @party.schedule.reservations { @catalog.get(id) == kept.song }
+  // A call that's refused changes nothing.
+  claim every method {
+    if fails { identical(self, old self) }
+  }
   // A ban is never lifted.
   claim every method {
     every id in old @party.banned { @party.banned.has(id) }
@@ -55,6 +64,34 @@ pub type Mixer { catalog: Map<Text, Song>, group_of_guest: Map<Text, Text>, part
         and group.seconds_played == was.seconds_played
         and group.was_passed_over == was.was_passed_over
     }
+  }
+  // No report changes what's heard, or the record of it.
+  claim every method except [tick] {
+    @party.playing == old @party.playing
+      and @party.now == old @party.now
+      and identical(@party.played, old @party.played)
+      and @party.was_speech == old @party.was_speech
+      and @party.schedule.last_speech == old @party.schedule.last_speech
+  }
+  // What a tick goes by changes only when it's reported.
+  claim every method except [start_speech, end_speech] { @party.is_speech == old @party.is_speech }
+  claim every method except [report_floor] { @party.crowding == old @party.crowding }
+  claim every method except [skip, tick] { @party.is_skipped == old @party.is_skipped }
+  claim every method except [ban] { identical(@party.banned, old @party.banned) }
+  claim every method except [plan_moment, cue_moment, move_moment, tick] {
+    @party.schedule.under_way == old @party.schedule.under_way
+  }
+  claim every method except [plan_moment, cue_moment, move_moment, cancel_moment, ban, tick] {
+    identical(@party.schedule.reservations, old @party.schedule.reservations)
+  }
+  claim every method except [plan_moment] {
+    every id, _ in @party.schedule.reservations { (old @party.schedule.reservations).has(id) }
+  }
+  claim every method except [request] {
+    every name, was in old @party.groups { identical(@party.groups[name].wishes, was.wishes) }
+  }
+  claim every method {
+    every id, song in old @catalog { @catalog.get(id) == song }
   }
   // A request is never forgotten, so it can't be made afresh.
   claim every method {
@@ -91,6 +128,9 @@ export fn Mixer.add_guest(edit self, guest: Str, group: Str) fails Problem {
 
 // Adds a song to the catalog, before or during the party.
 export fn Mixer.add_song(edit self, song: Song) fails Problem {
+  claim succeeds == not (old @catalog).has(song.id)
+  claim if succeeds { @catalog.get(song.id) == song }
+
   if @catalog.has(song.id) { fail :duplicate_song(song.id) }
   @catalog[song.id] = song
 }
@@ -114,6 +154,7 @@ export fn Mixer.request(edit self, guest: Str, song: Str) fails Problem {
 export fn Mixer.ban(edit self, song: Str) fails Problem {
   claim succeeds == @catalog.has(song)
   claim if succeeds { @party.banned.has(song) }
+  claim every id in @party.banned { id == song or (old @party.banned).has(id) }
   claim every id, kept in old @party.schedule.reservations {
     id == song or @party.schedule.reservations.get(id) == kept
   }
@@ -127,12 +168,19 @@ export fn Mixer.ban(edit self, song: Str) fails Problem {
 // Has the next tick end the song that's playing. It's named so that a skip that arrives late can't
 // end the song after it.
 export fn Mixer.skip(edit self, song: Str) fails Problem {
+  claim succeeds == (@party.playing?.song.id == song)
+  claim if succeeds { @party.is_skipped }
+
   if not (@party.playing is some(track) and track.song.id == song) { fail :not_playing(song) }
   @party.is_skipped = true
 }
 
 // Reports how full the floor is. That holds until it's next reported.
-export fn Mixer.report_floor(edit self, crowding: Crowding) { @party.crowding = crowding }
+export fn Mixer.report_floor(edit self, crowding: Crowding) {
+  claim @party.crowding == crowding
+
+  @party.crowding = crowding
+}
 
 // Plans a moment, and reserves its songs until then.
 export fn Mixer.plan_moment(edit self, plan: Plan) fails Problem {
@@ -149,12 +197,18 @@ export fn Mixer.plan_moment(edit self, plan: Plan) fails Problem {
     @party.schedule.under_way == (old @party.schedule).under_way_besides(plan.name)
   }
 
+  claim every id: Text {
+    plan.songs.has(id)
+      or @party.schedule.reservations.get(id) == (old @party.schedule.reservations).get(id)
+  }
+
   if @party.schedule.has_moment(plan.name) { fail :duplicate_moment(plan.name) }
   if plan.songs.is_empty() { fail :empty_moment(plan.name) }
 
   var songs = List<Song>(), ids = Set<Text>()
   for at, id in plan.songs {
     invariant songs.map(song => song.id) == plan.songs[..at]
+    invariant every song in songs { @catalog.get(song.id) == song }
     invariant every song in songs {
       not @party.banned.has(song.id) and not @party.schedule.reservations.has(song.id)
     }
@@ -205,10 +259,18 @@ export fn Mixer.cancel_moment(edit self, name: Str) fails Problem {
 }
 
 // Reports that someone has taken the microphone. The next tick stops the music.
-export fn Mixer.start_speech(edit self) { @party.is_speech = true }
+export fn Mixer.start_speech(edit self) {
+  claim @party.is_speech
+
+  @party.is_speech = true
+}
 
 // Reports that the speech is over. The next tick starts the music again.
-export fn Mixer.end_speech(edit self) { @party.is_speech = false }
+export fn Mixer.end_speech(edit self) {
+  claim not @party.is_speech
+
+  @party.is_speech = false
+}
 
 // Moves the party's clock to `now`, and says what to play. Call it every second or so, and straight
 // after each report. Music starts and stops only here.

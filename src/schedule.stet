@@ -114,6 +114,7 @@ pub fn Schedule.plan(edit self, moment: Str, songs: [Song], at: Seconds, build_u
   claim @under_way == (old self).under_way_besides(moment)
   claim every song in songs {
     @reservations.get(song.id) is some(kept)
+      and songs.has(kept.song)
       and kept.moment == moment
       and kept.at == at
       and kept.build_up == build_up
