@@ -87,6 +87,8 @@ pub type Mixer { catalog: Map<Text, Song>, group_of_guest: Map<Text, Text>, part
   claim every method except [plan_moment] {
     every id, _ in @party.schedule.reservations { (old @party.schedule.reservations).has(id) }
   }
+  // Reserved songs stay in the order that they were planned.
+  claim every method except [plan_moment] { @party.schedule.keeps_order_of(old @party.schedule) }
   claim every method except [request] {
     every name, was in old @party.groups { identical(@party.groups[name].wishes, was.wishes) }
   }
@@ -195,6 +197,8 @@ export fn Mixer.plan_moment(edit self, plan: Plan) fails Problem {
 
   claim if succeeds {
     @party.schedule.under_way == (old @party.schedule).under_way_besides(plan.name)
+      and @party.schedule.reservations.keys()
+        == (old @party.schedule.reservations).keys() + plan.songs
   }
 
   claim every id: Text {
@@ -209,6 +213,10 @@ export fn Mixer.plan_moment(edit self, plan: Plan) fails Problem {
   for at, id in plan.songs {
     invariant songs.map(song => song.id) == plan.songs[..at]
     invariant every song in songs { @catalog.get(song.id) == song }
+    invariant every index, song in songs {
+      ids.has(song.id) and every other in songs[..index] { other.id != song.id }
+    }
+
     invariant every song in songs {
       not @party.banned.has(song.id) and not @party.schedule.reservations.has(song.id)
     }

@@ -55,6 +55,10 @@ pub spec fn Schedule.changes_only(self, moment: Str, earlier: Schedule) -> Bool 
   every id, kept in earlier.reservations { kept.moment == moment or @reservations.get(id) == kept }
 }
 
+pub spec fn Schedule.keeps_order_of(self, earlier: Schedule) -> Bool {
+  @reservations.keys() == earlier.reservations.keys().filter(id => @reservations.has(id))
+}
+
 // Whether a moment has the songs that it had, and they're all kept until `at`.
 pub spec fn Schedule.has_moved(self, moment: Str, at: Seconds, earlier: Schedule) -> Bool {
   every id, kept in earlier.reservations {
@@ -110,6 +114,11 @@ pub fn Schedule.deadline(self) -> Int? { @due(try @next()) + max_lateness }
 
 pub fn Schedule.plan(edit self, moment: Str, songs: [Song], at: Seconds, build_up: Seconds) {
   proved require @is_sound() and not @has_moment(moment)
+  proved require every index, song in songs {
+    not @reservations.has(song.id) and every other in songs[..index] { other.id != song.id }
+  }
+
+  claim @reservations.keys() == (old @reservations).keys() + songs.map(song => song.id)
   claim @is_sound() and @last_speech == old @last_speech
   claim @under_way == (old self).under_way_besides(moment)
   claim every song in songs {
@@ -124,7 +133,9 @@ pub fn Schedule.plan(edit self, moment: Str, songs: [Song], at: Seconds, build_u
     songs.any(song => song.id == id) or @reservations.get(id) == (old @reservations).get(id)
   }
 
-  for song in songs {
+  for index, song in songs {
+    invariant @reservations.keys()
+      == (old @reservations).keys() + songs[..index].map(done => done.id)
     invariant @is_sound()
       and every _, kept in @reservations { kept.moment != moment or kept.at == at }
 
