@@ -1,0 +1,15 @@
+// Rules about several calls of the mixer. Nothing runs this code, which is here to be proved.
+
+import ./mixer { Mixer }
+import ./src/songs { Seconds }
+
+// If nothing is reported but the end of any speech, the preload is what plays at its time.
+pub fn plays_its_preload(take mixer: Mixer, now: Seconds) -> Bool {
+  claim result
+
+  decks = mixer.tick(now) catch _ { return true }
+  preload = decks.preload else return true
+  mixer.end_speech()
+  later = mixer.tick(preload.starts_at) catch _ { return false }
+  later.playing == preload
+}
