@@ -40,6 +40,7 @@ pub data Share { group: Text, seconds_played: Seconds }
 pub type Mixer { catalog: Map<Text, Song>, group_of_guest: Map<Text, Text>, party: Party }
   claim @party.is_sound()
   claim every id, song in @catalog { song.id == id }
+  claim every _, name in @group_of_guest { @party.groups.has(name) }
   // What's requested or reserved is the catalog's song, with its real tempo, length and energy.
   claim every _, group in @party.groups {
     every id, wish in group.wishes { @catalog.get(id) == wish.song }
@@ -149,7 +150,7 @@ export fn Mixer.request(edit self, guest: Str, song: Str) fails Problem {
   if @party.banned.has(song) { fail :banned(song) }
   if @party.schedule.reservations.has(song) { fail :reserved(song) }
   if @party.played.has(song) { fail :already_played(song) }
-  @party.group(group).request(guest, wanted)
+  @party.groups[group].request(guest, wanted)
 }
 
 // Bans a song for the rest of the party. If it's playing, the next tick stops it.

@@ -147,6 +147,7 @@ fn choose(party: Party, catalog: Map<Text, Song>, mood: Mood) -> Pick? {
   }
 
   claim if result is some(pick) { turns.is_fair(party, party, pick.song, pick.reason) }
+  claim if result is some(pick) and pick.reason is :request(name) { party.groups.has(name) }
   claim if result is none and party.is_sound() {
     every _, song in catalog { not party.is_available(song.id) }
   }
@@ -220,17 +221,18 @@ fn request(party: Party, mood: Mood, standard: Standard) -> Pick? {
 // The group's song that best fits the mood. A tie goes to the one that more of its guests asked
 // for, and then to the one that has waited longest.
 fn pick_for(party: Party, name: Str, mood: Mood, standard: Standard) -> Pick? {
+  proved require party.groups.has(name)
   claim if result is some(pick) {
     pick.reason == :request(name) and party.is_available(pick.song.id)
   }
 
-  claim (result is not none) == has_waiting(party, mood, standard, party.group(name))
+  claim (result is not none) == has_waiting(party, mood, standard, party.groups[name])
   claim if result is some(pick) {
-    meets(party, mood, standard, pick.song, party.group(name).was_passed_over)
-      and any _, wish in party.group(name).wishes { wish.song == pick.song }
+    meets(party, mood, standard, pick.song, party.groups[name].was_passed_over)
+      and any _, wish in party.groups[name].wishes { wish.song == pick.song }
   }
 
-  group = party.group(name)
+  group = party.groups[name]
   waiting = group.wishes.values()
     .filter(wish => meets(party, mood, standard, wish.song, group.was_passed_over))
   best = try waiting.min_by(wish => (mood.misfit(wish.song), -wish.guests.size))
@@ -259,6 +261,7 @@ fn filler(party: Party, catalog: Map<Text, Song>, mood: Mood, standard: Standard
 // Marks each group that only the tempo kept from this turn. With a filler, there's no winner.
 fn note_passed_over(edit party: Party, mood: Mood, reason: Reason) {
   proved require mood.is_true_to(party) and reason is not :moment(_)
+  proved require if reason is :request(name) { party.groups.has(name) }
   claim identical(party, Party { ..old party, groups: party.groups })
   claim every name, _ in party.groups { (old party.groups).has(name) }
   claim every name, was in old party.groups {
@@ -269,7 +272,7 @@ fn note_passed_over(edit party: Party, mood: Mood, reason: Reason) {
   claim turns.waives_tempo_rightly(party, old party, reason)
 
   winner: Str? = if reason is :request(name) { name } else { none }
-  winning_seconds = winner.map(name => party.group(name).seconds_played) else Seconds.max_value()
+  winning_seconds = winner.map(name => party.groups[name].seconds_played) else Seconds.max_value()
   owed = party.groups.filter((_, group) => {
     group.seconds_played <= winning_seconds
       and has_waiting(party, mood, :timely, group)

@@ -48,6 +48,7 @@ pub spec fn Party.is_sound(self) -> Bool {
   @schedule.is_sound()
     and (not @was_speech or @playing is none)
     and (not @is_skipped or @playing is not none)
+    and (if @playing is some(track) and track.reason is :request(name) { @groups.has(name) })
     and (every id, kept in @schedule.reservations {
       not @banned.has(id) and if @schedule.under_way.has(kept.moment) { kept.at <= @now }
     })
@@ -139,10 +140,6 @@ pub fn Party.is_available(self, id: Str) -> Bool {
 
 pub fn Party.is_requested(self, id: Str) -> Bool { @groups.any((_, group) => group.wishes.has(id)) }
 
-pub fn Party.group(self, name: Str) -> edit Group {
-  @groups.get(name) else panic("only the names of groups are kept, and no group is removed")
-}
-
 fn Track.natural_end(self) -> Int { Int(@starts_at) + @song.length }
 
 // The moment that a track is part of now. Its reason still names one that has been called off.
@@ -193,7 +190,7 @@ pub fn Party.advance(edit self, now: Seconds) {
 
   if track.reason is :request(name) {
     end = track.natural_end()
-    @group(name).seconds_played += Seconds(min(Int(now), end) - min(Int(before), end))
+    @groups[name].seconds_played += Seconds(min(Int(now), end) - min(Int(before), end))
   }
 
   stop = @why_stop(track) else return
