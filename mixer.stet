@@ -2,7 +2,7 @@
 // what that returns.
 
 // A panic would cost the DJ the whole party's state.
-must only panic explicitly
+must not panic
 
 import ./src/choice
 import ./src/groups { Group }
