@@ -280,6 +280,14 @@ fn note_passed_over(edit party: Party, mood: Mood, reason: Reason) {
   })
 
   spec before = party
+
+  // What the code tests of a group is what the rules do. Saying so keeps the next step quick.
+  prove every _, was in before.groups {
+    has_waiting(before, mood, :timely, was) == turns.has_song_ready(before, was)
+      and has_waiting(before, mood, :suitable, was)
+        == any _, wish in was.wishes { turns.is_suitable(before, wish.song, was.was_passed_over) }
+  }
+
   prove every name, was in before.groups {
     was.was_passed_over or owed.has(name) == turns.is_held_back(before, was, reason)
   }

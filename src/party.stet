@@ -164,6 +164,12 @@ pub fn Party.advance(edit self, now: Seconds) {
 
   claim @playing == if (old self).plays_on(now) { old @playing } else { none }
   claim @records_time_since(old self)
+  claim if (old @playing) is some(track)
+      and @playing is none
+      and not (old self).ends_anyway(track, now) {
+    @schedule.next() is some(next) and @schedule.due(next) <= now
+  }
+
   claim @schedule.keeps_order_of(old @schedule)
   claim @crowding == old @crowding and @schedule.under_way == old @schedule.under_way
   claim every name, _ in @groups { (old @groups).has(name) }

@@ -35,11 +35,11 @@ spec fn is_ready(party: Party, song: Song) -> Bool {
     and is_timely(party, song)
 }
 
-spec fn has_song_ready(party: Party, group: Group) -> Bool {
+pub spec fn has_song_ready(party: Party, group: Group) -> Bool {
   any _, wish in group.wishes { is_ready(party, wish.song) }
 }
 
-spec fn is_suitable(party: Party, song: Song, any_tempo: Bool) -> Bool {
+pub spec fn is_suitable(party: Party, song: Song, any_tempo: Bool) -> Bool {
   is_ready(party, song) and (any_tempo or follows_tempo(party, song))
 }
 
