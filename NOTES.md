@@ -21,6 +21,8 @@
 5. The classmates' tempo can't keep the grandparents' songs off the floor.
 6. No music plays over a speech.
 7. Otherwise the music never stops while there's a song that may play.
+8. A song plays on until it ends, or a report or a moment stops it.
+9. Moments start on time and in order.
 
 ## Other rules
 **Requests**
@@ -47,6 +49,7 @@
   then in the order that they were planned. A moment that's moved counts as neither cued nor begun.
 - In each third of a build-up the preferred energy rises a step, ending at that of the moment's first
   song, and the tempo aims for that song's. A song that's more than one step too calm isn't ready.
+- Only the next moment's build-up counts, so an earlier moment shortens a later one's.
 - A song can be reserved only once at a time. Banning it takes it out of its moment, and calling the
   moment off makes it an ordinary song.
 
@@ -55,6 +58,8 @@
 - A song that a speech or a moment stops before halfway can play again from its start, and keeps its
   requests or its reservation. A skipped song doesn't come back.
 - A song that's banned, reserved or put off while it's playing is cut at the next tick, with no blend.
+  It doesn't count as played, even if it was also skipped before that tick.
+- Nothing is preloaded for the end of a silence, unless that's a speech.
 
 **After a speech**
 - A moment waits until 4 minutes after the speech, or for the length of its build-up if that's less,

@@ -60,23 +60,55 @@ song's tempo, within 8% in the same, half or double time. Any tempo will do on a
 group that the tempo has already cost a turn. NOTES.md has the finer rules.
 
 ## What's proved
+These hold of the calls that your program makes, in any order.
+
+**Bans and reservations**
 - A tick never plays or preloads a banned song, and a ban is never lifted.
 - A tick never plays a reserved song before its moment's time, or preloads it for before then. Only the
   family's cue, move, cancellation or ban changes a reservation whose time hasn't come.
+
+**Turns**
 - A guest who asks for a song again changes nothing at all.
-- Whenever a song is chosen outside a moment and some group has a suitable one waiting, it goes to such
-  a group with the fewest seconds played. A group is charged for exactly the seconds of its own turns.
+- Whenever a tick starts a song outside a moment and some group has a suitable one waiting, it goes to
+  such a group with the fewest seconds played. The claims work out *ready* and *suitable* for
+  themselves, from the last song, the floor and the next moment.
+- A group is charged for exactly the seconds of its own turns.
 - A group with a song ready that loses a turn, to a filler or to a group that has had more, doesn't
-  lose another that way before it has had one.
-- A tick plays nothing during a speech. Otherwise it's silent only if every song is banned, reserved or
-  already played.
-- No index or arithmetic can fail.
+  lose another that way before it has had one. The tempo is waived only for a group that it held back.
+
+**Moments**
+- At each change of song, the next moment's song starts if it's due, and no moment's starts otherwise.
+  It's due at its time, or once the warm-up after a speech is over, as NOTES.md says.
+- Moments that were cued or have begun go first, and the rest by their times. A moment's songs go in
+  the order that they were planned.
+- A tick never plays an ordinary song once the next moment has been due for 2 minutes.
+
+**Stopping and silence**
+- A song plays on until it ends, is skipped, banned, reserved or put off, or a speech or a moment needs
+  the floor, and it stops at the first tick after that. If it's stopped for a moment, one starts.
+- A song counts as played if it was skipped or at least half was heard, unless it was cut for being
+  banned, reserved or put off. It then starts again only for a moment.
+- A tick plays nothing during a speech. Otherwise it's silent only if no moment is due, and every song
+  is banned, reserved or already played.
+- If nothing is reported but the end of a speech, and the next tick comes at the preload's time, the
+  preload is what plays.
+
+**Every call**
+- The speech, the floor, the skip, the bans and the moments that a tick goes by are the ones reported.
+- A call that's refused changes nothing, and no call can panic.
 
 ## What's only tested
-The rules on turns are proved of the function that a tick calls to choose a song, given the tempo,
-length and energy that the party calls for. Working those out, from the last song, the floor and the
-next moment, is only tested. So are which of a group's songs plays, when a song stops and counts as
-played, that moments start on time and in order, the recovery from a speech, that the preload is what
-then plays, and the Rust caller.
+The proofs say whose turn it is, and stop short of which song fits best. These are only tested:
+- Which of a group's songs or of the fillers plays, including the energy that the floor or a build-up
+  prefers, the tempo that's aimed for, and the weight of more guests.
+- Which of two tied groups goes first, what plays when no request is suitable, and whether a track is
+  blended or cut in.
+- That the preload still holds when other ticks come before its time.
+- Which groups, guests and plans are accepted, the reason that a refusal gives, and what `shares` and
+  `next_moment` return.
+- The Rust caller.
 
-That a stored group name belongs to a group is checked at run time.
+Besides the examples, tests/referee.tests runs generated parties past a plain model that shares no code
+with the mixer, and expects the same track at every tick.
+
+A number from Rust that's out of range, such as a tempo of 0, is checked and refused at run time.
