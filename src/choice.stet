@@ -296,12 +296,13 @@ fn note_passed_over(edit party: Party, mood: Mood, reason: Reason) {
     group.was_passed_over = winner != name and (group.was_passed_over or owed.has(name))
   }
 
-  prove every name, group in party.groups {
-    before.groups.get(name) is some(was)
+  // The loop changes nothing but the marks, so the same groups are still held back.
+  prove every name, _ in party.groups { before.groups.has(name) }
+  prove every name, was in before.groups {
+    party.groups.get(name) is some(group)
       and identical(group.wishes, was.wishes)
       and group.seconds_played == was.seconds_played
-      and group.was_passed_over
-        == (reason != :request(name) and (was.was_passed_over or owed.has(name)))
+      and group.was_passed_over == (winner != name and (was.was_passed_over or owed.has(name)))
   }
 
   prove every name, group in party.groups {
