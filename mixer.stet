@@ -90,6 +90,7 @@ pub type Mixer { catalog: Map<Text, Song>, group_of_guest: Map<Text, Text>, part
   }
   // Reserved songs stay in the order that they were planned.
   claim every method except [plan_moment] { @party.schedule.keeps_order_of(old @party.schedule) }
+  // Only a guest makes a request, and the catalog's songs never change.
   claim every method except [request] {
     every name, was in old @party.groups { identical(@party.groups[name].wishes, was.wishes) }
   }
@@ -113,6 +114,19 @@ spec fn Mixer.has_asked(self, guest: Str, song: Str) -> Bool {
 // Begins a party whose floor these groups share. When they're tied, the one that's named first goes
 // first.
 export fn Mixer.new(groups: [Text]) -> Mixer fails Problem {
+  // Nothing has been reported or heard yet.
+  claim if succeeds {
+    start = result.party
+    start.now == 0
+      and start.playing is none
+      and start.crowding is :dancing
+      and not (start.is_speech or start.was_speech or start.schedule.last_speech is not none)
+      and start.banned.is_empty()
+      and start.played.is_empty()
+      and start.schedule.reservations.is_empty()
+      and every _, group in start.groups { group.wishes.is_empty() and not group.was_passed_over }
+  }
+
   var party = Party {}
   for name in groups {
     if party.groups.has(name) { fail :duplicate_group(name) }
@@ -342,6 +356,7 @@ export fn Mixer.tick(edit self, now: Seconds) -> Decks fails Problem {
     result.playing is some(track) and (track == was or track.reason is :moment(_))
   }
 
+  // What counts as played, the tempo to follow and the end of a speech are recorded exactly.
   claim if succeeds { @party.records_time_since(old @party) }
 
   // A song that has played starts again only for a moment.
