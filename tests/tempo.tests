@@ -43,6 +43,23 @@ test "the tempo holds a group back for one song, and no more" {
   expect heard(edit mixer, 400) == "waltz"
 }
 
+test "of two requests that are equally off the tempo, the group with fewer seconds has its own" {
+  catalog = [
+    song("filler", 120),
+    song("sway", 100, length: 100),
+    song("waltz", 80),
+    song("ballad", 80),
+  ]
+  var mixer = after_opener(catalog)
+  for id in ["sway", "waltz"] { mixer.request("bubbie", id) }
+  mixer.request("ari", "ballad")
+  expect heard(edit mixer, 200) == "filler" and heard(edit mixer, 400) == "sway"
+
+  // The grandparents have now had 100 seconds, and the classmates 200.
+  expect heard(edit mixer, 500) == "waltz"
+  expect heard(edit mixer, 700) == "ballad"
+}
+
 test "a group that only lost a tie still has to follow the tempo" {
   var mixer = mixer_with([song("sway", 105), song("pop", 120), song("bridge", 112)])
   mixer.request("bubbie", "sway")
