@@ -370,6 +370,11 @@ export fn Mixer.tick(edit self, now: Seconds) -> Decks fails Problem {
     track.reason is :moment(_) or turns.is_fair(@party, old @party, track.song, track.reason)
   }
 
+  // A group never waits for the sake of a tempo that's then broken anyway.
+  claim if succeeds and is_change_of_song and result.playing is some(track) {
+    turns.breaks_tempo_fairly(@party, track.song, track.reason)
+  }
+
   // A group that loses a turn doesn't lose another before it has had one, however far off its tempo
   // is. Nothing else lets a group ignore the tempo.
   claim if succeeds {

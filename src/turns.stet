@@ -71,6 +71,14 @@ spec fn went_past(party: Party, reason: Reason, seconds: Int) -> Bool {
   }
 }
 
+// Whether no group with a song ready lost the turn to one that breaks the tempo, other than the
+// song of a group that has had no more seconds.
+pub spec fn breaks_tempo_fairly(party: Party, song: Song, reason: Reason) -> Bool {
+  follows_tempo(party, song) or every _, group in party.groups {
+    not (has_song_ready(party, group) and went_past(party, reason, group.seconds_played + 1))
+  }
+}
+
 // Whether the tempo kept a group from a turn that it was owed, or tied for.
 pub spec fn is_held_back(party: Party, group: Group, reason: Reason) -> Bool {
   has_song_ready(party, group)

@@ -372,8 +372,9 @@ fn Referee.judge_choice(edit self, track: Track) {
 
   winning_seconds = if track.reason is :request(name) { @seconds[name] } else { Int.max_value() }
   for group, seconds in @seconds {
-    // These two don't rely on `choice`. A turn is lost only to the tempo, and only once.
+    // These don't rely on `choice`. A turn is lost only to keep the tempo, and only once.
     if seconds < winning_seconds and not @ready(group).is_empty() {
+      expect @follows(tune_of(track))
       expect not @ready(group).any(tune => @follows(tune))
       expect not @passed_over.has(group)
     }
