@@ -57,7 +57,8 @@ next tick, and only a tick may start a song, since the preload can be banned at 
 A song is *ready* if it isn't banned, reserved or already played, is short enough not to hold up the
 next moment, and is lively enough for that moment's build-up. It's *suitable* if it also follows the last
 song's tempo, within 8% in the same, half or double time. Any tempo will do on an empty floor, or for a
-group that the tempo has already cost a turn. NOTES.md has the finer rules.
+group that the tempo has already cost a turn. But if the song that's chosen would break the tempo, the
+turn goes to the group with the fewest seconds of all that have a song ready. NOTES.md has the finer rules.
 
 ## What's proved
 These hold of the calls that your program makes, in any order.
@@ -69,12 +70,15 @@ These hold of the calls that your program makes, in any order.
 
 **Turns**
 - A guest who asks for a song again changes nothing at all.
-- Whenever a tick starts a song outside a moment and some group has a suitable one waiting, it goes to
-  such a group with the fewest seconds played. The claims work out *ready* and *suitable* for
-  themselves, from the last song, the floor and the next moment.
+- Whenever a tick starts a song outside a moment and some group has a suitable one waiting, it's a
+  request that's ready, and no group with a suitable one has had fewer seconds. The claims work out
+  *ready* and *suitable* for themselves, from the last song, the floor and the next moment.
+- Outside a moment, a song that breaks the tempo never goes before a group that has a song ready and
+  has had fewer seconds, and a filler that breaks it goes before no such group at all.
 - A group is charged for exactly the seconds of its own turns.
 - A group with a song ready that loses a turn, to a filler or to a group that has had more, doesn't
-  lose another that way before it has had one. The tempo is waived only for a group that it held back.
+  lose another that way before it has had one. While a suitable request waits, the tempo is broken only
+  if a group that it held back is first in line of those with one.
 
 **Moments**
 - At each change of song, the next moment's song starts if it's due, and no moment's starts otherwise.

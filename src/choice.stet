@@ -72,6 +72,10 @@ pub fn start_next(edit party: Party, catalog: Map<Text, Song>) {
     turns.is_fair(party, old party, track.song, track.reason)
   }
 
+  claim if party.playing is some(track) {
+    turns.breaks_tempo_fairly(party, track.song, track.reason)
+  }
+
   claim every name, was in old party.groups {
     party.groups.get(name) is some(group)
       and group.seconds_played == was.seconds_played
@@ -96,6 +100,13 @@ pub fn start_next(edit party: Party, catalog: Map<Text, Song>) {
   match reason {
     :moment(name) => party.schedule.under_way.push_unique(name)
     :request(_) | :filler => note_passed_over(edit party, mood, reason)
+  }
+
+  // Marking the groups changes nothing that let the song break the tempo.
+  prove every seconds: Int {
+    if reason is not :moment(_) and turns.may_break_tempo(old party, old party, seconds) {
+      turns.may_break_tempo(party, old party, seconds)
+    }
   }
 
   blends = party.last_tempo is some(last) and tempo.blends(last, song.tempo)
@@ -147,6 +158,7 @@ fn choose(party: Party, catalog: Map<Text, Song>, mood: Mood) -> Pick? {
   }
 
   claim if result is some(pick) { turns.is_fair(party, party, pick.song, pick.reason) }
+  claim if result is some(pick) { turns.breaks_tempo_fairly(party, pick.song, pick.reason) }
   claim if result is some(pick) and pick.reason is :request(name) { party.groups.has(name) }
   claim if result is none and party.is_sound() {
     every _, song in catalog { not party.is_available(song.id) }
@@ -158,8 +170,11 @@ fn choose(party: Party, catalog: Map<Text, Song>, mood: Mood) -> Pick? {
   bridge = Mood { ..mood, aim: owed?.song.tempo else mood.aim }
 
   if whose_turn(party, mood, :suitable) is some(name) {
-    is_owed = owed?.reason == :request(name)
-    return pick_for(party, name, if is_owed { mood } else { bridge }, :suitable)
+    if owed?.reason == :request(name) { return pick_for(party, name, mood, :suitable) }
+
+    // A group that was passed over may break the tempo, and then nobody need wait for its sake.
+    stand_in = try pick_for(party, name, bridge, :suitable)
+    return if mood.keeps_beat(stand_in.song) { stand_in } else { owed }
   }
 
   // A song that isn't timely may be cut short, so a filler takes that risk before a request does.

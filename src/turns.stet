@@ -47,8 +47,18 @@ pub spec fn is_passed_over(party: Party, name: Str) -> Bool {
   party.groups.get(name) is some(group) and group.was_passed_over
 }
 
-// If any group has a suitable song waiting, one of those plays, and no group that has one has had
-// fewer seconds than the group that it plays for.
+// Whether a group with at most so many seconds was passed over, and has a song ready.
+pub spec fn may_break_tempo(party: Party, earlier: Party, seconds: Int) -> Bool {
+  any name, group in party.groups {
+    is_passed_over(earlier, name)
+      and has_song_ready(party, group)
+      and group.seconds_played <= seconds
+  }
+}
+
+// If any group has a suitable song waiting, a request plays, and no group that has one has had
+// fewer seconds than the group that it plays for. It follows the tempo, unless one of the first in
+// line was passed over.
 pub spec fn is_fair(party: Party, earlier: Party, song: Song, reason: Reason) -> Bool {
   every rival_name, rival in party.groups {
     any_tempo = is_passed_over(earlier, rival_name)
@@ -56,7 +66,7 @@ pub spec fn is_fair(party: Party, earlier: Party, song: Song, reason: Reason) ->
       reason is :request(name)
         and party.groups.get(name) is some(group)
         and group.seconds_played <= rival.seconds_played
-        and is_suitable(party, song, is_passed_over(earlier, name))
+        and is_suitable(party, song, may_break_tempo(party, earlier, rival.seconds_played))
         and any _, wish in group.wishes { wish.song == song }
     }
   }

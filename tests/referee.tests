@@ -359,8 +359,11 @@ fn Referee.choice(self) -> (Reason, Tune)? {
   }
 
   bridge = owed.map(pair => pair.1) else goal
-  @turn(group => @suitable(group), bridge)
-    else @filler(tune => @is_ready(tune) and @follows(tune), bridge)
+  if @turn(group => @suitable(group), bridge) is some((reason, tune)) {
+    return if @follows(tune) { (reason, tune) } else { owed }
+  }
+
+  @filler(tune => @is_ready(tune) and @follows(tune), bridge)
     else owed
     else @filler(tune => @is_ready(tune), goal)
     else @filler(tune => @is_free(tune), goal)
