@@ -79,6 +79,21 @@ test "a cue stops a song whose moment was called off, even one of the same name"
   expect heard(edit mixer, 10) == "c"
 }
 
+test "a moment that's planned afresh starts with its first song, whatever it's called" {
+  var mixer = hora_at(0)
+  expect heard(edit mixer, 0) == "hava nagila"
+  mixer.cancel_moment("hora")
+  expect heard(edit mixer, 10) == "hava nagila"
+  mixer.plan_moment(Plan {
+    name: each("circle", "hora"),
+    songs: ["siman tov", "hava nagila"],
+    at: 10,
+  })
+
+  expect heard(edit mixer, 10) == "siman tov"
+  expect heard(edit mixer, 210) == "hava nagila"
+}
+
 test "a moment waits two minutes at most, and it's a filler that gets cut short" {
   var mixer = hora_at(10)
   mixer.request("bubbie", "c")
