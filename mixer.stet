@@ -221,6 +221,11 @@ export fn Mixer.plan_moment(edit self, plan: Plan) fails Problem {
       or @party.schedule.reservations.get(id) == (old @party.schedule.reservations).get(id)
   }
 
+  // A song that's already playing is no part of the new moment, so it has to stop.
+  claim if succeeds and @party.playing is some(track) and plan.songs.has(track.song.id) {
+    every time: Seconds { not @party.plays_on(time) }
+  }
+
   if @party.schedule.has_moment(plan.name) { fail :duplicate_moment(plan.name) }
   if plan.songs.is_empty() { fail :empty_moment(plan.name) }
 

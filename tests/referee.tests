@@ -72,6 +72,15 @@ fn draw_report(now: Seconds) -> Report {
   }
 }
 
+// The family calls off the moment that's playing, and plans another around the same song.
+fn draw_second_thoughts(now: Seconds, track: Track) -> List<Report> {
+  :moment(name) = track.reason else return []
+  occasion = Occasion.from_name(name) else panic("not an occasion")
+  var tunes = [tune_of(track), sim.one_of(Tune.all)]
+  if Sim.below(2) == 0 { tunes.reverse() }
+  [:cancel(occasion), :plan(sim.one_of(Occasion.all), tunes, now, 0)]
+}
+
 // Passes a report on, and returns whether it was accepted.
 fn send(edit mixer: Mixer, report: Report, playing: Track?) -> Bool {
   {
@@ -105,6 +114,8 @@ data Booking {
   build_up: Int,
   // It's 0 until the moment is cued or begins, and each cue is more urgent than the last.
   urgency: Int = 0,
+  // The tune that it last started. A later booking of the same name has started none.
+  started: Tune? = none,
 }
 
 type Referee {
@@ -228,7 +239,7 @@ fn Referee.pass_time(edit self, now: Seconds) {
   heard = min(Int(now) - track.starts_at, Int(tune.length))
   if track.reason is :request(group) { @seconds[group] += heard - (before - track.starts_at) }
 
-  if @is_forbidden(track, now) {
+  if @is_forbidden(track, now) or (@booking_of(tune) is some(booking) and booking.started != tune) {
     @playing = none
   } else if is_skipped or heard == tune.length or @is_speech or @must_yield(tune) {
     @playing = none
@@ -260,6 +271,10 @@ fn Referee.judge(edit self, now: Seconds, decks: Decks) {
     == (@just_ended is some(last) and blends(last, tune_of(track)))
   if is_due and @next_booking() is some(next) {
     expect track.reason == :moment(next.occasion.name) and tune_of(track) == next.tunes[0]
+    for edit booking in @bookings {
+      if booking.occasion == next.occasion { booking.started = next.tunes[0] }
+    }
+
     if next.urgency == 0 {
       @top_urgency += 1
       @rebook(next.occasion, next.at, urgency: @top_urgency)
@@ -418,8 +433,12 @@ test "a generated party keeps every rule" (_seed: u32) {
     var preload: Track? = none
     for _ in 0..25 {
       report_count = Sim.below(if referee.now == 0 { 12 } else { 3 })
-      for _ in 0..report_count {
-        report = draw_report(referee.now)
+      var reports = List.filled_by(report_count, _ => draw_report(referee.now))
+      if referee.playing is some(track) and Sim.below(10) == 0 {
+        reports.append(draw_second_thoughts(referee.now, track))
+      }
+
+      for report in reports {
         is_accepted = send(edit mixer, report, referee.playing)
         expect send(edit nagged, report, referee.playing) == is_accepted
         expect is_accepted == referee.accepts(report)
@@ -433,7 +452,7 @@ test "a generated party keeps every rule" (_seed: u32) {
 
       decks = mixer.tick(now)
       expect nagged.tick(now) == decks
-      if report_count == 0 and is_on_time and preload is not none {
+      if reports.is_empty() and is_on_time and preload is not none {
         expect decks.playing == preload
       }
 
