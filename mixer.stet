@@ -78,6 +78,9 @@ pub type Mixer { catalog: Map<Text, Song>, group_of_guest: Map<Text, Text>, part
   claim every method except [start_speech, end_speech] { @party.is_speech == old @party.is_speech }
   claim every method except [report_floor] { @party.crowding == old @party.crowding }
   claim every method except [skip, tick] { @party.is_skipped == old @party.is_skipped }
+  claim every method except [plan_moment, tick] {
+    @party.is_newly_reserved == old @party.is_newly_reserved
+  }
   claim every method except [ban] { identical(@party.banned, old @party.banned) }
   claim every method except [plan_moment, cue_moment, move_moment, tick] {
     @party.schedule.under_way == old @party.schedule.under_way
@@ -224,6 +227,8 @@ export fn Mixer.plan_moment(edit self, plan: Plan) fails Problem {
   // A song that's already playing is no part of the new moment, so it has to stop.
   claim if succeeds and @party.playing is some(track) and plan.songs.has(track.song.id) {
     every time: Seconds { not @party.plays_on(time) }
+  } else {
+    @party.is_newly_reserved == old @party.is_newly_reserved
   }
 
   if @party.schedule.has_moment(plan.name) { fail :duplicate_moment(plan.name) }
@@ -250,6 +255,9 @@ export fn Mixer.plan_moment(edit self, plan: Plan) fails Problem {
   }
 
   @party.schedule.plan(plan.name, songs, plan.at, plan.build_up)
+  if @party.playing is some(track) and plan.songs.has(track.song.id) {
+    @party.is_newly_reserved = true
+  }
 }
 
 // Reports that the family wants a moment now. The next tick stops any other song for it.

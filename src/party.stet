@@ -29,7 +29,9 @@ pub data Track { song: Song, reason: Reason, transition: Transition, starts_at: 
 pub data Party {
   now: Seconds = 0,
   playing: Track? = none,
+  // Whether the song that's playing has been skipped, or reserved, since the last tick.
   is_skipped: Bool = false,
+  is_newly_reserved: Bool = false,
   // The tempo of the song that has just ended, if the next one may be mixed into it.
   last_tempo: Tempo? = none,
   // Whether a speech is going on, by the latest report and as of the last tick.
@@ -47,7 +49,7 @@ pub data Party {
 pub spec fn Party.is_sound(self) -> Bool {
   @schedule.is_sound()
     and (not @was_speech or @playing is none)
-    and (not @is_skipped or @playing is not none)
+    and (not (@is_skipped or @is_newly_reserved) or @playing is not none)
     and (if @playing is some(track) and track.reason is :request(name) { @groups.has(name) })
     and (every id, kept in @schedule.reservations {
       not @banned.has(id) and if @schedule.under_way.has(kept.moment) { kept.at <= @now }
@@ -89,7 +91,12 @@ pub spec fn Party.ends_anyway(self, track: Track, time: Int) -> Bool {
   time >= track.starts_at + track.song.length
     or @is_skipped
     or @is_speech
-    or not @allows(track, time)
+    or @is_forbidden(track, time)
+}
+
+// Whether the track that's playing has been banned, reserved or put off.
+spec fn Party.is_forbidden(self, track: Track, time: Int) -> Bool {
+  not @allows(track, time) or (@is_newly_reserved and @schedule.reservations.has(track.song.id))
 }
 
 // A cue stops any other song, and the clock stops an ordinary one that's two minutes over.
@@ -102,7 +109,7 @@ spec fn Party.yields_to_moment(self, track: Track, time: Int) -> Bool {
 
 // The track that stops at `time`, unless that's because it's forbidden.
 spec fn Party.ending(self, time: Int) -> Track? {
-  if @playing is some(track) and not @plays_on(time) and @allows(track, time) {
+  if @playing is some(track) and not @plays_on(time) and not @is_forbidden(track, time) {
     track
   } else {
     none
@@ -122,7 +129,7 @@ pub spec fn Party.records_time_since(self, earlier: Party) -> Bool {
   @schedule.last_speech == speech
     and @was_speech == earlier.is_speech
     and @last_tempo == earlier.ending(@now)?.song.tempo
-    and not @is_skipped
+    and not (@is_skipped or @is_newly_reserved)
     and every id: Text {
       if earlier.uses_up(id, @now) {
         @played.has(id) and not @schedule.reservations.has(id)
@@ -199,7 +206,9 @@ pub fn Party.advance(edit self, now: Seconds) {
     @groups[name].seconds_played += Seconds(min(Int(now), end) - min(Int(before), end))
   }
 
-  stop = @why_stop(track) else return
+  why = @why_stop(track)
+  @is_newly_reserved = false
+  stop = why else return
   @playing = none
   @is_skipped = false
 
@@ -226,7 +235,9 @@ fn Party.why_stop(self, track: Track) -> Stop? {
 fn Party.forbids(self, track: Track) -> Bool {
   if @banned.has(track.song.id) { return true }
   reservation = @schedule.reservations.get(track.song.id) else return false
-  track.reason != :moment(reservation.moment) or @now < reservation.at
+
+  // The name alone won't do, since a new moment may have the name of one that was called off.
+  @is_newly_reserved or track.reason != :moment(reservation.moment) or @now < reservation.at
 }
 
 fn Party.is_cued_over(self, track: Track) -> Bool {
