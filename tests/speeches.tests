@@ -64,12 +64,20 @@ test "the warm-up is as long as the build-up, and four minutes at most" {
   expect heard(edit mixer, Seconds(due)) == "hava nagila"
 }
 
-test "a moment waits for its warm-up even when no other song is left" {
+test "with no song to warm the floor up, a moment waits only for its own time" {
   var mixer = during_speech()
   for id in ["waltz", "a", "b", "c"] { mixer.ban(id) }
   mixer.end_speech()
-  expect heard(edit mixer, 1100) == "silence" and heard(edit mixer, 1339) == "silence"
-  expect heard(edit mixer, 1340) == "hava nagila"
+  expect heard(edit mixer, 900) == "silence" and heard(edit mixer, 999) == "silence"
+  expect heard(edit mixer, 1000) == "hava nagila"
+}
+
+test "a warm-up ends when the songs run out" {
+  var mixer = during_speech()
+  for id in ["waltz", "b", "c"] { mixer.ban(id) }
+  mixer.end_speech()
+  expect heard(edit mixer, 1100) == "a"
+  expect heard(edit mixer, 1300) == "hava nagila"
 }
 
 test "moments that a speech ran past keep their order" {
