@@ -328,11 +328,15 @@ export fn Mixer.tick(edit self, now: Seconds) -> Decks fails Problem {
   claim if succeeds and old @party.is_speech { result.playing is none }
   claim if succeeds and result.playing is none and not old @party.is_speech {
     every id, _ in @catalog {
-      @party.banned.has(id) or @party.played.has(id) or @party.schedule.reservations.has(id)
+      if @party.schedule.reservations.get(id) is some(kept) {
+        now < kept.at
+      } else {
+        @party.banned.has(id) or @party.played.has(id)
+      }
     }
   }
 
-  // Moments start on time and in order, so one that's due also ends a silence.
+  // Moments start on time and in order.
   claim if succeeds {
     if is_change_of_song {
       choice.keeps_schedule(@party, old @party.schedule.under_way)
@@ -341,16 +345,12 @@ export fn Mixer.tick(edit self, now: Seconds) -> Decks fails Problem {
     }
   }
 
-  // No moment is left waiting through a silence, or for long behind ordinary songs.
-  claim if succeeds and not old @party.is_speech {
-    every _, kept in @party.schedule.reservations {
-      overdue = now - @party.schedule.latest_due(kept)
-      if result.playing is some(track) {
-        overdue < 2 * 60 or @party.schedule.reservations.has(track.song.id)
-      } else {
-        overdue < 0
+  // No moment is left waiting for long behind ordinary songs.
+  claim if succeeds and result.playing is some(track) {
+    @party.schedule.reservations.has(track.song.id)
+      or every _, kept in @party.schedule.reservations {
+        now < @party.schedule.latest_due(kept) + 2 * 60
       }
-    }
   }
 
   // A song plays on until it has a reason to stop, and no longer.

@@ -262,7 +262,7 @@ fn Referee.judge(edit self, now: Seconds, decks: Decks) {
   @playing = decks.playing
   is_due = @next_booking().map(next => @due(next) <= now) else false
   track = decks.playing else {
-    expect not is_due and not Tune.all.any(tune => @is_free(tune))
+    expect @bookings.all(booking => now < booking.at) and not Tune.all.any(tune => @is_free(tune))
     return
   }
 
