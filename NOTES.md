@@ -8,9 +8,6 @@
 - **What makes a song suitable?** We took it to mean that it may play, follows the last song's tempo,
   and doesn't spoil the coming moment. Tempo alone could then shut a group out, so it holds a group
   back for one song at most.
-- **Should a warm-up hold a moment back when no other song is left?** It does, so the floor is then
-  silent for up to 4 minutes after a speech, unless the family cues the moment. We read "a song that may
-  play" in rule 7 as an ordinary one that's free, or the next moment's once it's due.
 - **Is a remix the same song?** The mixer knows only ids, so each version has to be banned or reserved.
 
 ## Rules that must always hold
@@ -63,4 +60,5 @@
 
 **After a speech**
 - A moment waits until 4 minutes after the speech, or for the length of its build-up if that's less,
-  unless it was cued or had begun. Later moments keep their order, and their times if they can.
+  unless it was cued or had begun, or no ordinary song is left. Later moments keep their order, and
+  their times if they can.

@@ -82,7 +82,7 @@ These hold of the calls that your program makes, in any order.
 
 **Moments**
 - At each change of song, the next moment's song starts if it's due, and no moment's starts otherwise.
-  It's due at its time, or once the warm-up after a speech is over, as NOTES.md says.
+  It's due at its time, or once the warm-up after a speech is over or has run out of songs.
 - Moments that were cued or have begun go first, and the rest by their times. A moment's songs go in
   the order that they were planned.
 - A tick never plays an ordinary song once the next moment has been due for 2 minutes.
@@ -92,8 +92,8 @@ These hold of the calls that your program makes, in any order.
   the floor, and it stops at the first tick after that. If it's stopped for a moment, one starts.
 - A song counts as played if it was skipped or at least half was heard, unless it was cut for being
   banned, reserved or put off. It then starts again only for a moment.
-- A tick plays nothing during a speech. Otherwise it's silent only if no moment is due, and every song
-  is banned, reserved or already played.
+- A tick plays nothing during a speech. Otherwise it's silent only if every song is banned, already
+  played, or reserved for a time that hasn't come.
 - If nothing is reported but the end of a speech, and the next tick comes at the preload's time, the
   preload is what plays.
 

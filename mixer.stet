@@ -30,7 +30,8 @@ pub data Plan {
   build_up: Seconds = 0,
 }
 
-// The moment that's next or under way, and the earliest that its next song starts.
+// The moment that's next or under way, and when its next song is due. That includes any warm-up
+// after a speech, which ends early if the songs run out.
 pub data Upcoming { name: Text, due: Int }
 
 // How much of the floor a group has had.
@@ -339,7 +340,7 @@ export fn Mixer.tick(edit self, now: Seconds) -> Decks fails Problem {
   // Moments start on time and in order.
   claim if succeeds {
     if is_change_of_song {
-      choice.keeps_schedule(@party, old @party.schedule.under_way)
+      choice.keeps_schedule(@party, @catalog, old @party.schedule.under_way)
     } else {
       @party.schedule.under_way == old @party.schedule.under_way
     }

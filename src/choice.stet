@@ -29,11 +29,31 @@ spec fn may_start(party: Party, song: Song, reason: Reason) -> Bool {
   }
 }
 
+// Whether each song is under its own id, and every request is for one of them.
+spec fn is_catalog_of(catalog: Map<Text, Song>, party: Party) -> Bool {
+  (every id, song in catalog { song.id == id }) and every _, group in party.groups {
+    every id, _ in group.wishes { catalog.has(id) }
+  }
+}
+
+spec fn has_song_left(party: Party, catalog: Map<Text, Song>) -> Bool {
+  any id, _ in catalog {
+    not (party.banned.has(id) or party.played.has(id) or party.schedule.reservations.has(id))
+  }
+}
+
 // Whether a change of song started the next moment's song if that was due, and no moment's if not.
-// What was due depends on the moments that were under way before the change.
-pub spec fn keeps_schedule(party: Party, was_under_way: List<Text>) -> Bool {
+// What was due depends on the moments that were under way before the change, and there's no warm-up
+// without a song for it.
+pub spec fn keeps_schedule(
+  party: Party,
+  catalog: Map<Text, Song>,
+  was_under_way: List<Text>,
+) -> Bool {
   schedule = Schedule { ..party.schedule, under_way: was_under_way }
-  if schedule.next() is some(next) and schedule.due(next) <= party.now {
+  if schedule.next() is some(next)
+      and (schedule.due(next) <= party.now
+        or (next.at <= party.now and not has_song_left(party, catalog))) {
     party.playing is some(track)
       and track.song == next.song
       and track.reason == :moment(next.moment)
@@ -51,7 +71,7 @@ pub spec fn keeps_schedule(party: Party, was_under_way: List<Text>) -> Bool {
 
 // Starts the next track, if any song may play.
 pub fn start_next(edit party: Party, catalog: Map<Text, Song>) {
-  proved require every id, song in catalog { song.id == id }
+  proved require is_catalog_of(catalog, party)
   proved require party.is_sound() and party.playing is none and not party.was_speech
   claim party.is_sound()
   claim identical(party, Party {
@@ -67,7 +87,7 @@ pub fn start_next(edit party: Party, catalog: Map<Text, Song>) {
       and may_start(old party, track.song, track.reason)
   }
 
-  claim keeps_schedule(party, old party.schedule.under_way)
+  claim keeps_schedule(party, catalog, old party.schedule.under_way)
   claim if party.playing is some(track) and track.reason is not :moment(_) {
     turns.is_fair(party, old party, track.song, track.reason)
   }
@@ -91,11 +111,17 @@ pub fn start_next(edit party: Party, catalog: Map<Text, Song>) {
 
   // The music only stops when nothing may play.
   claim if party.playing is none {
-    identical(party, old party) and every id, _ in catalog { not party.is_available(id) }
+    identical(party, old party)
+      and not has_song_left(party, catalog)
+      and every _, kept in party.schedule.reservations { party.now < kept.at }
   }
 
+  // A moment waits for its warm-up only while there's a song to warm the floor up with.
   mood = Mood.of(party)
-  Pick { song, reason } = (due_moment(party) else choose(party, catalog, mood)) else return
+  pick = due_moment(party, warms_up: true)
+    else choose(party, catalog, mood)
+    else due_moment(party, warms_up: false)
+  Pick { song, reason } = pick else return
 
   match reason {
     :moment(name) => party.schedule.under_way.push_unique(name)
@@ -117,7 +143,7 @@ pub fn start_next(edit party: Party, catalog: Map<Text, Song>) {
 // The track that will start next if nothing more is reported. It runs a copy of the party forward,
 // so that the forecast can't disagree with the real choice.
 pub fn forecast(party: Party, catalog: Map<Text, Song>) -> Track? {
-  proved require party.is_sound() and every id, song in catalog { song.id == id }
+  proved require party.is_sound() and is_catalog_of(catalog, party)
   proved require if party.playing is some(track) {
     not party.is_speech and party.now < party.end_of(track)
   }
@@ -134,20 +160,22 @@ pub fn forecast(party: Party, catalog: Map<Text, Song>) -> Track? {
   later.playing
 }
 
-fn due_moment(party: Party) -> Pick? {
+fn due_moment(party: Party, warms_up: Bool) -> Pick? {
   proved require party.is_sound()
   claim if result is some(pick) {
     pick.reason is :moment(_) and may_start(party, pick.song, pick.reason)
   }
 
-  claim if party.schedule.next() is some(next) and party.schedule.due(next) <= party.now {
+  claim if party.schedule.next() is some(next)
+      and party.now >= if warms_up { party.schedule.due(next) } else { next.at } {
     result == Pick { song: next.song, reason: :moment(next.moment) }
   } else {
     result is none
   }
 
   reservation = try party.schedule.next()
-  if party.now < party.schedule.due(reservation) { return none }
+  due = if warms_up { party.schedule.due(reservation) } else { Int(reservation.at) }
+  if party.now < due { return none }
   Pick { song: reservation.song, reason: :moment(reservation.moment) }
 }
 
@@ -160,6 +188,10 @@ fn choose(party: Party, catalog: Map<Text, Song>, mood: Mood) -> Pick? {
   claim if result is some(pick) { turns.is_fair(party, party, pick.song, pick.reason) }
   claim if result is some(pick) { turns.breaks_tempo_fairly(party, pick.song, pick.reason) }
   claim if result is some(pick) and pick.reason is :request(name) { party.groups.has(name) }
+  claim if result is some(pick) and party.is_sound() and is_catalog_of(catalog, party) {
+    catalog.has(pick.song.id)
+  }
+
   claim if result is none and party.is_sound() {
     every _, song in catalog { not party.is_available(song.id) }
   }
@@ -258,6 +290,10 @@ fn pick_for(party: Party, name: Str, mood: Mood, standard: Standard) -> Pick? {
 // give a group time that isn't counted.
 fn filler(party: Party, catalog: Map<Text, Song>, mood: Mood, standard: Standard) -> Pick? {
   claim if result is some(pick) { pick.reason is :filler and party.is_available(pick.song.id) }
+  claim if result is some(pick) {
+    any _, song in catalog { song == pick.song }
+  }
+
   claim if result is none {
     every _, song in catalog {
       not meets(party, mood, standard, song, false) or party.is_requested(song.id)

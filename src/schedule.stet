@@ -87,7 +87,7 @@ pub fn Schedule.next(self) -> Reservation? {
 
 fn Schedule.rank(self, moment: Text) -> Int { @under_way.find(moment) else @under_way.size }
 
-// The earliest that a reserved song starts. A speech puts it off for long enough to warm the floor
+// When a reserved song is due. A speech puts it off for long enough to warm the floor
 // up again, but doesn't change the plan, so later moments keep their times.
 pub fn Schedule.due(self, reservation: Reservation) -> Int {
   claim if @last_speech is some(speech) and not @under_way.has(reservation.moment) {

@@ -260,9 +260,11 @@ fn Referee.judge(edit self, now: Seconds, decks: Decks) {
   }
 
   @playing = decks.playing
-  is_due = @next_booking().map(next => @due(next) <= now) else false
+  can_warm_up = Tune.all.any(tune => @is_free(tune))
+  is_due =
+    @next_booking().map(next => now >= if can_warm_up { @due(next) } else { next.at }) else false
   track = decks.playing else {
-    expect @bookings.all(booking => now < booking.at) and not Tune.all.any(tune => @is_free(tune))
+    expect @bookings.all(booking => now < booking.at) and not can_warm_up
     return
   }
 
