@@ -1,3 +1,5 @@
+import /mixer { Plan }
+import /src/songs { Seconds }
 import ./helpers { heard, mixer_with, seconds_played, song }
 
 test "the preload counts the rest of the song that's playing" {
@@ -24,6 +26,22 @@ test "a late request still gets its turn" {
   expect mixer.tick(0).preload?.song.id == "b"
   mixer.request("bubbie", "sway")
   expect mixer.tick(199).preload?.song.id == "sway"
+}
+
+test "a moment is preloaded when a silence comes before it" {
+  at: Seconds = each(201, 5000)
+  var mixer = mixer_with([song("a"), song("hava nagila")])
+  mixer.plan_moment(Plan { name: "hora", songs: ["hava nagila"], at })
+  preload = mixer.tick(0).preload
+  expect preload?.song.id == "hava nagila" and preload?.starts_at == at
+  expect preload?.transition == :cut
+
+  is_speech = each(false, true)
+  if is_speech { mixer.start_speech() }
+  decks = mixer.tick(200)
+  expect decks.playing is none and decks.preload == preload
+  if is_speech { mixer.end_speech() }
+  expect mixer.tick(at).playing == preload
 }
 
 test "nothing is preloaded after the last song, or past the end of the clock" {
