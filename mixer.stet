@@ -337,6 +337,9 @@ export fn Mixer.tick(edit self, now: Seconds) -> Decks fails Problem {
     }
   }
 
+  // There's a preload unless no song is left to follow, or the clock runs out first.
+  claim if succeeds and result.preload is none { choice.has_no_sequel(@party, @catalog) }
+
   // Moments start on time and in order.
   claim if succeeds {
     if is_change_of_song {

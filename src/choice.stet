@@ -42,6 +42,19 @@ spec fn has_song_left(party: Party, catalog: Map<Text, Song>) -> Bool {
   }
 }
 
+// Whether nothing could follow the track that's playing, now or at any moment that's planned.
+pub spec fn has_no_sequel(party: Party, catalog: Map<Text, Song>) -> Bool {
+  if party.playing is some(track) and track.starts_at + track.song.length > Seconds.max_value() {
+    return true
+  }
+
+  every id, _ in catalog {
+    party.playing?.song.id == id
+      or party.banned.has(id)
+      or (party.played.has(id) and not party.schedule.reservations.has(id))
+  }
+}
+
 // Whether a change of song started the next moment's song if that was due, and no moment's if not.
 // What was due depends on the moments that were under way before the change, and there's no warm-up
 // without a song for it.

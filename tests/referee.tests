@@ -253,7 +253,13 @@ fn Referee.pass_time(edit self, now: Seconds) {
 
 fn Referee.judge(edit self, now: Seconds, decks: Decks) {
   @pass_time(now)
-  if decks.preload is some(next) { expect not @is_forbidden(next, next.starts_at) }
+  if decks.preload is some(next) {
+    expect not @is_forbidden(next, next.starts_at)
+  } else {
+    left = Tune.all.filter(tune => @is_free(tune) or @booking_of(tune) is not none)
+    expect left.all(tune => decks.playing?.song.id == tune.name)
+  }
+
   if @playing is not none or @is_speech {
     expect decks.playing == @playing
     return
