@@ -56,7 +56,6 @@
   requests or its reservation. A skipped song doesn't come back.
 - A song that's banned, reserved or put off while it's playing is cut at the next tick, with no blend.
   It doesn't count as played, even if it was also skipped before that tick.
-- Nothing is preloaded for the end of a silence, unless that's a speech.
 
 **After a speech**
 - A moment waits until 4 minutes after the speech, or for the length of its build-up if that's less,

@@ -94,8 +94,10 @@ These hold of the calls that your program makes, in any order.
   banned, reserved or put off. It then starts again only for a moment.
 - A tick plays nothing during a speech. Otherwise it's silent only if every song is banned, already
   played, or reserved for a time that hasn't come.
+- There's a preload whenever a song is left to follow, unless the clock would run out first.
 - If nothing is reported but the end of a speech, and the next tick comes at the preload's time, the
-  preload is what plays.
+  preload is what plays. If a silence comes first, that's proved with one tick in between, which comes
+  when the song ends, or at once if none is playing.
 
 **Every call**
 - The speech, the floor, the skip, the bans and the moments that a tick goes by are the ones reported.

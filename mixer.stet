@@ -337,6 +337,13 @@ export fn Mixer.tick(edit self, now: Seconds) -> Decks fails Problem {
     }
   }
 
+  // A tick does just what the forecast does to its copy, which is why a preload comes true.
+  claim if succeeds {
+    identical(@party, choice.at_time(old @party, old @catalog, now))
+      and identical(@catalog, old @catalog)
+      and result.preload == choice.forecast(@party, @catalog)
+  }
+
   // There's a preload unless no song is left to follow, or the clock runs out first.
   claim if succeeds and result.preload is none { choice.has_no_sequel(@party, @catalog) }
 
@@ -415,8 +422,7 @@ export fn Mixer.tick(edit self, now: Seconds) -> Decks fails Problem {
 
   if now < @party.now { fail :clock_went_back }
 
-  @party.advance(now)
-  if @party.playing is none and not @party.is_speech { choice.start_next(edit @party, @catalog) }
+  @party = choice.at_time(@party, @catalog, now)
   Decks { playing: @party.playing, preload: choice.forecast(@party, @catalog) }
 }
 

@@ -10,6 +10,18 @@ pub fn plays_its_preload(take mixer: Mixer, now: Seconds) -> Bool {
   decks = mixer.tick(now) catch _ { return true }
   preload = decks.preload else return true
   mixer.end_speech()
+
+  // If a silence comes first, so does the tick that begins it.
+  end = if decks.playing is some(track) {
+    Int(track.starts_at) + track.song.length
+  } else {
+    Int(now)
+  }
+
+  if end < preload.starts_at {
+    _ = mixer.tick(Seconds(end)) catch _ { return false }
+  }
+
   later = mixer.tick(preload.starts_at) catch _ { return false }
   later.playing == preload
 }

@@ -153,6 +153,16 @@ pub fn start_next(edit party: Party, catalog: Map<Text, Song>) {
   party.playing = Track { song, reason, transition, starts_at: party.now }
 }
 
+// The party once its clock has moved on, and a track has started if one is needed.
+pub fn at_time(take party: Party, catalog: Map<Text, Song>, now: Seconds) -> Party {
+  proved require party.is_sound() and is_catalog_of(catalog, party) and now >= party.now
+  claim result.is_sound() and is_catalog_of(catalog, result) and result.now == now
+
+  party.advance(now)
+  if party.playing is none and not party.is_speech { start_next(edit party, catalog) }
+  party
+}
+
 // The track that will start next if nothing more is reported. It runs a copy of the party forward,
 // so that the forecast can't disagree with the real choice.
 pub fn forecast(party: Party, catalog: Map<Text, Song>) -> Track? {
@@ -162,15 +172,35 @@ pub fn forecast(party: Party, catalog: Map<Text, Song>) -> Track? {
   }
 
   claim if result is some(track) { party.allows(track, track.starts_at) }
+  claim if result is none { has_no_sequel(party, catalog) }
+
+  // It's what starts at the next change, or else what ends the silence that begins then.
+  claim if result is some(next) {
+    end = if party.playing is some(track) { track.starts_at + track.song.length } else { party.now }
+    change = if party.playing is some(track) { party.end_of(track) } else { party.now }
+    party.now <= change <= next.starts_at and {
+      later = at_time(Party { ..party, is_speech: false }, catalog, Seconds(change))
+      if end < next.starts_at {
+        change == end and at_time(later, catalog, next.starts_at).playing == next
+      } else {
+        change == next.starts_at and later.playing == next
+      }
+    }
+  }
 
   // During a speech, it's the track that would start if the speech ended now.
-  change = if party.is_speech { party.now } else { try Seconds.of(party.end_of(try party.playing)) }
+  change = if party.playing is some(track) {
+    try Seconds.of(party.end_of(track))
+  } else {
+    party.now
+  }
 
-  var later = copy party
-  later.is_speech = false
-  later.advance(change)
-  start_next(edit later, catalog)
-  later.playing
+  later = at_time(Party { ..party, is_speech: false }, catalog, change)
+  if later.playing is not none { return later.playing }
+
+  // The songs have run out, so the silence lasts until the next moment.
+  next = try later.schedule.next()
+  at_time(later, catalog, next.at).playing
 }
 
 fn due_moment(party: Party, warms_up: Bool) -> Pick? {

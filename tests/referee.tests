@@ -430,6 +430,12 @@ fn Referee.draw_time(self) -> Seconds {
   Seconds(max(time, @now))
 }
 
+// When the preload starts, or the silence before it does.
+fn Referee.next_change(self, preload: Track) -> Seconds {
+  track = @playing else return preload.starts_at
+  min(track.starts_at + track.song.length, preload.starts_at)
+}
+
 fn new_party() -> Mixer {
   mixer_with(Tune.all.map(tune => song(tune.name, tune.tempo, tune.length, tune.energy)))
 }
@@ -456,12 +462,16 @@ test "a generated party keeps every rule" (_seed: u32) {
       }
 
       is_on_time = Sim.below(2) == 0 and not referee.is_speech
-      now = if is_on_time and preload is some(next) { next.starts_at } else { referee.draw_time() }
+      now = if is_on_time and preload is some(next) {
+        referee.next_change(next)
+      } else {
+        referee.draw_time()
+      }
 
       decks = mixer.tick(now)
       expect nagged.tick(now) == decks
-      if reports.is_empty() and is_on_time and preload is not none {
-        expect decks.playing == preload
+      if reports.is_empty() and is_on_time and preload is some(next) {
+        expect next == if now == next.starts_at { decks.playing } else { decks.preload }
       }
 
       preload = decks.preload
