@@ -69,7 +69,8 @@ These hold of the calls that your program makes, in any order.
   family's cue, move, cancellation or ban changes a reservation whose time hasn't come.
 
 **Turns**
-- A guest who asks for a song again changes nothing at all.
+- A guest stays in the group that they were added to, and a request counts for that group and that song
+  alone. A guest who asks for a song again changes nothing at all.
 - Whenever a tick starts a song outside a moment and some group has a suitable one waiting, it's a
   request that's ready, and no group with a suitable one has had fewer seconds. The claims work out
   *ready* and *suitable* for themselves, from the last song, the floor and the next moment.
@@ -110,8 +111,7 @@ The proofs say whose turn it is, and stop short of which song fits best. These a
 - Which of two tied groups goes first, what plays when no request is suitable, and whether a track is
   blended or cut in.
 - That the preload still holds when other ticks come before its time.
-- Which groups, guests and plans are accepted, the reason that a refusal gives, and what `shares` and
-  `next_moment` return.
+- Which plans are accepted, the reason that a refusal gives, and what `shares` and `next_moment` return.
 - The Rust caller.
 
 Besides the examples, tests/referee.tests runs generated parties past a plain model that shares no code

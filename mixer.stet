@@ -94,6 +94,8 @@ pub type Mixer { catalog: Map<Text, Song>, group_of_guest: Map<Text, Text>, part
   }
   // Reserved songs stay in the order that they were planned.
   claim every method except [plan_moment] { @party.schedule.keeps_order_of(old @party.schedule) }
+  // A guest never changes groups.
+  claim every method except [add_guest] { identical(@group_of_guest, old @group_of_guest) }
   // Only a guest makes a request, and the catalog's songs never change.
   claim every method except [request] {
     every name, was in old @party.groups { identical(@party.groups[name].wishes, was.wishes) }
@@ -118,6 +120,11 @@ spec fn Mixer.has_asked(self, guest: Str, song: Str) -> Bool {
 // Begins a party whose floor these groups share. When they're tied, the one that's named first goes
 // first.
 export fn Mixer.new(groups: [Text]) -> Mixer fails Problem {
+  claim succeeds == every at, name in groups { not groups[..at].has(name) }
+  claim if succeeds {
+    result.party.groups.keys() == groups and result.group_of_guest.is_empty()
+  }
+
   // Nothing has been reported or heard yet.
   claim if succeeds {
     start = result.party
@@ -132,7 +139,9 @@ export fn Mixer.new(groups: [Text]) -> Mixer fails Problem {
   }
 
   var party = Party {}
-  for name in groups {
+  for at, name in groups {
+    invariant party.groups.keys() == groups[..at]
+
     if party.groups.has(name) { fail :duplicate_group(name) }
     party.groups[name] = Group {}
   }
@@ -142,6 +151,12 @@ export fn Mixer.new(groups: [Text]) -> Mixer fails Problem {
 
 // Adds a guest, before or during the party. A guest is in one group for the whole party.
 export fn Mixer.add_guest(edit self, guest: Str, group: Str) fails Problem {
+  claim succeeds == (@party.groups.has(group) and not (old @group_of_guest).has(guest))
+  claim every other: Text {
+    @group_of_guest.get(other)
+      == if succeeds and other == guest { group } else { (old @group_of_guest).get(other) }
+  }
+
   if not @party.groups.has(group) { fail :unknown_group(group) }
   if @group_of_guest.has(guest) { fail :duplicate_guest(guest) }
   @group_of_guest[guest] = group
@@ -162,6 +177,14 @@ export fn Mixer.request(edit self, guest: Str, song: Str) fails Problem {
     == (@group_of_guest.has(guest) and @catalog.has(song) and @party.is_available(song))
   claim if succeeds { @has_asked(guest, song) }
   claim if fails or (old self).has_asked(guest, song) { identical(self, old self) }
+
+  // It counts for that guest's group and that song, and for no other.
+  claim every name, was in old @party.groups {
+    every id: Text {
+      (id == song and @group_of_guest.get(guest) == name)
+        or identical(@party.groups[name].wishes.get(id), was.wishes.get(id))
+    }
+  }
 
   group = @group_of_guest.get(guest) else fail :unknown_guest(guest)
   wanted = @catalog.get(song) else fail :unknown_song(song)
