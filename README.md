@@ -65,6 +65,7 @@ These hold of the calls that your program makes, in any order.
 
 **Bans and reservations**
 - A tick never plays or preloads a banned song, and a ban is never lifted.
+- A song that's banned, or reserved for later, is never blended into the next.
 - A tick never plays a reserved song before its moment's time, or preloads it for before then. Only the
   family's cue, move, cancellation or ban changes a reservation whose time hasn't come.
 
@@ -108,8 +109,8 @@ These hold of the calls that your program makes, in any order.
 The proofs say whose turn it is, and stop short of which song fits best. These are only tested:
 - Which of a group's songs or of the fillers plays, including the energy that the floor or a build-up
   prefers, the tempo that's aimed for, and the weight of more guests.
-- Which of two tied groups goes first, what plays when no request is suitable, and whether a track is
-  blended or cut in.
+- Which of two tied groups goes first, what plays when no request is suitable, and whether any other
+  track is blended or cut in.
 - That the preload still holds when other ticks come before its time.
 - Which plans are accepted, the reason that a refusal gives, and what `shares` and `next_moment` return.
 - The Rust caller.

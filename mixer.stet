@@ -406,6 +406,11 @@ export fn Mixer.tick(edit self, now: Seconds) -> Decks fails Problem {
   // What counts as played, the tempo to follow and the end of a speech are recorded exactly.
   claim if succeeds { @party.records_time_since(old @party) }
 
+  // A blend keeps the last song going for a while, so that's never one that was cut as forbidden.
+  claim if succeeds and is_change_of_song and result.playing?.transition == :blend {
+    (old @party.playing) is some(was) and (old @party).allows(was, now)
+  }
+
   // A song that has played starts again only for a moment.
   claim if succeeds and is_change_of_song and result.playing is some(track) {
     track.reason is :moment(_) or not @party.played.has(track.song.id)

@@ -100,6 +100,7 @@ pub fn start_next(edit party: Party, catalog: Map<Text, Song>) {
       and may_start(old party, track.song, track.reason)
   }
 
+  claim if party.playing?.transition == :blend { party.last_tempo is not none }
   claim keeps_schedule(party, catalog, old party.schedule.under_way)
   claim if party.playing is some(track) and track.reason is not :moment(_) {
     turns.is_fair(party, old party, track.song, track.reason)
