@@ -470,8 +470,9 @@ test "a generated party keeps every rule" (_seed: u32) {
 
       decks = mixer.tick(now)
       expect nagged.tick(now) == decks
-      if reports.is_empty() and is_on_time and preload is some(next) {
-        expect next == if now == next.starts_at { decks.playing } else { decks.preload }
+      if reports.is_empty() and not referee.is_speech and preload is some(next) {
+        if now < next.starts_at { expect decks.preload == next }
+        if is_on_time and now == next.starts_at { expect decks.playing == next }
       }
 
       preload = decks.preload
