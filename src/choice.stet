@@ -158,6 +158,7 @@ pub fn start_next(edit party: Party, catalog: Map<Text, Song>) {
 pub fn at_time(take party: Party, catalog: Map<Text, Song>, now: Seconds) -> Party {
   proved require party.is_sound() and is_catalog_of(catalog, party) and now >= party.now
   claim result.is_sound() and is_catalog_of(catalog, result) and result.now == now
+  claim if result.playing is some(track) { (old party).allows(track, now) }
 
   party.advance(now)
   if party.playing is none and not party.is_speech { start_next(edit party, catalog) }
