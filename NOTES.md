@@ -7,7 +7,15 @@
   forward. To wait for a cue, plan it for a time that won't come.
 - **What makes a song suitable?** We took it to mean that it may play, follows the last song's tempo,
   and doesn't spoil the coming moment. Tempo alone could then shut a group out, so it holds a group
-  back for one song at most.
+  back for one song at most, and never for a song that breaks the tempo too.
+- **Should a short announcement put a moment off?** Any speech does, if the moment has a build-up. One
+  second at the microphone can delay an overdue hora by 4 minutes, and each toast starts that wait
+  again, until the family cues it. The warm-up could instead be no longer than the speech was.
+- **May the family ban a song that the catalog doesn't have yet?** We refuse that, to catch a misspelled
+  id. So if the DJ adds the song later, it can play unless it's banned again before the next tick. The
+  mixer could instead keep every ban, and miss the misspellings.
+- **How late may a tick be and still blend?** There's no limit. If the DJ's program stalls past the end
+  of a song, the next one still follows its tempo and is marked as a blend.
 - **Is a remix the same song?** The mixer knows only ids, so each version has to be banned or reserved.
 
 ## Rules that must always hold

@@ -58,7 +58,8 @@ A song is *ready* if it isn't banned, reserved or already played, is short enoug
 next moment, and is lively enough for that moment's build-up. It's *suitable* if it also follows the last
 song's tempo, within 8% in the same, half or double time. Any tempo will do on an empty floor, or for a
 group that the tempo has already cost a turn. But if the song that's chosen would break the tempo, the
-turn goes to the group with the fewest seconds of all that have a song ready. NOTES.md has the finer rules.
+turn goes to the group with the fewest seconds of all that have a song ready. NOTES.md has the finer
+rules.
 
 ## What's proved
 These hold of the calls that your program makes, in any order.
@@ -75,8 +76,8 @@ These hold of the calls that your program makes, in any order.
 - Whenever a tick starts a song outside a moment and some group has a suitable one waiting, it's a
   request that's ready, and no group with a suitable one has had fewer seconds. The claims work out
   *ready* and *suitable* for themselves, from the last song, the floor and the next moment.
-- Outside a moment, a song that breaks the tempo never goes before a group that has a song ready and
-  has had fewer seconds, and a filler that breaks it goes before no such group at all.
+- A request that breaks the tempo never goes before a group that has a song ready and has had fewer
+  seconds. A filler never breaks it while any group has a song ready. An empty floor has no tempo.
 - A group is charged for exactly the seconds of its own turns.
 - A group with a song ready that loses a turn, to a filler or to a group that has had more, doesn't
   lose another that way before it has had one. While a suitable request waits, the tempo is broken only
