@@ -1,22 +1,12 @@
 # Notes
 
 ## Open questions
-- **Do two guests who ask for one song repeat a request?** We took a repeat to be the same guest
-  asking for the same song. Different guests do add weight, but only among their own group's songs.
-- **Does a moment wait for the family's cue?** We start it by the clock, and a cue only brings it
-  forward. To wait for a cue, plan it for a time that won't come.
-- **What makes a song suitable?** We took it to mean that it may play, follows the last song's tempo,
-  and doesn't spoil the coming moment. Tempo alone could then shut a group out, so it holds a group
-  back for one song at most, and never for a song that breaks the tempo too.
 - **Should a short announcement put a moment off?** Any speech does, if the moment has a build-up. One
   second at the microphone can delay an overdue hora by 4 minutes, and each toast starts that wait
   again, until the family cues it. The warm-up could instead be no longer than the speech was.
 - **May the family ban a song that the catalog doesn't have yet?** We refuse that, to catch a misspelled
   id. So if the DJ adds the song later, it can play unless it's banned again before the next tick. The
   mixer could instead keep every ban, and miss the misspellings.
-- **How late may a tick be and still blend?** There's no limit. If the DJ's program stalls past the end
-  of a song, the next one still follows its tempo and is marked as a blend.
-- **Is a remix the same song?** The mixer knows only ids, so each version has to be banned or reserved.
 
 ## Rules that must always hold
 1. A song that the family banned never plays.
@@ -30,7 +20,16 @@
 9. Moments start on time and in order.
 
 ## Other rules
+**Songs**
+- Songs are known by their ids alone, so each version of one has to be banned or reserved.
+- A tick may be any amount late and still blend. The next song follows the last one's tempo, however
+  long ago that ended.
+
 **Requests**
+- A repeat is the same guest asking for the same song. Different guests do add weight, but only among
+  their own group's songs.
+- A song is suitable if it may play, follows the last song's tempo, and doesn't spoil the coming moment.
+  Tempo holds a group back for one song at most, and never for a song that breaks the tempo too.
 - A group's song is the one that best fits the energy that's wanted, then one that blends, then the one
   nearest any tempo that's being aimed for, then the one with the most guests, then the oldest request.
 - A song that plays in a passed-over group's place aims for that group's tempo.
@@ -47,6 +46,8 @@
 - An empty floor prefers an energy of 4 or 5, and a packed one 3 or less. A build-up overrides both.
 
 **Moments**
+- Moments start by the clock, and a cue brings one forward. To wait for a cue, plan the moment for a
+  time that won't come.
 - A moment starts at the first change of song from its time on. An ordinary song is stopped once it has
   held a moment up for 2 minutes. A filler takes that risk before a request does.
 - A moment's songs play one after another, and only the family puts another moment between them.
