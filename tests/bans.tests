@@ -18,3 +18,11 @@ test "a misspelled ban is refused" {
   var mixer = mixer_with([song("chicken dance")])
   expect mixer.ban("chiken dance") fails :unknown_song("chiken dance")
 }
+
+test "a song that was banned before it was added doesn't play" {
+  var mixer = mixer_with([])
+  mixer.ban("x") catch _ {}
+  mixer.add_song(song("x"))
+  decks = mixer.tick(0)
+  expect decks.playing is none and decks.preload is none
+}
