@@ -197,7 +197,7 @@ export fn Mixer.request(edit self, guest: Str, song: Str) fails Problem {
 // Bans a song for the rest of the party. If it's playing, the next tick stops it.
 export fn Mixer.ban(edit self, song: Str) fails Problem {
   claim succeeds == @catalog.has(song)
-  claim if succeeds { @party.banned.has(song) }
+  claim @party.banned.has(song)
   claim every id in @party.banned { id == song or (old @party.banned).has(id) }
   claim every id, kept in old @party.schedule.reservations {
     id == song or @party.schedule.reservations.get(id) == kept

@@ -4,7 +4,7 @@
 import sim
 import /mixer { Decks, Mixer, Plan, Upcoming }
 import /src/party { Crowding, Reason, Track }
-import /src/songs { Seconds }
+import /src/songs { Seconds, Song }
 import ./helpers { mixer_with, seconds_played, song }
 
 // Few songs and moments, so that reports often concern the same one.
@@ -36,6 +36,7 @@ table Guest | group: Str {
 type Occasion = hora | cake | candles
 
 type Report =
+  | add(Tune)
   | request(Guest, Tune)
   | ban(Tune)
   | skip
@@ -57,7 +58,7 @@ fn draw_report(now: Seconds) -> Report {
   time = max(Int(now) + Sim.below(900) - 100, 0)
   at = Seconds(sim.one_of([time, time / 300 * 300]))
 
-  match Sim.below(34) {
+  match Sim.below(37) {
     0 => :ban(tune)
     1 => :skip
     2 | 3 => :floor(Crowding.all[Sim.below(3)])
@@ -68,6 +69,7 @@ fn draw_report(now: Seconds) -> Report {
     12 | 13 => :cue(occasion)
     14 | 15 => :move(occasion, at)
     16 => :cancel(occasion)
+    17..=19 => :add(tune)
     else => :request(Guest.all[Sim.below(Guest.all.size)], tune)
   }
 }
@@ -85,6 +87,7 @@ fn draw_second_thoughts(now: Seconds, track: Track) -> List<Report> {
 fn send(edit mixer: Mixer, report: Report, playing: Track?) -> Bool {
   {
     match report {
+      :add(tune) => mixer.add_song(song_of(tune))
       :request(guest, tune) => mixer.request(guest.name, tune.name)
       :ban(tune) => mixer.ban(tune.name)
       :skip => mixer.skip(playing?.song.id else "")
@@ -119,6 +122,7 @@ data Booking {
 }
 
 type Referee {
+  catalog: List<Tune>,
   now: Seconds = 0,
   playing: Track? = none,
   is_speech: Bool = false,
@@ -141,18 +145,22 @@ type Referee {
 
 fn Referee.accepts(self, report: Report) -> Bool {
   match report {
+    :add(tune) => not @catalog.has(tune)
     :request(_, tune) => @is_free(tune)
     :skip => @playing is not none
     :ban(_) | :floor(_) | :speech(_) => true
     :plan(occasion, tunes, _, _) => not @is_planned(occasion)
       and Set.of(tunes).size == tunes.size
-      and tunes.all(tune => not @banned.has(tune) and @booking_of(tune) is none)
+      and tunes.all(
+        tune => @catalog.has(tune) and not @banned.has(tune) and @booking_of(tune) is none
+      )
     :cue(occasion) | :move(occasion, _) | :cancel(occasion) => @is_planned(occasion)
   }
 }
 
 fn Referee.note(edit self, report: Report) {
   match report {
+    :add(tune) => @catalog.push(tune)
     :request(guest, tune) => @requests.push((guest, tune))
     :ban(tune) => {
       @banned.push(tune)
@@ -205,12 +213,17 @@ fn Referee.upcoming(self) -> Upcoming? {
   @next_booking().map(next => Upcoming { name: next.occasion.name, due: @due(next) })
 }
 
+fn song_of(tune: Tune) -> Song { song(tune.name, tune.tempo, tune.length, tune.energy) }
+
 fn tune_of(track: Track) -> Tune {
   Tune.from_name(track.song.id) else panic("not in the catalog")
 }
 
 fn Referee.is_free(self, tune: Tune) -> Bool {
-  not @banned.has(tune) and not @played.has(tune) and @booking_of(tune) is none
+  @catalog.has(tune)
+    and not @banned.has(tune)
+    and not @played.has(tune)
+    and @booking_of(tune) is none
 }
 
 fn Referee.is_forbidden(self, track: Track, now: Seconds) -> Bool {
@@ -368,7 +381,7 @@ fn Referee.turn(self, offer: fn(Str) -> List<Tune>, aim: Tune?) -> (Reason, Tune
 }
 
 fn Referee.filler(self, is_allowed: fn(Tune) -> Bool, aim: Tune?) -> (Reason, Tune)? {
-  tunes = Tune.all.filter(tune => is_allowed(tune) and @requests.all(pair => pair.1 != tune))
+  tunes = @catalog.filter(tune => is_allowed(tune) and @requests.all(pair => pair.1 != tune))
   (:filler, try @best_fit(tunes, aim))
 }
 
@@ -436,14 +449,15 @@ fn Referee.next_change(self, preload: Track) -> Seconds {
   min(track.starts_at + track.song.length, preload.starts_at)
 }
 
-fn new_party() -> Mixer {
-  mixer_with(Tune.all.map(tune => song(tune.name, tune.tempo, tune.length, tune.energy)))
-}
-
 test "a generated party keeps every rule" (_seed: u32) {
   for _ in 0..10 {
+    // Half the parties begin without some of their songs.
+    is_whole = Sim.below(2) == 0
+    catalog = Tune.all.filter(_ => is_whole or Sim.below(2) == 0)
+
     // The second mixer also hears every request again after each report.
-    var mixer = new_party(), nagged = new_party(), referee = Referee {}
+    var mixer = mixer_with(catalog.map(song_of)), nagged = copy mixer
+    var referee = Referee { catalog }
     var preload: Track? = none
     for _ in 0..25 {
       report_count = Sim.below(if referee.now == 0 { 12 } else { 3 })
