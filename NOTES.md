@@ -4,12 +4,10 @@
 - **Should a short announcement put a moment off?** Any speech does, if the moment has a build-up. One
   second at the microphone can delay an overdue hora by 4 minutes, and each toast starts that wait
   again, until the family cues it. The warm-up could instead be no longer than the speech was.
-- **May the family ban a song that the catalog doesn't have yet?** We refuse that, to catch a misspelled
-  id. So if the DJ adds the song later, it can play unless it's banned again before the next tick. The
-  mixer could instead keep every ban, and miss the misspellings.
 
 ## Rules that must always hold
-1. A song that the family banned never plays.
+1. A song that the family banned never plays and is never preloaded, whether the ban or the song came
+   first.
 2. A song that's reserved for a special moment never plays early.
 3. Asking for a song again gets it no sooner.
 4. When several groups have a suitable song waiting, the one with the fewest seconds played goes next.
@@ -40,7 +38,11 @@
 - Fillers and moments are charged to nobody. A group that arrives late starts from no seconds.
 - A song plays once in a party, unless the family then reserves it for a moment.
 - A request for a song that's banned, reserved or already played is refused, with the reason.
-- A ban has to name a song in the catalog, and a skip the song that's playing.
+- A request or a plan that names a banned id is refused as banned, even if the catalog doesn't have it.
+  Only the first fault is given: a request's guest comes before its song, and a plan's name before its
+  songs, which go in order.
+- A ban doesn't put a song in the catalog, or stop it from being added.
+- A skip has to name the song that's playing.
 
 **The floor**
 - An empty floor prefers an energy of 4 or 5, and a packed one 3 or less. A build-up overrides both.

@@ -21,6 +21,14 @@ fn main() -> Result<(), Box<dyn std::error::Error>> {
     for (id, tempo, energy) in [("Golden", 123, 4), ("Sway", 123, 2), ("Hava Nagila", 150, 5)] {
         mixer.add_song(&Song { id: id.into(), tempo, length: 180, energy })?;
     }
+
+    // Every ban is kept, even if its song is added later. False means that it isn't in the catalog.
+    for id in ["Chicken Dance", "Baby Shark"] {
+        if !mixer.ban(id)? {
+            eprintln!("{id} is banned, but isn't in the catalog. Is it spelled right?");
+        }
+    }
+
     let songs = vec!["Hava Nagila".into()];
     mixer.plan_moment(&Plan { name: "hora".into(), songs, at: 3600, build_up: 900 })?;
 
@@ -65,7 +73,9 @@ rules.
 These hold of the calls that your program makes, in any order.
 
 **Bans and reservations**
-- A tick never plays or preloads a banned song, and a ban is never lifted.
+- Every ban is kept, whether or not the catalog has the song, and is never lifted. `ban` returns whether
+  the catalog has it, and adds nothing to the catalog.
+- A tick never plays or preloads a banned song.
 - A song that's banned, or reserved for later, is never blended into the next.
 - A tick never plays a reserved song before its moment's time, or preloads it for before then. Only the
   family's cue, move, cancellation or ban changes a reservation whose time hasn't come.

@@ -103,6 +103,7 @@ pub type Mixer { catalog: Map<Text, Song>, group_of_guest: Map<Text, Text>, part
   claim every method {
     every id, song in old @catalog { @catalog.get(id) == song }
   }
+  claim every method except [add_song] { identical(@catalog, old @catalog) }
   // A request is never forgotten, so it can't be made afresh.
   claim every method {
     every guest: Text, song: Text {
@@ -187,26 +188,26 @@ export fn Mixer.request(edit self, guest: Str, song: Str) fails Problem {
   }
 
   group = @group_of_guest.get(guest) else fail :unknown_guest(guest)
-  wanted = @catalog.get(song) else fail :unknown_song(song)
   if @party.banned.has(song) { fail :banned(song) }
+  wanted = @catalog.get(song) else fail :unknown_song(song)
   if @party.schedule.reservations.has(song) { fail :reserved(song) }
   if @party.played.has(song) { fail :already_played(song) }
   @party.groups[group].request(guest, wanted)
 }
 
-// Bans a song for the rest of the party. If it's playing, the next tick stops it.
-export fn Mixer.ban(edit self, song: Str) fails Problem {
-  claim succeeds == @catalog.has(song)
+// Bans a song for the rest of the party. If it's playing, the next tick stops it. Returns whether
+// the catalog has the song, so that a misspelled id can be caught. The ban is kept either way.
+export fn Mixer.ban(edit self, song: Str) -> Bool {
+  claim result == @catalog.has(song)
   claim @party.banned.has(song)
   claim every id in @party.banned { id == song or (old @party.banned).has(id) }
   claim every id, kept in old @party.schedule.reservations {
     id == song or @party.schedule.reservations.get(id) == kept
   }
 
-  // A misspelled id would otherwise seem to be banned, while the real song played.
-  if not @catalog.has(song) { fail :unknown_song(song) }
   @party.banned.add(song)
   @party.schedule.release(song)
+  @catalog.has(song)
 }
 
 // Has the next tick end the song that's playing. It's named so that a skip that arrives late can't
@@ -270,8 +271,8 @@ export fn Mixer.plan_moment(edit self, plan: Plan) fails Problem {
       not @party.banned.has(song.id) and not @party.schedule.reservations.has(song.id)
     }
 
-    song = @catalog.get(id) else fail :unknown_song(id)
     if @party.banned.has(id) { fail :banned(id) }
+    song = @catalog.get(id) else fail :unknown_song(id)
 
     // If two moments shared a song, the first would play it early for the second.
     if @party.schedule.reservations.has(id) or not ids.add(id) { fail :reserved(id) }

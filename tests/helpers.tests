@@ -15,6 +15,9 @@ pub fn mixer_with(catalog: [Song]) -> Mixer {
   mixer
 }
 
+// Three ordinary songs, and two for a hora that isn't planned yet.
+pub fn small_party() -> Mixer { mixer_with(["a", "b", "c", "h1", "h2"].map(id => song(id))) }
+
 // Ticks, and returns the id of the song that's then playing, or "silence".
 pub fn heard(edit mixer: Mixer, now: Seconds) -> Text {
   mixer.tick(now).playing?.song.id else "silence"

@@ -163,7 +163,7 @@ test "once a moment that was cued or begun is put off, other songs play to their
 test "a ban or a skip takes one song out of a moment" {
   var mixer = hora_at(0)
   expect heard(edit mixer, 0) == "hava nagila"
-  if each(true, false) { mixer.ban("hava nagila") } else { mixer.skip("hava nagila") }
+  if each(true, false) { expect mixer.ban("hava nagila") } else { mixer.skip("hava nagila") }
   expect heard(edit mixer, 1) == "siman tov"
   expect heard(edit mixer, 201) == "a"
   expect mixer.cue_moment("hora") fails :unknown_moment("hora")
@@ -179,7 +179,7 @@ test "a second hora can reuse the first one's name and song, and waits for its o
 
 test "a bad plan is refused whole" {
   var mixer = hora_at(5000)
-  mixer.ban("c")
+  expect mixer.ban("c")
   cake = Plan { name: "cake", songs: ["a"], at: 1000 }
   expect mixer.plan_moment(Plan { ..cake, name: "hora" }) fails :duplicate_moment("hora")
   expect mixer.plan_moment(Plan { ..cake, songs: [] }) fails :empty_moment("cake")

@@ -16,7 +16,7 @@ test "the preload counts the rest of the song that's playing" {
 test "a song that's banned after it was preloaded doesn't play" {
   var mixer = mixer_with([song("a"), song("b"), song("c")])
   expect mixer.tick(0).preload?.song.id == "b"
-  mixer.ban("b")
+  expect mixer.ban("b")
   if each(true, false) { expect mixer.tick(199).preload?.song.id == "c" }
   expect heard(edit mixer, 200) == "c"
 }

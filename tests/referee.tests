@@ -84,13 +84,13 @@ fn draw_second_thoughts(now: Seconds, track: Track) -> List<Report> {
 }
 
 // Passes a report on, and returns whether it was accepted.
-fn send(edit mixer: Mixer, report: Report, playing: Track?) -> Bool {
+fn send(edit mixer: Mixer, report: Report, referee: Referee) -> Bool {
   {
     match report {
       :add(tune) => mixer.add_song(song_of(tune))
       :request(guest, tune) => mixer.request(guest.name, tune.name)
-      :ban(tune) => mixer.ban(tune.name)
-      :skip => mixer.skip(playing?.song.id else "")
+      :ban(tune) => expect mixer.ban(tune.name) == referee.catalog.has(tune)
+      :skip => mixer.skip(referee.playing?.song.id else "")
       :floor(crowding) => mixer.report_floor(crowding)
       :speech(true) => mixer.start_speech()
       :speech(false) => mixer.end_speech()
@@ -467,12 +467,14 @@ test "a generated party keeps every rule" (_seed: u32) {
       }
 
       for report in reports {
-        is_accepted = send(edit mixer, report, referee.playing)
-        expect send(edit nagged, report, referee.playing) == is_accepted
+        is_accepted = send(edit mixer, report, referee)
+        expect send(edit nagged, report, referee) == is_accepted
         expect is_accepted == referee.accepts(report)
         if is_accepted { referee.note(report) }
         expect mixer.next_moment() == referee.upcoming()
-        for (guest, tune) in referee.requests { _ = send(edit nagged, :request(guest, tune), none) }
+        for (guest, tune) in referee.requests {
+          _ = send(edit nagged, :request(guest, tune), referee)
+        }
       }
 
       is_on_time = Sim.below(2) == 0 and not referee.is_speech

@@ -66,13 +66,13 @@ test "a second guest adds weight, and a repeat doesn't" {
 test "a ban beats the requests that came before it" {
   var mixer = mixer_with([song("a")])
   mixer.request("ari", "a")
-  mixer.ban("a")
+  expect mixer.ban("a")
   expect heard(edit mixer, 0) == "silence"
 }
 
 test "a request that can't be met says why" {
   var mixer = mixer_with([song("a"), song("b")])
-  mixer.ban("b")
+  expect mixer.ban("b")
   expect heard(edit mixer, 0) == "a" and heard(edit mixer, 200) == "silence"
   expect mixer.request("ari", "a") fails :already_played("a")
   expect mixer.request("ari", "b") fails :banned("b")

@@ -66,7 +66,7 @@ test "the warm-up is as long as the build-up, and four minutes at most" {
 
 test "with no song to warm the floor up, a moment waits only for its own time" {
   var mixer = during_speech()
-  for id in ["waltz", "a", "b", "c"] { mixer.ban(id) }
+  for id in ["waltz", "a", "b", "c"] { expect mixer.ban(id) }
   mixer.end_speech()
   expect heard(edit mixer, 900) == "silence" and heard(edit mixer, 999) == "silence"
   expect heard(edit mixer, 1000) == "hava nagila"
@@ -74,7 +74,7 @@ test "with no song to warm the floor up, a moment waits only for its own time" {
 
 test "a warm-up ends when the songs run out" {
   var mixer = during_speech()
-  for id in ["waltz", "b", "c"] { mixer.ban(id) }
+  for id in ["waltz", "b", "c"] { expect mixer.ban(id) }
   mixer.end_speech()
   expect heard(edit mixer, 1100) == "a"
   expect heard(edit mixer, 1300) == "hava nagila"

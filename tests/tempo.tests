@@ -94,6 +94,6 @@ test "when nothing blends, a request goes before a filler" {
 
 test "a banned song is cut off, and not blended into the next" {
   var mixer = after_opener([song("next", 120)])
-  mixer.ban("opener")
+  expect mixer.ban("opener")
   expect mixer.tick(10).playing?.transition == :cut
 }

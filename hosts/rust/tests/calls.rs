@@ -47,3 +47,12 @@ fn a_refusal_can_be_shown_to_a_guest() {
     let problem = mixer.request("ari", "chicken dance").unwrap_err();
     assert_eq!(problem.to_string(), "the family banned chicken dance");
 }
+
+#[test]
+fn a_ban_says_whether_the_catalog_has_the_song() {
+    let mut mixer = mixer_with(&[]);
+    assert!(!mixer.ban("chicken dance").unwrap());
+    mixer.add_song(&song("chicken dance")).unwrap();
+    assert!(mixer.tick(0).unwrap().playing.is_none());
+    assert!(mixer.ban("chicken dance").unwrap());
+}
