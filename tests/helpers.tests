@@ -1,4 +1,4 @@
-import /mixer { Mixer }
+import /mixer { Mixer, Plan }
 import /src/songs { Energy, Length, Seconds, Song, Tempo }
 
 pub fn song(id: Str, tempo: Tempo = 120, length: Length = 200, energy: Energy = 3) -> Song {
@@ -17,6 +17,13 @@ pub fn mixer_with(catalog: [Song]) -> Mixer {
 
 // Three ordinary songs, and two for a hora that isn't planned yet.
 pub fn small_party() -> Mixer { mixer_with(["a", "b", "c", "h1", "h2"].map(id => song(id))) }
+
+// The small party, once its hora is planned with a build-up of 15 minutes.
+pub fn small_party_with_hora(at: Seconds) -> Mixer {
+  var mixer = small_party()
+  mixer.plan_moment(Plan { name: "hora", songs: ["h1", "h2"], at, build_up: 900 })
+  mixer
+}
 
 // Ticks, and returns the id of the song that's then playing, or "silence".
 pub fn heard(edit mixer: Mixer, now: Seconds) -> Text {

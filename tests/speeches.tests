@@ -1,6 +1,6 @@
 import /mixer { Mixer, Plan, Upcoming }
 import /src/songs { Seconds }
-import ./helpers { heard, mixer_with, seconds_played, song }
+import ./helpers { heard, mixer_with, seconds_played, small_party_with_hora, song }
 
 // A party with the hora at 1000 and the cake at 1500, where a speech began at 0.
 fn during_speech() -> Mixer {
@@ -119,4 +119,53 @@ test "two moments that are cued during a speech both follow it, the later cue fi
   mixer.end_speech()
   expect heard(edit mixer, 100) == "birthday"
   expect heard(edit mixer, 300) == "hava nagila"
+}
+
+test "a short announcement stops the music, but doesn't put the hora off" {
+  var mixer = small_party_with_hora(200)
+  expect heard(edit mixer, 0) == "a"
+  mixer.start_speech()
+  expect heard(edit mixer, 195) == "silence"
+  mixer.end_speech()
+  expect heard(edit mixer, 200) == "h1"
+}
+
+test "a speech earns a warm-up from its 60th second, while it's still going on" {
+  var mixer = small_party_with_hora(200)
+  expect heard(edit mixer, 0) == "a"
+  mixer.start_speech()
+  expect heard(edit mixer, 150) == "silence"
+  expect mixer.tick(209).preload?.song.id == "h1" and mixer.next_moment()?.due == 200
+
+  (end, next, due) = each((209, "h1", 200), (210, "b", 450))
+  expect mixer.tick(Seconds(end)).preload?.song.id == next and mixer.next_moment()?.due == due
+  mixer.end_speech()
+  expect heard(edit mixer, Seconds(end)) == next
+}
+
+test "a short announcement leaves an earlier speech's warm-up as it was" {
+  var mixer = small_party_with_hora(200)
+  mixer.start_speech()
+  expect heard(edit mixer, 0) == "silence"
+  mixer.end_speech()
+  expect heard(edit mixer, 300) == "a" and mixer.next_moment()?.due == 540
+  mixer.start_speech()
+  expect heard(edit mixer, 420) == "silence"
+  mixer.end_speech()
+  expect heard(edit mixer, 430) == "b" and mixer.next_moment()?.due == 540
+  expect heard(edit mixer, 630) == "h1"
+}
+
+test "two speeches are measured alone, unless no tick comes between them" {
+  var mixer = small_party_with_hora(200)
+  mixer.start_speech()
+  expect heard(edit mixer, 100) == "silence" and heard(edit mixer, 140) == "silence"
+  mixer.end_speech()
+  has_tick_between = each(true, false)
+  if has_tick_between { expect heard(edit mixer, 140) == "a" }
+  mixer.start_speech()
+  expect heard(edit mixer, 140) == "silence"
+  mixer.end_speech()
+  expect heard(edit mixer, 180) == "a"
+  expect mixer.next_moment()?.due == if has_tick_between { 200 } else { 420 }
 }
