@@ -72,7 +72,7 @@ pub type Mixer { catalog: Map<Text, Song>, group_of_guest: Map<Text, Text>, part
     @party.playing == old @party.playing
       and @party.now == old @party.now
       and identical(@party.played, old @party.played)
-      and @party.was_speech == old @party.was_speech
+      and @party.speech_start == old @party.speech_start
       and @party.schedule.last_speech == old @party.schedule.last_speech
   }
   // What a tick goes by changes only when it's reported.
@@ -132,7 +132,9 @@ export fn Mixer.new(groups: [Text]) -> Mixer fails Problem {
     start.now == 0
       and start.playing is none
       and start.crowding is :dancing
-      and not (start.is_speech or start.was_speech or start.schedule.last_speech is not none)
+      and not start.is_speech
+      and start.speech_start is none
+      and start.schedule.last_speech is none
       and start.banned.is_empty()
       and start.played.is_empty()
       and start.schedule.reservations.is_empty()
@@ -386,6 +388,14 @@ export fn Mixer.tick(edit self, now: Seconds) -> Decks fails Problem {
       or every _, kept in @party.schedule.reservations {
         now < @party.schedule.latest_due(kept) + 2 * 60
       }
+  }
+
+  // Until a speech has lasted a minute, every moment that hasn't just begun is due when it was.
+  claim if succeeds and now - ((old @party.speech_start) else now) < 60 {
+    every _, kept in @party.schedule.reservations {
+      result.playing?.reason == :moment(kept.moment)
+        or @party.schedule.due(kept) == (old @party.schedule).due(kept)
+    }
   }
 
   // A song plays on until it has a reason to stop, and no longer.

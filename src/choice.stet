@@ -85,7 +85,7 @@ pub spec fn keeps_schedule(
 // Starts the next track, if any song may play.
 pub fn start_next(edit party: Party, catalog: Map<Text, Song>) {
   proved require is_catalog_of(catalog, party)
-  proved require party.is_sound() and party.playing is none and not party.was_speech
+  proved require party.is_sound() and party.playing is none and party.speech_start is none
   claim party.is_sound()
   claim identical(party, Party {
     ..old party,

@@ -34,9 +34,10 @@ pub data Party {
   is_newly_reserved: Bool = false,
   // The tempo of the song that has just ended, if the next one may be mixed into it.
   last_tempo: Tempo? = none,
-  // Whether a speech is going on, by the latest report and as of the last tick.
+  // Whether a speech is going on, by the latest report.
   is_speech: Bool = false,
-  was_speech: Bool = false,
+  // If one was going on at the last tick, the time of the first tick that found it.
+  speech_start: Seconds? = none,
   crowding: Crowding = :dancing,
   played: Set<Text> = Set(),
   banned: Set<Text> = Set(),
@@ -48,7 +49,7 @@ pub data Party {
 // What's true of a party between any two calls.
 pub spec fn Party.is_sound(self) -> Bool {
   @schedule.is_sound()
-    and (not @was_speech or @playing is none)
+    and (@speech_start is none or @playing is none)
     and (not (@is_skipped or @is_newly_reserved) or @playing is not none)
     and (if @playing is some(track) and track.reason is :request(name) { @groups.has(name) })
     and (every id, kept in @schedule.reservations {
@@ -125,9 +126,9 @@ spec fn Party.uses_up(self, id: Str, time: Int) -> Bool {
 
 // Whether the party has an exact record of what happened since the tick before.
 pub spec fn Party.records_time_since(self, earlier: Party) -> Bool {
-  speech = if earlier.is_speech or earlier.was_speech { @now } else { earlier.schedule.last_speech }
-  @schedule.last_speech == speech
-    and @was_speech == earlier.is_speech
+  start = earlier.speech_start else @now
+  @schedule.last_speech == (if @now - start >= 60 { @now } else { earlier.schedule.last_speech })
+    and @speech_start == (if earlier.is_speech { start } else { none })
     and @last_tempo == earlier.ending(@now)?.song.tempo
     and not (@is_skipped or @is_newly_reserved)
     and every id: Text {
@@ -164,7 +165,7 @@ pub fn Party.end_of(self, track: Track) -> Int {
 pub fn Party.advance(edit self, now: Seconds) {
   proved require @is_sound() and now >= @now
   claim @is_sound() and @now == now and @keeps_promises_of(old self)
-  claim @is_speech == old @is_speech and @was_speech == @is_speech
+  claim @is_speech == old @is_speech and (@speech_start is not none) == @is_speech
   claim if @playing is some(track) {
     @allows(track, now) and not @is_speech and now < @end_of(track)
   }
@@ -197,8 +198,8 @@ pub fn Party.advance(edit self, now: Seconds) {
   before = @now
   @now = now
   @last_tempo = none
-  if @is_speech or @was_speech { @schedule.last_speech = now }
-  @was_speech = @is_speech
+  if @is_speech or @speech_start is not none { @schedule.last_speech = now }
+  @speech_start = if @is_speech { @speech_start else now } else { none }
   track = @playing else return
 
   if track.reason is :request(name) {

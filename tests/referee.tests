@@ -126,9 +126,9 @@ type Referee {
   now: Seconds = 0,
   playing: Track? = none,
   is_speech: Bool = false,
-  // Whether the last tick came during a speech, and the tick that found the last speech over.
+  // Whether the last tick came during a speech, and each speech's first and last tick so far.
   was_speech: Bool = false,
-  speech_end: Int? = none,
+  speeches: List<(Int, Int)> = [],
   is_skipped: Bool = false,
   floor: Crowding = :dancing,
   // The tune that ended at this tick, unless it was cut for being forbidden.
@@ -204,7 +204,7 @@ fn Referee.next_booking(self) -> Booking? {
 }
 
 fn Referee.due(self, booking: Booking) -> Int {
-  speech_end = @speech_end else return booking.at
+  (_, speech_end) = @speeches.last_where(((start, end)) => end - start >= 60) else return booking.at
   if booking.urgency > 0 { return booking.at }
   max(booking.at, min(speech_end + 4 * 60, speech_end + booking.build_up))
 }
@@ -242,7 +242,12 @@ fn Referee.must_yield(self, tune: Tune) -> Bool {
 // Moves the clock on, and takes the track off if it has a reason to stop.
 fn Referee.pass_time(edit self, now: Seconds) {
   before = replace(edit @now, now)
-  if @is_speech or @was_speech { @speech_end = now }
+  if @was_speech {
+    @speeches[@speeches.size - 1].1 = now
+  } else if @is_speech {
+    @speeches.push((now, now))
+  }
+
   @was_speech = @is_speech
   is_skipped = replace(edit @is_skipped, false)
   @just_ended = none
@@ -438,6 +443,8 @@ fn Referee.draw_time(self) -> Seconds {
     edges.extend([deadline, deadline - sim.one_of(Tune.all).length])
     edges.extend([0, 1, 2, 3].map(thirds => @due(next) - thirds * next.build_up / 3))
   }
+
+  if @was_speech and @speeches.last() is some((start, _)) { edges.push(start + 60) }
 
   time = sim.one_of([sim.one_of(edges) + Sim.below(3) - 1, Int(@now) + Sim.below(150)])
   Seconds(max(time, @now))
