@@ -1,9 +1,7 @@
 # Notes
 
 ## Open questions
-- **Should a short announcement put a moment off?** Any speech does, if the moment has a build-up. One
-  second at the microphone can delay an overdue hora by 4 minutes, and each toast starts that wait
-  again, until the family cues it. The warm-up could instead be no longer than the speech was.
+None.
 
 ## Rules that must always hold
 1. A song that the family banned never plays and is never preloaded, whether the ban or the song came
@@ -16,6 +14,7 @@
 7. Otherwise the music never stops while there's a song that may play.
 8. A song plays on until it ends, or a report or a moment stops it.
 9. Moments start on time and in order.
+10. A speech of less than a minute never changes when a moment is due.
 
 ## Other rules
 **Songs**
@@ -69,6 +68,10 @@
   It doesn't count as played, even if it was also skipped before that tick.
 
 **After a speech**
-- A moment waits until 4 minutes after the speech, or for the length of its build-up if that's less,
-  unless it was cued or had begun, or no ordinary song is left. Later moments keep their order, and
-  their times if they can.
+- A speech of 60 seconds or more earns a warm-up. A moment waits until 4 minutes after it, or for the
+  length of its build-up if that's less, unless it was cued or had begun, or no ordinary song is left.
+  Later moments keep their order, and their times if they can.
+- A shorter speech stops the music, but starts no warm-up, and leaves an earlier one as it was.
+- A speech lasts from the first tick that finds it going on to the first that finds it over. Each is
+  measured alone, but two with no tick between them are one. While one is going on, the preload and
+  `next_moment` go by its length up to the last tick.

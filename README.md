@@ -96,6 +96,7 @@ These hold of the calls that your program makes, in any order.
 **Moments**
 - At each change of song, the next moment's song starts if it's due, and no moment's starts otherwise.
   It's due at its time, or once the warm-up after a speech is over or has run out of songs.
+- A speech of a minute or more earns a warm-up, and a shorter one changes no moment's due time.
 - Moments that were cued or have begun go first, and the rest by their times. A moment's songs go in
   the order that they were planned.
 - A tick never plays an ordinary song once the next moment has been due for 2 minutes.

@@ -31,7 +31,7 @@ pub data Plan {
 }
 
 // The moment that's next or under way, and when its next song is due. That includes any warm-up
-// after a speech, which ends early if the songs run out.
+// after a speech of a minute or more, which ends early if the songs run out.
 pub data Upcoming { name: Text, due: Int }
 
 // How much of the floor a group has had.

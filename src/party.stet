@@ -4,6 +4,10 @@ import ./groups { Group }
 import ./schedule { Schedule }
 import ./songs { Seconds, Song, Tempo }
 
+// A speech that lasts this long earns a warm-up. After a shorter one, the guests are still on the
+// floor.
+const long_speech = 60
+
 // Why a song was chosen.
 pub type Reason =
   // It's the turn of this group, which asked for it.
@@ -198,7 +202,10 @@ pub fn Party.advance(edit self, now: Seconds) {
   before = @now
   @now = now
   @last_tempo = none
-  if @is_speech or @speech_start is not none { @schedule.last_speech = now }
+  if @speech_start is some(start) and Int(now) - start >= long_speech {
+    @schedule.last_speech = now
+  }
+
   @speech_start = if @is_speech { @speech_start else now } else { none }
   track = @playing else return
 

@@ -18,7 +18,7 @@ pub data Schedule {
   // The moments that were cued or have begun, with the latest cue first. They go before any other.
   // A name stays here after its moment is over.
   under_way: List<Text> = [],
-  // The last time that a speech held the floor.
+  // The last time that a speech of a minute or more held the floor.
   last_speech: Seconds? = none,
 }
 
@@ -87,7 +87,7 @@ pub fn Schedule.next(self) -> Reservation? {
 
 fn Schedule.rank(self, moment: Text) -> Int { @under_way.find(moment) else @under_way.size }
 
-// When a reserved song is due. A speech puts it off for long enough to warm the floor
+// When a reserved song is due. A long speech puts it off for long enough to warm the floor
 // up again, but doesn't change the plan, so later moments keep their times.
 pub fn Schedule.due(self, reservation: Reservation) -> Int {
   claim if @last_speech is some(speech) and not @under_way.has(reservation.moment) {
