@@ -1,0 +1,56 @@
+// A skip that meets other reports before the next tick.
+
+import /mixer { Mixer, Plan }
+import /src/songs { Seconds }
+import ./helpers { heard, small_party, small_party_with_hora }
+
+type Report = move_hora | plan_cake
+
+// Skips a song, both ways: just before another report, and just after it.
+fn skip_around(edit mixer: Mixer, id: Str, report: Report) {
+  is_skip_first = each(true, false)
+  if is_skip_first { mixer.skip(id) }
+  match report {
+    :move_hora => mixer.move_moment("hora", 210)
+    :plan_cake => mixer.plan_moment(Plan { name: "cake", songs: [id], at: 210 })
+  }
+
+  if not is_skip_first { mixer.skip(id) }
+}
+
+// Ticks, and returns the id of the song that's then playing, which mustn't have been blended in.
+fn cut_to(edit mixer: Mixer, now: Seconds) -> Text? {
+  playing = mixer.tick(now).playing
+  expect playing?.transition == :cut
+  playing?.song.id
+}
+
+test "a skipped song doesn't open a hora that's put off" {
+  var mixer = small_party_with_hora(0)
+  expect heard(edit mixer, 0) == "h1"
+  skip_around(edit mixer, "h1", :move_hora)
+  expect cut_to(edit mixer, 10) == "a" and mixer.tick(10).preload?.song.id == "h2"
+  expect heard(edit mixer, 210) == "h2"
+}
+
+test "a moment whose last song is skipped is over, even if it's put off" {
+  var mixer = small_party_with_hora(0)
+  expect heard(edit mixer, 0) == "h1" and heard(edit mixer, 200) == "h2"
+  skip_around(edit mixer, "h2", :move_hora)
+  expect cut_to(edit mixer, 205) == "a" and mixer.next_moment() is none
+  expect heard(edit mixer, 405) == "b"
+}
+
+test "a skipped song plays for a newly planned moment, and for nothing else" {
+  var mixer = small_party()
+  expect heard(edit mixer, 0) == "a"
+  skip_around(edit mixer, "a", :plan_cake)
+  expect cut_to(edit mixer, 10) == "b"
+  if each(true, false) {
+    expect heard(edit mixer, 210) == "a" and mixer.tick(210).playing?.reason == :moment("cake")
+  } else {
+    mixer.cancel_moment("cake")
+    expect mixer.request("ari", "a") fails :already_played("a")
+    expect heard(edit mixer, 210) == "c"
+  }
+}
