@@ -59,6 +59,12 @@ pub type Mixer { catalog: Map<Text, Song>, group_of_guest: Map<Text, Text>, part
   claim every method except [ban, cue_moment, move_moment, cancel_moment] {
     @party.keeps_promises_of(old @party)
   }
+  // Only a new plan brings back a song that has played or been skipped.
+  claim every method except [plan_moment] {
+    every id: Text {
+      if (old @party).is_done_with(id) { @party.is_done_with(id) }
+    }
+  }
   // No report changes who is owed a turn.
   claim every method except [tick] {
     every name, was in old @party.groups {
@@ -251,6 +257,11 @@ export fn Mixer.plan_moment(edit self, plan: Plan) fails Problem {
       or @party.schedule.reservations.get(id) == (old @party.schedule.reservations).get(id)
   }
 
+  // It brings back no song but its own.
+  claim every id: Text {
+    if (old @party).is_done_with(id) and not plan.songs.has(id) { @party.is_done_with(id) }
+  }
+
   // A song that's already playing is no part of the new moment, so it has to stop.
   claim if succeeds and @party.playing is some(track) and plan.songs.has(track.song.id) {
     every time: Seconds { not @party.plays_on(time) }
@@ -421,6 +432,18 @@ export fn Mixer.tick(edit self, now: Seconds) -> Decks fails Problem {
   claim if succeeds and is_change_of_song and result.playing?.transition == :blend {
     (old @party.playing) is some(was) and (old @party).allows(was, now)
   }
+
+  // A skip always counts the song as played.
+  claim if succeeds and old @party.is_skipped and (old @party.playing) is some(was) {
+    @party.played.has(was.song.id)
+  }
+
+  // A song that has played or been skipped is neither heard nor preloaded without a new plan.
+  claim if succeeds and result.playing is some(track) {
+    not (old @party).is_done_with(track.song.id)
+  }
+
+  claim if succeeds and result.preload is some(track) { not @party.is_done_with(track.song.id) }
 
   // A song that has played starts again only for a moment.
   claim if succeeds and is_change_of_song and result.playing is some(track) {

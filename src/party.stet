@@ -70,6 +70,16 @@ pub spec fn Party.allows(self, track: Track, time: Int) -> Bool {
     }
 }
 
+// Whether a song has had its turn: it has played or been skipped, and no new moment has it.
+pub spec fn Party.is_done_with(self, id: Str) -> Bool {
+  is_reserved = @schedule.reservations.has(id)
+  if @playing?.song.id == id {
+    @is_skipped and not (is_reserved and @is_newly_reserved)
+  } else {
+    @played.has(id) and not is_reserved
+  }
+}
+
 // Whether every ban still stands, and every reservation whose time hasn't come.
 pub spec fn Party.keeps_promises_of(self, earlier: Party) -> Bool {
   identical(@banned, earlier.banned) and every id, kept in earlier.schedule.reservations {

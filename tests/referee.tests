@@ -83,6 +83,28 @@ fn draw_second_thoughts(now: Seconds, track: Track) -> List<Report> {
   [:cancel(occasion), :plan(sim.one_of(Occasion.all), tunes, now, 0)]
 }
 
+// The DJ skips the song that's playing, among other reports about it or its moment.
+fn draw_busy_skip(now: Seconds, track: Track) -> List<Report> {
+  tune = tune_of(track)
+  other = sim.one_of(Occasion.all)
+  own = if track.reason is :moment(name) { Occasion.from_name(name) else other } else { other }
+  at = now + Seconds(sim.one_of([0, Sim.below(400)]))
+  choices: List<Report> = [
+    :ban(tune),
+    :speech(true),
+    :move(own, at),
+    :cue(own),
+    :cancel(own),
+    :cancel(other),
+    :plan(own, [tune], at, 0),
+    :plan(other, [tune], at, 0),
+  ]
+
+  var reports = List.filled_by(Sim.below(4), _ => sim.one_of(choices))
+  reports.insert(Sim.below(reports.size + 1), :skip)
+  reports
+}
+
 // Passes a report on, and returns whether it was accepted.
 fn send(edit mixer: Mixer, report: Report, referee: Referee) -> Bool {
   {
@@ -257,14 +279,14 @@ fn Referee.pass_time(edit self, now: Seconds) {
   heard = min(Int(now) - track.starts_at, Int(tune.length))
   if track.reason is :request(group) { @seconds[group] += heard - (before - track.starts_at) }
 
-  if @is_forbidden(track, now) or (@booking_of(tune) is some(booking) and booking.started != tune) {
+  is_newly_booked = @booking_of(tune) is some(booking) and booking.started != tune
+  is_cut = @is_forbidden(track, now) or is_newly_booked
+  if is_cut or is_skipped or heard == tune.length or @is_speech or @must_yield(tune) {
     @playing = none
-  } else if is_skipped or heard == tune.length or @is_speech or @must_yield(tune) {
-    @playing = none
-    @just_ended = tune
-    if is_skipped or 2 * heard >= tune.length {
+    if not is_cut { @just_ended = tune }
+    if is_skipped or (not is_cut and 2 * heard >= tune.length) {
       @played.push(tune)
-      @unbook(tune)
+      if not is_newly_booked { @unbook(tune) }
     }
   }
 }
@@ -471,6 +493,10 @@ test "a generated party keeps every rule" (_seed: u32) {
       var reports = List.filled_by(report_count, _ => draw_report(referee.now))
       if referee.playing is some(track) and Sim.below(10) == 0 {
         reports.append(draw_second_thoughts(referee.now, track))
+      }
+
+      if referee.playing is some(track) and Sim.below(10) == 0 {
+        reports.append(draw_busy_skip(referee.now, track))
       }
 
       for report in reports {
