@@ -15,6 +15,7 @@ None.
 8. A song plays on until it ends, or a report or a moment stops it.
 9. Moments start on time and in order.
 10. A speech of less than a minute never changes when a moment is due.
+11. A skipped song never plays again, unless a newly planned moment reserves it.
 
 ## Other rules
 **Songs**
@@ -63,9 +64,12 @@ None.
 **Stopping a song**
 - A cue stops any other song at the next tick. So does a speech, and a cue waits for a speech to end.
 - A song that a speech or a moment stops before halfway can play again from its start, and keeps its
-  requests or its reservation. A skipped song doesn't come back.
+  requests or its reservation.
+- A skipped song doesn't come back. The next tick counts it as played, whatever else was reported and in
+  whichever order. It then leaves the moment that it was playing for, and a moment with no song left is
+  over. If a newly planned moment reserves it, before or after that tick, it plays for that moment.
 - A song that's banned, reserved or put off while it's playing is cut at the next tick, with no blend.
-  It doesn't count as played, even if it was also skipped before that tick.
+  It doesn't count as played, unless it was skipped.
 
 **After a speech**
 - A speech of 60 seconds or more earns a warm-up. A moment waits until 4 minutes after it, or for the

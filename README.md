@@ -78,7 +78,8 @@ These hold of the calls that your program makes, in any order.
 - A tick never plays or preloads a banned song.
 - A song that's banned, or reserved for later, is never blended into the next.
 - A tick never plays a reserved song before its moment's time, or preloads it for before then. Only the
-  family's cue, move, cancellation or ban changes a reservation whose time hasn't come.
+  family's cue, move, cancellation or ban, or a skip of that song, changes a reservation whose time
+  hasn't come.
 
 **Turns**
 - A guest stays in the group that they were added to, and a request counts for that group and that song
@@ -104,8 +105,9 @@ These hold of the calls that your program makes, in any order.
 **Stopping and silence**
 - A song plays on until it ends, is skipped, banned, reserved or put off, or a speech or a moment needs
   the floor, and it stops at the first tick after that. If it's stopped for a moment, one starts.
-- A song counts as played if it was skipped or at least half was heard, unless it was cut for being
-  banned, reserved or put off. It then starts again only for a moment.
+- A song counts as played if it was skipped, whatever else was reported, or if at least half was heard
+  and it wasn't cut for being banned, reserved or put off. It leaves the moment that it was playing for,
+  and is never played or preloaded again unless a newly planned moment reserves it.
 - A tick plays nothing during a speech. Otherwise it's silent only if every song is banned, already
   played, or reserved for a time that hasn't come.
 - There's a preload whenever a song is left to follow, unless the clock would run out first.

@@ -55,7 +55,7 @@ pub type Mixer { catalog: Map<Text, Song>, group_of_guest: Map<Text, Text>, part
   claim every method {
     every id in old @party.banned { @party.banned.has(id) }
   }
-  // Only the family brings a reserved song forward, or releases it.
+  // Only the family brings a reserved song forward, and only they or a skip release it.
   claim every method except [ban, cue_moment, move_moment, cancel_moment] {
     @party.keeps_promises_of(old @party)
   }

@@ -159,6 +159,10 @@ pub fn at_time(take party: Party, catalog: Map<Text, Song>, now: Seconds) -> Par
   proved require party.is_sound() and is_catalog_of(catalog, party) and now >= party.now
   claim result.is_sound() and is_catalog_of(catalog, result) and result.now == now
   claim if result.playing is some(track) { (old party).allows(track, now) }
+  claim if result.playing is some(track) { not (old party).is_done_with(track.song.id) }
+  claim every id: Text {
+    if (old party).is_done_with(id) { result.is_done_with(id) }
+  }
 
   party.advance(now)
   if party.playing is none and not party.is_speech { start_next(edit party, catalog) }
@@ -170,10 +174,11 @@ pub fn at_time(take party: Party, catalog: Map<Text, Song>, now: Seconds) -> Par
 pub fn forecast(party: Party, catalog: Map<Text, Song>) -> Track? {
   proved require party.is_sound() and is_catalog_of(catalog, party)
   proved require if party.playing is some(track) {
-    not party.is_speech and party.now < party.end_of(track)
+    not party.is_speech and not party.is_skipped and party.now < party.end_of(track)
   }
 
   claim if result is some(track) { party.allows(track, track.starts_at) }
+  claim if result is some(track) { not party.is_done_with(track.song.id) }
   claim if result is none { has_no_sequel(party, catalog) }
 
   // It's what starts at the next change, or else what ends the silence that begins then.

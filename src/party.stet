@@ -80,10 +80,11 @@ pub spec fn Party.is_done_with(self, id: Str) -> Bool {
   }
 }
 
-// Whether every ban still stands, and every reservation whose time hasn't come.
+// Whether every ban still stands, and every reservation whose time hasn't come, other than the one
+// that a skipped song was playing for.
 pub spec fn Party.keeps_promises_of(self, earlier: Party) -> Bool {
   identical(@banned, earlier.banned) and every id, kept in earlier.schedule.reservations {
-    if @now < kept.at { @schedule.reservations.get(id) == kept }
+    if @now < kept.at and not earlier.is_done_with(id) { @schedule.reservations.get(id) == kept }
   }
 }
 
@@ -131,11 +132,13 @@ spec fn Party.ending(self, time: Int) -> Track? {
   }
 }
 
-// Whether a song stops at `time` and counts as played: it was skipped, or at least half was heard.
+// Whether a song stops at `time` and counts as played: it was skipped, or at least half was heard
+// and it isn't forbidden.
 spec fn Party.uses_up(self, id: Str, time: Int) -> Bool {
-  @ending(time) is some(track)
+  @playing is some(track)
     and track.song.id == id
-    and (@is_skipped or 2 * (time - track.starts_at) >= track.song.length)
+    and (@is_skipped
+      or (@ending(time) is not none and 2 * (time - track.starts_at) >= track.song.length))
 }
 
 // Whether the party has an exact record of what happened since the tick before.
@@ -146,12 +149,11 @@ pub spec fn Party.records_time_since(self, earlier: Party) -> Bool {
     and @last_tempo == earlier.ending(@now)?.song.tempo
     and not (@is_skipped or @is_newly_reserved)
     and every id: Text {
-      if earlier.uses_up(id, @now) {
-        @played.has(id) and not @schedule.reservations.has(id)
-      } else {
-        @played.has(id) == earlier.played.has(id)
-          and @schedule.reservations.get(id) == earlier.schedule.reservations.get(id)
-      }
+      is_used_up = earlier.uses_up(id, @now)
+      is_released = is_used_up and not earlier.is_newly_reserved
+      @played.has(id) == (is_used_up or earlier.played.has(id))
+        and @schedule.reservations.get(id)
+          == if is_released { none } else { earlier.schedule.reservations.get(id) }
     }
 }
 
@@ -224,29 +226,30 @@ pub fn Party.advance(edit self, now: Seconds) {
     @groups[name].seconds_played += Seconds(min(Int(now), end) - min(Int(before), end))
   }
 
-  why = @why_stop(track)
-  @is_newly_reserved = false
-  stop = why else return
+  is_forbidden = @forbids(track)
+  stops = is_forbidden or @has_to_stop(track)
+  was_skipped = replace(edit @is_skipped, false)
+  was_newly_reserved = replace(edit @is_newly_reserved, false)
+  if not stops { return }
   @playing = none
-  @is_skipped = false
 
   // A blend would keep a forbidden song going under the next one.
-  if stop is :forbidden { return }
-  @last_tempo = track.song.tempo
+  if not is_forbidden { @last_tempo = track.song.tempo }
 
-  // A song that had hardly begun keeps its requests or its reservation, and plays again.
-  if stop is :interrupted and 2 * (Int(now) - track.starts_at) < track.song.length { return }
-  @played.add(track.song.id)
-  @schedule.release(track.song.id)
+  // A song that's forbidden or had hardly begun keeps its requests or its reservation, unless it
+  // was skipped.
+  is_half_heard = 2 * (Int(now) - track.starts_at) >= track.song.length
+  if was_skipped or (is_half_heard and not is_forbidden) {
+    @played.add(track.song.id)
+
+    // It leaves the moment that it was playing for, but not one that has been planned since.
+    if not was_newly_reserved { @schedule.release(track.song.id) }
+  }
 }
 
-type Stop = forbidden | finished | interrupted
-
-fn Party.why_stop(self, track: Track) -> Stop? {
-  if @forbids(track) { return :forbidden }
-  if @is_skipped or @now >= track.natural_end() { return :finished }
-  if @is_speech or @now >= @end_of(track) or @is_cued_over(track) { return :interrupted }
-  none
+// Whether a track that isn't forbidden has a reason to stop.
+fn Party.has_to_stop(self, track: Track) -> Bool {
+  @is_skipped or @is_speech or @now >= @end_of(track) or @is_cued_over(track)
 }
 
 // Whether the family has banned a song since it started, or kept it for later.
