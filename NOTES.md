@@ -68,6 +68,8 @@ None.
 - A skipped song doesn't come back. The next tick counts it as played, whatever else was reported and in
   whichever order. It then leaves the moment that it was playing for, and a moment with no song left is
   over. If a newly planned moment reserves it, before or after that tick, it plays for that moment.
+- Until that tick, the song's old moment can still be cued, moved or called off, and keeps its name. But
+  a plan that names the skipped song takes it out of that moment at once.
 - A song that's banned, reserved or put off while it's playing is cut at the next tick, with no blend.
   It doesn't count as played, unless it was skipped.
 

@@ -249,7 +249,15 @@ export fn Mixer.plan_moment(edit self, plan: Plan) fails Problem {
   claim if succeeds {
     @party.schedule.under_way == (old @party.schedule).under_way_besides(plan.name)
       and @party.schedule.reservations.keys()
-        == (old @party.schedule.reservations).keys() + plan.songs
+        == (old @party.schedule.reservations).keys().filter(id => not plan.songs.has(id))
+          + plan.songs
+  }
+
+  // It takes no song from another moment, but one that was skipped there.
+  claim if succeeds {
+    every id in plan.songs {
+      not (old @party.schedule.reservations).has(id) or (old @party).is_done_with(id)
+    }
   }
 
   claim every id: Text {
@@ -269,7 +277,13 @@ export fn Mixer.plan_moment(edit self, plan: Plan) fails Problem {
     @party.is_newly_reserved == old @party.is_newly_reserved
   }
 
-  if @party.schedule.has_moment(plan.name) { fail :duplicate_moment(plan.name) }
+  // If the plan names a song that was just skipped, that leaves its moment now, and not at the
+  // tick.
+  freed: Text? = if @party.skipped_song() is some(id) and plan.songs.has(id) { id } else { none }
+  if @party.schedule.reservations.any((id, kept) => kept.moment == plan.name and freed != id) {
+    fail :duplicate_moment(plan.name)
+  }
+
   if plan.songs.is_empty() { fail :empty_moment(plan.name) }
 
   var songs = List<Song>(), ids = Set<Text>()
@@ -281,15 +295,36 @@ export fn Mixer.plan_moment(edit self, plan: Plan) fails Problem {
     }
 
     invariant every song in songs {
-      not @party.banned.has(song.id) and not @party.schedule.reservations.has(song.id)
+      not @party.banned.has(song.id)
+        and (freed == song.id or not @party.schedule.reservations.has(song.id))
     }
 
     if @party.banned.has(id) { fail :banned(id) }
     song = @catalog.get(id) else fail :unknown_song(id)
 
     // If two moments shared a song, the first would play it early for the second.
-    if @party.schedule.reservations.has(id) or not ids.add(id) { fail :reserved(id) }
+    is_taken = @party.schedule.reservations.has(id) and freed != id
+    if is_taken or not ids.add(id) { fail :reserved(id) }
     songs.push(song)
+  }
+
+  if freed is some(id) { @party.schedule.release(id) }
+
+  prove every id: Text {
+    plan.songs.has(id)
+      or @party.schedule.reservations.get(id) == (old @party.schedule.reservations).get(id)
+  }
+
+  prove @party.is_sound()
+
+  // The songs that are left are just those that the plan doesn't name.
+  spec before = (old @party.schedule.reservations).keys()
+  prove @party.schedule.reservations.keys() == before.filter(id => not plan.songs.has(id)) by {
+    if freed is some(song) {
+      filter_same(before, id => not plan.songs.has(id), id => id != song)
+    } else {
+      filter_all(before, id => not plan.songs.has(id))
+    }
   }
 
   @party.schedule.plan(plan.name, songs, plan.at, plan.build_up)

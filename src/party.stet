@@ -164,6 +164,12 @@ pub fn Party.is_available(self, id: Str) -> Bool {
 
 pub fn Party.is_requested(self, id: Str) -> Bool { @groups.any((_, group) => group.wishes.has(id)) }
 
+// The song that has been skipped since the last tick, unless a new moment has reserved it.
+pub fn Party.skipped_song(self) -> Text? {
+  is_rebooked = @is_newly_reserved and @moment_of(try @playing) is not none
+  if @is_skipped and not is_rebooked { @playing?.song.id } else { none }
+}
+
 fn Track.natural_end(self) -> Int { Int(@starts_at) + @song.length }
 
 // The moment that a track is part of now. Its reason still names one that has been called off.

@@ -163,4 +163,11 @@ pub fn Schedule.cancel(edit self, moment: Str) {
   @reservations.retain((_, reservation) => reservation.moment != moment)
 }
 
-pub fn Schedule.release(edit self, song: Str) { @reservations.retain((id, _) => id != song) }
+pub fn Schedule.release(edit self, song: Str) {
+  claim @reservations.keys() == (old @reservations).keys().filter(id => id != song)
+  claim every id: Text {
+    @reservations.get(id) == if id == song { none } else { (old @reservations).get(id) }
+  }
+
+  @reservations.retain((id, _) => id != song)
+}

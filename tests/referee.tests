@@ -171,11 +171,13 @@ fn Referee.accepts(self, report: Report) -> Bool {
     :request(_, tune) => @is_free(tune)
     :skip => @playing is not none
     :ban(_) | :floor(_) | :speech(_) => true
-    :plan(occasion, tunes, _, _) => not @is_planned(occasion)
-      and Set.of(tunes).size == tunes.size
-      and tunes.all(
-        tune => @catalog.has(tune) and not @banned.has(tune) and @booking_of(tune) is none
-      )
+    :plan(occasion, tunes, _, _) => {
+      var after = copy self
+      after.free_skipped(tunes)
+      not after.is_planned(occasion) and Set.of(tunes).size == tunes.size and tunes.all(tune => {
+        @catalog.has(tune) and not @banned.has(tune) and after.booking_of(tune) is none
+      })
+    }
     :cue(occasion) | :move(occasion, _) | :cancel(occasion) => @is_planned(occasion)
   }
 }
@@ -191,8 +193,10 @@ fn Referee.note(edit self, report: Report) {
     :skip => @is_skipped = true
     :floor(crowding) => @floor = crowding
     :speech(is_on) => @is_speech = is_on
-    :plan(occasion, tunes, at, build_up) =>
+    :plan(occasion, tunes, at, build_up) => {
+      @free_skipped(tunes)
       @bookings.push(Booking { occasion, tunes, at, build_up })
+    }
     :cue(occasion) => {
       @top_urgency += 1
       @rebook(occasion, at: @now, urgency: @top_urgency)
@@ -211,6 +215,12 @@ fn Referee.rebook(edit self, occasion: Occasion, at: Int, urgency: Int) {
 fn Referee.unbook(edit self, tune: Tune) {
   for edit booking in @bookings { booking.tunes.retain(other => other != tune) }
   @bookings.retain(booking => not booking.tunes.is_empty())
+}
+
+// Takes a skipped tune out of the booking that started it, if it's one of those that a plan wants.
+fn Referee.free_skipped(edit self, wanted: [Tune]) {
+  tune = tune_of(@playing else return)
+  if @is_skipped and wanted.has(tune) and @booking_of(tune)?.started == tune { @unbook(tune) }
 }
 
 fn Referee.is_planned(self, occasion: Occasion) -> Bool {

@@ -54,3 +54,25 @@ test "a skipped song plays for a newly planned moment, and for nothing else" {
     expect heard(edit mixer, 210) == "c"
   }
 }
+
+test "a song that's skipped out of one moment can be reserved once more, before or after the tick" {
+  var mixer = small_party_with_hora(0)
+  expect heard(edit mixer, 0) == "h1"
+  mixer.skip("h1")
+  if each(true, false) { expect heard(edit mixer, 10) == "h2" }
+  cake = Plan { name: "cake", songs: ["h1"], at: 210 }
+  expect mixer.plan_moment(Plan { ..cake, songs: ["h1", "h2"] }) fails :reserved("h2")
+  mixer.plan_moment(cake)
+  expect mixer.plan_moment(Plan { ..cake, name: "candles" }) fails :reserved("h1")
+  expect heard(edit mixer, 10) == "h2"
+  expect heard(edit mixer, 210) == "h1" and mixer.tick(210).playing?.reason == :moment("cake")
+}
+
+test "a moment whose last song is skipped can be planned again around that song" {
+  var mixer = small_party_with_hora(0)
+  expect heard(edit mixer, 0) == "h1" and heard(edit mixer, 200) == "h2"
+  mixer.skip("h2")
+  mixer.plan_moment(Plan { name: "hora", songs: ["h2"], at: 410 })
+  expect cut_to(edit mixer, 210) == "a"
+  expect heard(edit mixer, 410) == "h2"
+}
