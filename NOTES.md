@@ -1,7 +1,9 @@
 # Notes
 
 ## Open questions
-None.
+- Under a held moment's build-up, each song that's left may be too calm for it or too long for the next
+  moment. Should a short, calm one then go first? For now the mixer settles for less as it does in any
+  build-up, so a lively one can play, and be stopped when the next moment is 2 minutes late.
 
 ## Rules that must always hold
 1. A song that the family banned never plays and is never preloaded, whether the ban or the song came
@@ -13,9 +15,12 @@ None.
 6. No music plays over a speech.
 7. Otherwise the music never stops while there's a song that may play.
 8. A song plays on until it ends, or a report or a moment stops it.
-9. Moments start on time and in order.
+9. Moments that aren't held start on time and in order.
 10. A speech of less than a minute never changes when a moment is due.
 11. A skipped song never plays again, unless a newly planned moment reserves it.
+12. While a moment is held, a tick never plays or preloads its songs.
+13. A held moment never changes when another is due, and never stops a song that isn't its own.
+14. A party in which nothing is held goes exactly as it would if there were no holds to be had.
 
 ## Other rules
 **Songs**
@@ -48,8 +53,8 @@ None.
 - An empty floor prefers an energy of 4 or 5, and a packed one 3 or less. A build-up overrides both.
 
 **Moments**
-- Moments start by the clock, and a cue brings one forward. To wait for a cue, plan the moment for a
-  time that won't come.
+- Moments start by the clock, and a cue brings one forward. To wait for a cue, hold the moment. The
+  *next* moment is always one that isn't held.
 - A moment starts at the first change of song from its time on. An ordinary song is stopped once it has
   held a moment up for 2 minutes. A filler takes that risk before a request does.
 - A moment's songs play one after another, and only the family puts another moment between them.
@@ -57,9 +62,33 @@ None.
   then in the order that they were planned. A moment that's moved counts as neither cued nor begun.
 - In each third of a build-up the preferred energy rises a step, ending at that of the moment's first
   song, and the tempo aims for that song's. A song that's more than one step too calm isn't ready.
-- Only the next moment's build-up counts, so an earlier moment shortens a later one's.
+- Of the moments that aren't held, only the next one's build-up is in force, so an earlier moment
+  shortens a later one's.
 - A song can be reserved only once at a time. Banning it takes it out of its moment, and calling the
   moment off makes it an ordinary song.
+
+**Holding a moment**
+- A held moment keeps its songs reserved and never starts, even in a silence. Others go past it at their
+  own times, and it makes no song count as too long.
+- Holding a moment that was cued or has begun puts off what's left of it, and it then counts as neither.
+  It keeps its time, which after a cue is that of the last tick before the cue. Its song is cut if the
+  moment is still held at the next tick.
+- A cue ends a hold, and a move keeps it. It also ends with its moment, so a new one of the same name
+  isn't held.
+- Lifting a hold lets the moment go by the clock. If its time is before the last tick, it takes that
+  tick's time, so the song that's playing still gets its 2 minutes.
+- Holding or lifting an unknown moment is refused as unknown. Holding one that's held, or lifting one
+  that isn't, is accepted and changes nothing.
+- A held moment is due when any other would be, warm-up included. Its build-up leads to that time, and
+  then stays at its last step for songs that start less than 10 minutes after it. If a move or a speech
+  makes it due later, the build-up follows, even one that had run out. With no build-up, it has no effect
+  on the choice.
+- Of the build-ups in force, which are those of held moments and of the next moment, only one counts. It's
+  that of the moment with the earliest time, leaving warm-ups aside, or in a tie the one planned first.
+  Whichever counts, a song that's too long for the next moment isn't ready.
+- The list of held moments is in that same order, and gives each one's due time and first song. It shows a
+  hold, cue, lift, move, cancellation or ban at once, and a skip or a speech from the next tick. A plan
+  that takes a skipped song shows at once too.
 
 **Stopping a song**
 - A cue stops any other song at the next tick. So does a speech, and a cue waits for a speech to end.
