@@ -8,6 +8,7 @@ import ./src/choice
 import ./src/groups { Group }
 import ./src/party { Crowding, Party, Track }
 import ./src/problems { Problem }
+import ./src/schedule { Reservation }
 import ./src/songs { Seconds, Song }
 import ./src/turns
 
@@ -55,8 +56,9 @@ pub type Mixer { catalog: Map<Text, Song>, group_of_guest: Map<Text, Text>, part
   claim every method {
     every id in old @party.banned { @party.banned.has(id) }
   }
-  // Only the family brings a reserved song forward, and only they or a skip release it.
-  claim every method except [ban, cue_moment, move_moment, cancel_moment] {
+  // Only the family brings a reserved song forward or ends its hold, and only they or a skip
+  // release it.
+  claim every method except [ban, cue_moment, move_moment, hold_moment, cancel_moment] {
     @party.keeps_promises_of(old @party)
   }
   // Only a new plan brings back a song that has played or been skipped.
@@ -89,11 +91,25 @@ pub type Mixer { catalog: Map<Text, Song>, group_of_guest: Map<Text, Text>, part
     @party.is_newly_reserved == old @party.is_newly_reserved
   }
   claim every method except [ban] { identical(@party.banned, old @party.banned) }
-  claim every method except [plan_moment, cue_moment, move_moment, tick] {
+  claim every method except [plan_moment, cue_moment, move_moment, hold_moment, tick] {
     @party.schedule.under_way == old @party.schedule.under_way
   }
-  claim every method except [plan_moment, cue_moment, move_moment, cancel_moment, ban, tick] {
+  claim every method except [
+    plan_moment,
+    cue_moment,
+    move_moment,
+    hold_moment,
+    cancel_moment,
+    ban,
+    tick,
+  ] {
     identical(@party.schedule.reservations, old @party.schedule.reservations)
+  }
+  // Nothing is held unless the family asks.
+  claim every method except [hold_moment] {
+    every id, kept in @party.schedule.reservations {
+      if kept.is_held { (old @party.schedule.reservations).get(id)?.is_held == true }
+    }
   }
   claim every method except [plan_moment] {
     every id, _ in @party.schedule.reservations { (old @party.schedule.reservations).has(id) }
@@ -243,6 +259,7 @@ export fn Mixer.plan_moment(edit self, plan: Plan) fails Problem {
         and kept.moment == plan.name
         and kept.at == plan.at
         and kept.build_up == plan.build_up
+        and not kept.is_held
     }
   }
 
@@ -333,9 +350,14 @@ export fn Mixer.plan_moment(edit self, plan: Plan) fails Problem {
   }
 }
 
-// Reports that the family wants a moment now. The next tick stops any other song for it.
+// Reports that the family wants a moment now, which ends any hold on it. The next tick stops any
+// other song for it.
 export fn Mixer.cue_moment(edit self, name: Str) fails Problem {
-  claim @party.schedule.has_moved(name, @party.now, old @party.schedule)
+  claim every id, kept in old @party.schedule.reservations {
+    cued = Reservation { ..kept, at: @party.now, is_held: false }
+    @party.schedule.reservations.get(id) == if kept.moment == name { cued } else { kept }
+  }
+
   claim succeeds == (old @party.schedule).has_moment(name)
   claim if succeeds {
     @party.schedule.under_way == [name] + (old @party.schedule).under_way_besides(name)
@@ -345,7 +367,7 @@ export fn Mixer.cue_moment(edit self, name: Str) fails Problem {
   @party.schedule.cue(name, @party.now)
 }
 
-// Gives a moment, or what's left of it, another time.
+// Gives a moment, or what's left of it, another time. If it's held, it stays held.
 export fn Mixer.move_moment(edit self, name: Str, at: Seconds) fails Problem {
   claim @party.schedule.has_moved(name, at, old @party.schedule)
   claim succeeds == (old @party.schedule).has_moment(name)
@@ -355,6 +377,30 @@ export fn Mixer.move_moment(edit self, name: Str, at: Seconds) fails Problem {
 
   if not @party.schedule.has_moment(name) { fail :unknown_moment(name) }
   @party.schedule.move(name, at)
+}
+
+// Keeps a moment, or what's left of it, from starting until the family is ready. If its song is
+// playing, the next tick stops that.
+export fn Mixer.hold_moment(edit self, name: Str) fails Problem {
+  claim succeeds == (old @party.schedule).has_moment(name)
+  claim every id, kept in old @party.schedule.reservations {
+    held = Reservation { ..kept, is_held: true }
+    @party.schedule.reservations.get(id) == if kept.moment == name { held } else { kept }
+  }
+
+  claim if succeeds {
+    @party.schedule.under_way == (old @party.schedule).under_way_besides(name)
+  }
+
+  claim if (old @party.schedule).is_holding(name) { identical(self, old self) }
+
+  // Every other moment is due when it was.
+  claim every _, kept in old @party.schedule.reservations {
+    kept.moment == name or @party.schedule.due(kept) == (old @party.schedule).due(kept)
+  }
+
+  if not @party.schedule.has_moment(name) { fail :unknown_moment(name) }
+  @party.schedule.hold(name)
 }
 
 // Calls a moment off. Its songs become ordinary ones.
@@ -393,7 +439,7 @@ export fn Mixer.tick(edit self, now: Seconds) -> Decks fails Problem {
     identical(self, old self)
   }
 
-  // Nothing is played or preloaded that's banned, or reserved for a later time.
+  // Nothing is played or preloaded that's banned, held, or reserved for a later time.
   claim if succeeds and result.playing is some(track) { (old @party).allows(track, now) }
   claim if succeeds and result.preload is some(track) { @party.allows(track, track.starts_at) }
 
@@ -402,7 +448,7 @@ export fn Mixer.tick(edit self, now: Seconds) -> Decks fails Problem {
   claim if succeeds and result.playing is none and not old @party.is_speech {
     every id, _ in @catalog {
       if @party.schedule.reservations.get(id) is some(kept) {
-        now < kept.at
+        kept.is_held or now < kept.at
       } else {
         @party.banned.has(id) or @party.played.has(id)
       }
@@ -428,11 +474,11 @@ export fn Mixer.tick(edit self, now: Seconds) -> Decks fails Problem {
     }
   }
 
-  // No moment is left waiting for long behind ordinary songs.
+  // No moment is left waiting for long behind ordinary songs, unless it's held.
   claim if succeeds and result.playing is some(track) {
     @party.schedule.reservations.has(track.song.id)
       or every _, kept in @party.schedule.reservations {
-        now < @party.schedule.latest_due(kept) + 2 * 60
+        kept.is_held or now < @party.schedule.latest_due(kept) + 2 * 60
       }
   }
 

@@ -24,6 +24,7 @@ spec fn may_start(party: Party, song: Song, reason: Reason) -> Bool {
     party.schedule.reservations.get(song.id) is some(kept)
       and kept.moment == name
       and kept.at <= party.now
+      and not kept.is_held
   } else {
     party.is_available(song.id)
   }
@@ -42,7 +43,8 @@ spec fn has_song_left(party: Party, catalog: Map<Text, Song>) -> Bool {
   }
 }
 
-// Whether nothing could follow the track that's playing, now or at any moment that's planned.
+// Whether nothing could follow the track that's playing, now or at any moment that's planned
+// and isn't held.
 pub spec fn has_no_sequel(party: Party, catalog: Map<Text, Song>) -> Bool {
   if party.playing is some(track) and track.starts_at + track.song.length > Seconds.max_value() {
     return true
@@ -51,7 +53,11 @@ pub spec fn has_no_sequel(party: Party, catalog: Map<Text, Song>) -> Bool {
   every id, _ in catalog {
     party.playing?.song.id == id
       or party.banned.has(id)
-      or (party.played.has(id) and not party.schedule.reservations.has(id))
+      or if party.schedule.reservations.get(id) is some(kept) {
+        kept.is_held
+      } else {
+        party.played.has(id)
+      }
   }
 }
 
@@ -127,7 +133,7 @@ pub fn start_next(edit party: Party, catalog: Map<Text, Song>) {
   claim if party.playing is none {
     identical(party, old party)
       and not has_song_left(party, catalog)
-      and every _, kept in party.schedule.reservations { party.now < kept.at }
+      and every _, kept in party.schedule.reservations { kept.is_held or party.now < kept.at }
   }
 
   // A moment waits for its warm-up only while there's a song to warm the floor up with.

@@ -62,11 +62,12 @@ pub spec fn Party.is_sound(self) -> Bool {
     and (every _, group in @groups { group.is_sound() and group.seconds_played <= @now })
 }
 
-// The family's two rules: the song isn't banned, and if it's reserved, its moment has come.
+// The family's two rules: the song isn't banned, and if it's reserved, its moment has come and
+// isn't held.
 pub spec fn Party.allows(self, track: Track, time: Int) -> Bool {
   not @banned.has(track.song.id)
     and if @schedule.reservations.get(track.song.id) is some(kept) {
-      track.reason == :moment(kept.moment) and kept.at <= time
+      track.reason == :moment(kept.moment) and kept.at <= time and not kept.is_held
     }
 }
 
@@ -80,11 +81,13 @@ pub spec fn Party.is_done_with(self, id: Str) -> Bool {
   }
 }
 
-// Whether every ban still stands, and every reservation whose time hasn't come, other than the one
-// that a skipped song was playing for.
+// Whether every ban still stands, and every reservation that's held or whose time hasn't come,
+// other than the one that a skipped song was playing for.
 pub spec fn Party.keeps_promises_of(self, earlier: Party) -> Bool {
   identical(@banned, earlier.banned) and every id, kept in earlier.schedule.reservations {
-    if @now < kept.at and not earlier.is_done_with(id) { @schedule.reservations.get(id) == kept }
+    if (kept.is_held or @now < kept.at) and not earlier.is_done_with(id) {
+      @schedule.reservations.get(id) == kept
+    }
   }
 }
 
@@ -262,6 +265,7 @@ fn Party.has_to_stop(self, track: Track) -> Bool {
 fn Party.forbids(self, track: Track) -> Bool {
   if @banned.has(track.song.id) { return true }
   reservation = @schedule.reservations.get(track.song.id) else return false
+  if reservation.is_held { return true }
 
   // The name alone won't do, since a new moment may have the name of one that was called off.
   @is_newly_reserved or track.reason != :moment(reservation.moment) or @now < reservation.at

@@ -9,7 +9,14 @@ const max_lateness = 120
 const warm_up = 240
 
 // A song that's kept for a moment.
-pub data Reservation { song: Song, moment: Text, at: Seconds, build_up: Seconds }
+pub data Reservation {
+  song: Song,
+  moment: Text,
+  at: Seconds,
+  build_up: Seconds,
+  // Whether the moment waits for the family, however late it gets.
+  is_held: Bool = false,
+}
 
 // A moment is just its reservations, so it's over once the last of them is released.
 pub data Schedule {
@@ -24,15 +31,19 @@ pub data Schedule {
 
 pub spec fn Schedule.is_sound(self) -> Bool {
   every id, kept in @reservations {
-    kept.song.id == id and every _, other in @reservations {
-      if other.moment == kept.moment { other.at == kept.at }
-    }
+    kept.song.id == id
+      and not (kept.is_held and @under_way.has(kept.moment))
+      and every _, other in @reservations {
+        if other.moment == kept.moment { other.at == kept.at and other.is_held == kept.is_held }
+      }
   }
 }
 
 // Whether one reserved song has a better right to the floor than another. Moments that are under
-// way go first, the latest cue first, and the rest go by their times.
+// way go first, the latest cue first, and the rest go by their times. A held one has no right to
+// it.
 spec fn Schedule.outranks(self, one: Reservation, other: Reservation) -> Bool {
+  if one.is_held or other.is_held { return not one.is_held }
   place = @under_way.find(one.moment)
   other_place = @under_way.find(other.moment)
   if place == other_place { return one.at < other.at }
@@ -66,13 +77,18 @@ pub spec fn Schedule.has_moved(self, moment: Str, at: Seconds, earlier: Schedule
   }
 }
 
+pub spec fn Schedule.is_holding(self, moment: Str) -> Bool {
+  any _, kept in @reservations { kept.moment == moment and kept.is_held }
+}
+
 pub fn Schedule.has_moment(self, name: Str) -> Bool {
   @reservations.any((_, reservation) => reservation.moment == name)
 }
 
-// The reserved song that plays next.
+// The reserved song that plays next, of those that aren't held.
 pub fn Schedule.next(self) -> Reservation? {
-  claim (result is none) == @reservations.is_empty()
+  claim (result is none) == every _, kept in @reservations { kept.is_held }
+  claim if result is some(next) { not next.is_held }
 
   // Nothing outranks it, and it outranks all that were planned before it.
   claim if result is some(next) {
@@ -82,7 +98,8 @@ pub fn Schedule.next(self) -> Reservation? {
     }
   }
 
-  @reservations.values().min_by(reservation => (@rank(reservation.moment), reservation.at))
+  first = try @reservations.values().min_by(kept => (kept.is_held, @rank(kept.moment), kept.at))
+  if first.is_held { none } else { first }
 }
 
 fn Schedule.rank(self, moment: Text) -> Int { @under_way.find(moment) else @under_way.size }
@@ -127,6 +144,7 @@ pub fn Schedule.plan(edit self, moment: Str, songs: [Song], at: Seconds, build_u
       and kept.moment == moment
       and kept.at == at
       and kept.build_up == build_up
+      and not kept.is_held
   }
 
   claim every id: Text {
@@ -136,8 +154,9 @@ pub fn Schedule.plan(edit self, moment: Str, songs: [Song], at: Seconds, build_u
   for index, song in songs {
     invariant @reservations.keys()
       == (old @reservations).keys() + songs[..index].map(done => done.id)
-    invariant @is_sound()
-      and every _, kept in @reservations { kept.moment != moment or kept.at == at }
+    invariant @is_sound() and every _, kept in @reservations {
+      kept.moment != moment or (kept.at == at and not kept.is_held)
+    }
 
     @reservations[song.id] = Reservation { song, moment, at, build_up }
   }
@@ -156,7 +175,19 @@ pub fn Schedule.move(edit self, moment: Str, at: Seconds) {
 
 pub fn Schedule.cue(edit self, moment: Str, now: Seconds) {
   @move(moment, now)
+  for _, edit reservation in @reservations {
+    if reservation.moment == moment { reservation.is_held = false }
+  }
+
   @under_way.insert(0, moment)
+}
+
+pub fn Schedule.hold(edit self, moment: Str) {
+  for _, edit reservation in @reservations {
+    if reservation.moment == moment { reservation.is_held = true }
+  }
+
+  @under_way.retain(name => name != moment)
 }
 
 pub fn Schedule.cancel(edit self, moment: Str) {

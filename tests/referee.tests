@@ -46,6 +46,7 @@ type Report =
   | cue(Occasion)
   | move(Occasion, Seconds)
   | cancel(Occasion)
+  | hold(Occasion)
 
 // Random lists of reports seldom build a busy party, so these are weighted by hand.
 fn draw_report(now: Seconds) -> Report {
@@ -105,6 +106,27 @@ fn draw_busy_skip(now: Seconds, track: Track) -> List<Report> {
   reports
 }
 
+// The family holds a moment, often the one that's playing, among other reports about it.
+fn draw_hold(now: Seconds, playing: Track?) -> List<Report> {
+  other = sim.one_of(Occasion.all)
+  own = if playing?.reason is some(:moment(name)) {
+    Occasion.from_name(name) else other
+  } else {
+    other
+  }
+
+  occasion = sim.one_of([own, other])
+
+  // Round times are often tied.
+  at = (now + Seconds(Sim.below(600))) / 300 * 300
+  plan: Report = :plan(occasion, [sim.one_of(Tune.all)], at, sim.one_of([0, 300, 900]))
+  choices: List<Report> = [plan, plan, plan, :skip, :cue(occasion), :move(occasion, at)]
+  var reports = List.filled_by(Sim.below(3), _ => sim.one_of(choices))
+  reports.push(:hold(occasion))
+  if Sim.below(3) == 0 { reports.push(sim.one_of(choices)) }
+  reports
+}
+
 // Passes a report on, and returns whether it was accepted.
 fn send(edit mixer: Mixer, report: Report, referee: Referee) -> Bool {
   {
@@ -123,6 +145,7 @@ fn send(edit mixer: Mixer, report: Report, referee: Referee) -> Bool {
       :cue(occasion) => mixer.cue_moment(occasion.name)
       :move(occasion, at) => mixer.move_moment(occasion.name, at)
       :cancel(occasion) => mixer.cancel_moment(occasion.name)
+      :hold(occasion) => mixer.hold_moment(occasion.name)
     }
   } catch _ {
     return false
@@ -141,6 +164,7 @@ data Booking {
   urgency: Int = 0,
   // The tune that it last started. A later booking of the same name has started none.
   started: Tune? = none,
+  is_held: Bool = false,
 }
 
 type Referee {
@@ -178,7 +202,8 @@ fn Referee.accepts(self, report: Report) -> Bool {
         @catalog.has(tune) and not @banned.has(tune) and after.booking_of(tune) is none
       })
     }
-    :cue(occasion) | :move(occasion, _) | :cancel(occasion) => @is_planned(occasion)
+    :cue(occasion) | :move(occasion, _) | :cancel(occasion) | :hold(occasion) =>
+      @is_planned(occasion)
   }
 }
 
@@ -200,10 +225,20 @@ fn Referee.note(edit self, report: Report) {
     :cue(occasion) => {
       @top_urgency += 1
       @rebook(occasion, at: @now, urgency: @top_urgency)
+      @booking_for(occasion).is_held = false
     }
     :move(occasion, at) => @rebook(occasion, at, urgency: 0)
     :cancel(occasion) => @bookings.retain(booking => booking.occasion != occasion)
+    :hold(occasion) => {
+      edit booking = @booking_for(occasion)
+      booking.is_held = true
+      booking.urgency = 0
+    }
   }
+}
+
+fn Referee.booking_for(self, occasion: Occasion) -> edit Booking {
+  @bookings.first_where(booking => booking.occasion == occasion) else panic("not planned")
 }
 
 fn Referee.rebook(edit self, occasion: Occasion, at: Int, urgency: Int) {
@@ -232,7 +267,10 @@ fn Referee.booking_of(self, tune: Tune) -> Booking? {
 }
 
 fn Referee.next_booking(self) -> Booking? {
-  @bookings.sorted_by(booking => (-booking.urgency, booking.at)).first()
+  @bookings
+    .filter(booking => not booking.is_held)
+    .sorted_by(booking => (-booking.urgency, booking.at))
+    .first()
 }
 
 fn Referee.due(self, booking: Booking) -> Int {
@@ -261,7 +299,7 @@ fn Referee.is_free(self, tune: Tune) -> Bool {
 fn Referee.is_forbidden(self, track: Track, now: Seconds) -> Bool {
   if @banned.has(tune_of(track)) { return true }
   booking = @booking_of(tune_of(track)) else return false
-  now < booking.at or track.reason != :moment(booking.occasion.name)
+  booking.is_held or now < booking.at or track.reason != :moment(booking.occasion.name)
 }
 
 // Whether a moment needs the floor, and won't wait for this tune to end.
@@ -306,7 +344,7 @@ fn Referee.judge(edit self, now: Seconds, decks: Decks) {
   if decks.preload is some(next) {
     expect not @is_forbidden(next, next.starts_at)
   } else {
-    left = Tune.all.filter(tune => @is_free(tune) or @booking_of(tune) is not none)
+    left = Tune.all.filter(tune => @is_free(tune) or @booking_of(tune)?.is_held == false)
     expect left.all(tune => decks.playing?.song.id == tune.name)
   }
 
@@ -320,7 +358,7 @@ fn Referee.judge(edit self, now: Seconds, decks: Decks) {
   is_due =
     @next_booking().map(next => now >= if can_warm_up { @due(next) } else { next.at }) else false
   track = decks.playing else {
-    expect @bookings.all(booking => now < booking.at) and not can_warm_up
+    expect @bookings.all(booking => booking.is_held or now < booking.at) and not can_warm_up
     return
   }
 
@@ -488,7 +526,7 @@ fn Referee.next_change(self, preload: Track) -> Seconds {
   min(track.starts_at + track.song.length, preload.starts_at)
 }
 
-test "a generated party keeps every rule" (_seed: u32) {
+fn judge_parties(has_holds: Bool) {
   for _ in 0..10 {
     // Half the parties begin without some of their songs.
     is_whole = Sim.below(2) == 0
@@ -508,6 +546,8 @@ test "a generated party keeps every rule" (_seed: u32) {
       if referee.playing is some(track) and Sim.below(10) == 0 {
         reports.append(draw_busy_skip(referee.now, track))
       }
+
+      if has_holds and Sim.below(4) == 0 { reports.append(draw_hold(referee.now, referee.playing)) }
 
       for report in reports {
         is_accepted = send(edit mixer, report, referee)
@@ -542,3 +582,7 @@ test "a generated party keeps every rule" (_seed: u32) {
     }
   }
 }
+
+test "a generated party keeps every rule" (_seed: u32) { judge_parties(has_holds: false) }
+
+test "a generated party with holds keeps every rule" (_seed: u32) { judge_parties(has_holds: true) }

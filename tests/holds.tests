@@ -1,0 +1,95 @@
+import /mixer { Decks, Mixer, Plan, Upcoming }
+import ./helpers { heard, small_party_with_hora, song }
+
+// The small party, with its hora planned for 200 and held.
+fn held_hora() -> Mixer {
+  var mixer = small_party_with_hora(200)
+  mixer.hold_moment("hora")
+  mixer
+}
+
+test "a held moment waits for its cue, and stops no song" {
+  var mixer = held_hora()
+  decks = mixer.tick(0)
+  expect decks.playing?.song.id == "a" and decks.preload?.song.id == "b"
+  expect heard(edit mixer, 200) == "b" and heard(edit mixer, 330) == "b"
+  expect mixer.next_moment() is none
+  mixer.cue_moment("hora")
+  expect heard(edit mixer, 340) == "h1" and heard(edit mixer, 540) == "h2"
+}
+
+test "other moments go past a held one, whose songs stay reserved even in a silence" {
+  var mixer = held_hora()
+  mixer.plan_moment(Plan { name: "cake", songs: ["c"], at: 400 })
+  expect mixer.next_moment() == Upcoming { name: "cake", due: 400 }
+  expect heard(edit mixer, 0) == "a" and heard(edit mixer, 200) == "b"
+  expect heard(edit mixer, 400) == "c"
+  expect mixer.tick(600) == Decks { playing: none, preload: none }
+  expect mixer.request("bubbie", "h1") fails :reserved("h1")
+  expect mixer.ban("h1")
+  mixer.cue_moment("hora")
+  expect heard(edit mixer, 610) == "h2"
+}
+
+test "holding a moment that has begun cuts its song, and a move keeps the hold" {
+  var mixer = held_hora()
+  mixer.cue_moment("hora")
+  expect heard(edit mixer, 0) == "h1"
+  mixer.hold_moment("hora")
+  expect mixer.tick(150).playing is some(track)
+    and track.song.id == "a"
+    and track.transition is :cut
+  mixer.move_moment("hora", 160)
+  expect heard(edit mixer, 350) == "b"
+  mixer.cue_moment("hora")
+  expect mixer.tick(360).playing is some(again) and again.song.id == "h1" and again.starts_at == 360
+}
+
+test "a hold ends with its moment" {
+  var mixer = held_hora()
+  expect mixer.hold_moment("toast") fails :unknown_moment("toast")
+  if each(true, false) {
+    mixer.cancel_moment("hora")
+    mixer.plan_moment(Plan { name: "hora", songs: ["h1", "h2"], at: 0, build_up: 900 })
+    expect heard(edit mixer, 0) == "h1"
+  } else {
+    expect mixer.ban("h1") and mixer.ban("h2")
+    expect mixer.hold_moment("hora") fails :unknown_moment("hora")
+    mixer.plan_moment(Plan { name: "hora", songs: ["c"], at: 0 })
+    expect heard(edit mixer, 0) == "c"
+  }
+}
+
+test "a held moment makes no song too long" {
+  var mixer = held_hora()
+  mixer.add_song(song("long", length: 5000))
+  mixer.request("bubbie", "long")
+  expect heard(edit mixer, 0) == "long" and heard(edit mixer, 4999) == "long"
+}
+
+test "a cue that's held before the next tick stops nothing" {
+  var mixer = small_party_with_hora(1000)
+  expect heard(edit mixer, 0) == "a"
+  mixer.cue_moment("hora")
+  mixer.hold_moment("hora")
+  expect heard(edit mixer, 150) == "a" and heard(edit mixer, 200) == "b"
+}
+
+test "a held moment's warm-up holds no later moment up" {
+  var mixer = held_hora()
+  mixer.plan_moment(Plan { name: "cake", songs: ["c"], at: 300 })
+  mixer.start_speech()
+  expect heard(edit mixer, 0) == "silence"
+  mixer.end_speech()
+  expect heard(edit mixer, 300) == "c"
+}
+
+test "a song that's skipped as its moment is held doesn't come back" {
+  var mixer = small_party_with_hora(0)
+  expect heard(edit mixer, 0) == "h1"
+  mixer.skip("h1")
+  mixer.hold_moment("hora")
+  expect heard(edit mixer, 10) == "a"
+  mixer.cue_moment("hora")
+  expect heard(edit mixer, 20) == "h2"
+}
