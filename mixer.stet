@@ -58,7 +58,7 @@ pub type Mixer { catalog: Map<Text, Song>, group_of_guest: Map<Text, Text>, part
   }
   // Only the family brings a reserved song forward or ends its hold, and only they or a skip
   // release it.
-  claim every method except [ban, cue_moment, move_moment, hold_moment, cancel_moment] {
+  claim every method except [ban, cue_moment, move_moment, hold_moment, lift_hold, cancel_moment] {
     @party.keeps_promises_of(old @party)
   }
   // Only a new plan brings back a song that has played or been skipped.
@@ -99,6 +99,7 @@ pub type Mixer { catalog: Map<Text, Song>, group_of_guest: Map<Text, Text>, part
     cue_moment,
     move_moment,
     hold_moment,
+    lift_hold,
     cancel_moment,
     ban,
     tick,
@@ -401,6 +402,32 @@ export fn Mixer.hold_moment(edit self, name: Str) fails Problem {
 
   if not @party.schedule.has_moment(name) { fail :unknown_moment(name) }
   @party.schedule.hold(name)
+}
+
+// Ends a hold without a cue, so that the song that's playing can finish. The moment then goes by
+// the clock, and if its time is before the last tick, it takes that tick's.
+export fn Mixer.lift_hold(edit self, name: Str) fails Problem {
+  claim succeeds == (old @party.schedule).has_moment(name)
+  claim every id, kept in old @party.schedule.reservations {
+    lifted = Reservation {
+      ..kept,
+      at: if kept.at < @party.now { @party.now } else { kept.at },
+      is_held: false,
+    }
+
+    @party.schedule.reservations.get(id)
+      == if kept.moment == name and kept.is_held { lifted } else { kept }
+  }
+
+  claim if not (old @party.schedule).is_holding(name) { identical(self, old self) }
+
+  // However late the moment is, it stops no song for 2 minutes.
+  claim every time: Seconds {
+    if time < @party.now + 2 * 60 and (old @party).plays_on(time) { @party.plays_on(time) }
+  }
+
+  if not @party.schedule.has_moment(name) { fail :unknown_moment(name) }
+  @party.schedule.lift(name, @party.now)
 }
 
 // Calls a moment off. Its songs become ordinary ones.

@@ -190,6 +190,17 @@ pub fn Schedule.hold(edit self, moment: Str) {
   @under_way.retain(name => name != moment)
 }
 
+// Ends a moment's hold, if it has one. Its wait for a song to end is counted from `now` at the
+// earliest.
+pub fn Schedule.lift(edit self, moment: Str, now: Seconds) {
+  for _, edit reservation in @reservations {
+    if reservation.moment == moment and reservation.is_held {
+      reservation.is_held = false
+      reservation.at = max(reservation.at, now)
+    }
+  }
+}
+
 pub fn Schedule.cancel(edit self, moment: Str) {
   @reservations.retain((_, reservation) => reservation.moment != moment)
 }

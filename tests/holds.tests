@@ -1,4 +1,5 @@
 import /mixer { Decks, Mixer, Plan, Upcoming }
+import /src/songs { Seconds }
 import ./helpers { heard, small_party_with_hora, song }
 
 // The small party, with its hora planned for 200 and held.
@@ -48,6 +49,7 @@ test "holding a moment that has begun cuts its song, and a move keeps the hold" 
 test "a hold ends with its moment" {
   var mixer = held_hora()
   expect mixer.hold_moment("toast") fails :unknown_moment("toast")
+  expect mixer.lift_hold("toast") fails :unknown_moment("toast")
   if each(true, false) {
     mixer.cancel_moment("hora")
     mixer.plan_moment(Plan { name: "hora", songs: ["h1", "h2"], at: 0, build_up: 900 })
@@ -92,4 +94,46 @@ test "a song that's skipped as its moment is held doesn't come back" {
   expect heard(edit mixer, 10) == "a"
   mixer.cue_moment("hora")
   expect heard(edit mixer, 20) == "h2"
+}
+
+test "lifting a hold lets the song that's playing finish" {
+  var mixer = held_hora()
+  expect heard(edit mixer, 0) == "a" and heard(edit mixer, 200) == "b"
+  expect heard(edit mixer, 330) == "b"
+  mixer.lift_hold("hora")
+  expect mixer.next_moment() == Upcoming { name: "hora", due: 330 }
+  decks = mixer.tick(399)
+  expect decks.playing?.song.id == "b" and decks.preload?.song.id == "h1"
+  expect heard(edit mixer, 400) == "h1"
+}
+
+test "after a lift, a long song gets 2 minutes from the last tick or the moment's time" {
+  (lifted_at, stops_at) = each((100, 320), (1000, 1120))
+  var mixer = held_hora()
+  mixer.add_song(song("long", length: 5000))
+  mixer.request("bubbie", "long")
+  expect heard(edit mixer, 0) == "long" and heard(edit mixer, Seconds(lifted_at)) == "long"
+  mixer.lift_hold("hora")
+  expect heard(edit mixer, Seconds(stops_at - 1)) == "long"
+  expect heard(edit mixer, Seconds(stops_at)) == "h1"
+}
+
+test "a hold that ends before the next tick leaves the moment's song playing" {
+  var mixer = small_party_with_hora(0)
+  playing = mixer.tick(0).playing
+  mixer.hold_moment("hora")
+  if each(true, false) { mixer.lift_hold("hora") } else { mixer.cue_moment("hora") }
+  expect mixer.tick(150).playing == playing and heard(edit mixer, 200) == "h2"
+}
+
+test "lifting a moment that isn't held, or holding one that is, changes nothing" {
+  var mixer = small_party_with_hora(100)
+  expect heard(edit mixer, 0) == "a" and heard(edit mixer, 150) == "a"
+  mixer.lift_hold("hora")
+  expect mixer.next_moment() == Upcoming { name: "hora", due: 100 }
+  mixer.hold_moment("hora")
+  mixer.hold_moment("hora")
+  expect mixer.next_moment() is none
+  mixer.lift_hold("hora")
+  expect mixer.next_moment() == Upcoming { name: "hora", due: 150 }
 }

@@ -47,6 +47,7 @@ type Report =
   | move(Occasion, Seconds)
   | cancel(Occasion)
   | hold(Occasion)
+  | lift(Occasion)
 
 // Random lists of reports seldom build a busy party, so these are weighted by hand.
 fn draw_report(now: Seconds) -> Report {
@@ -106,7 +107,8 @@ fn draw_busy_skip(now: Seconds, track: Track) -> List<Report> {
   reports
 }
 
-// The family holds a moment, often the one that's playing, among other reports about it.
+// The family holds a moment or lifts its hold, among other reports about it. It's often the one
+// that's playing.
 fn draw_hold(now: Seconds, playing: Track?) -> List<Report> {
   other = sim.one_of(Occasion.all)
   own = if playing?.reason is some(:moment(name)) {
@@ -120,9 +122,17 @@ fn draw_hold(now: Seconds, playing: Track?) -> List<Report> {
   // Round times are often tied.
   at = (now + Seconds(Sim.below(600))) / 300 * 300
   plan: Report = :plan(occasion, [sim.one_of(Tune.all)], at, sim.one_of([0, 300, 900]))
-  choices: List<Report> = [plan, plan, plan, :skip, :cue(occasion), :move(occasion, at)]
+  choices: List<Report> = [
+    plan,
+    plan,
+    plan,
+    :skip,
+    :cue(occasion),
+    :move(occasion, at),
+    :lift(occasion),
+  ]
   var reports = List.filled_by(Sim.below(3), _ => sim.one_of(choices))
-  reports.push(:hold(occasion))
+  reports.push(if Sim.below(4) == 0 { :lift(occasion) } else { :hold(occasion) })
   if Sim.below(3) == 0 { reports.push(sim.one_of(choices)) }
   reports
 }
@@ -146,6 +156,7 @@ fn send(edit mixer: Mixer, report: Report, referee: Referee) -> Bool {
       :move(occasion, at) => mixer.move_moment(occasion.name, at)
       :cancel(occasion) => mixer.cancel_moment(occasion.name)
       :hold(occasion) => mixer.hold_moment(occasion.name)
+      :lift(occasion) => mixer.lift_hold(occasion.name)
     }
   } catch _ {
     return false
@@ -202,8 +213,8 @@ fn Referee.accepts(self, report: Report) -> Bool {
         @catalog.has(tune) and not @banned.has(tune) and after.booking_of(tune) is none
       })
     }
-    :cue(occasion) | :move(occasion, _) | :cancel(occasion) | :hold(occasion) =>
-      @is_planned(occasion)
+    :cue(occasion) | :move(occasion, _) | :cancel(occasion) => @is_planned(occasion)
+    :hold(occasion) | :lift(occasion) => @is_planned(occasion)
   }
 }
 
@@ -233,6 +244,12 @@ fn Referee.note(edit self, report: Report) {
       edit booking = @booking_for(occasion)
       booking.is_held = true
       booking.urgency = 0
+    }
+    :lift(occasion) => {
+      now = @now
+      edit booking = @booking_for(occasion)
+      if booking.is_held and booking.at < now { booking.at = now }
+      booking.is_held = false
     }
   }
 }
