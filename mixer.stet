@@ -35,6 +35,9 @@ pub data Plan {
 // after a speech of a minute or more, which ends early if the songs run out.
 pub data Upcoming { name: Text, due: Int }
 
+// A moment that's held, when it's due, and the song that it would start with.
+pub data Held { name: Text, due: Int, song: Song }
+
 // How much of the floor a group has had.
 pub data Share { group: Text, seconds_played: Seconds }
 
@@ -601,8 +604,16 @@ export fn Mixer.shares(self) -> List<Share> {
   @party.groups.map((name, group) => Share { group: name, seconds_played: group.seconds_played })
 }
 
-// Returns the next moment, with any delay that a speech has caused up to the last tick.
+// Returns the next moment that isn't held, with any delay that a speech has caused up to the last
+// tick.
 export fn Mixer.next_moment(self) -> Upcoming? {
   reservation = try @party.schedule.next()
   Upcoming { name: reservation.moment, due: @party.schedule.due(reservation) }
+}
+
+// Returns the held moments, by their times and then in the order that they were planned. A cue
+// gives no warning, so have their songs loaded. A skip or a speech shows here from the next tick.
+export fn Mixer.held_moments(self) -> List<Held> {
+  @party.schedule.held()
+    .map(kept => Held { name: kept.moment, due: @party.schedule.due(kept), song: kept.song })
 }

@@ -102,6 +102,16 @@ pub fn Schedule.next(self) -> Reservation? {
   if first.is_held { none } else { first }
 }
 
+// The first song of each held moment, by time and then in the order that they were planned.
+pub fn Schedule.held(self) -> List<Reservation> {
+  var openers = Map<Text, Reservation>()
+  for _, kept in @reservations {
+    if kept.is_held and not openers.has(kept.moment) { openers[kept.moment] = kept }
+  }
+
+  openers.values().sorted_by(kept => kept.at)
+}
+
 fn Schedule.rank(self, moment: Text) -> Int { @under_way.find(moment) else @under_way.size }
 
 // When a reserved song is due. A long speech puts it off for long enough to warm the floor

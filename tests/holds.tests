@@ -1,4 +1,4 @@
-import /mixer { Decks, Mixer, Plan, Upcoming }
+import /mixer { Decks, Held, Mixer, Plan, Upcoming }
 import /src/songs { Seconds }
 import ./helpers { heard, small_party_with_hora, song }
 
@@ -9,13 +9,18 @@ fn held_hora() -> Mixer {
   mixer
 }
 
+// A list in which only the hora is held.
+fn just_the_hora(due: Int, id: Str) -> List<Held> { [Held { name: "hora", due, song: song(id) }] }
+
 test "a held moment waits for its cue, and stops no song" {
   var mixer = held_hora()
   decks = mixer.tick(0)
   expect decks.playing?.song.id == "a" and decks.preload?.song.id == "b"
   expect heard(edit mixer, 200) == "b" and heard(edit mixer, 330) == "b"
   expect mixer.next_moment() is none
+  expect mixer.held_moments() == just_the_hora(200, "h1")
   mixer.cue_moment("hora")
+  expect mixer.held_moments() == []
   expect heard(edit mixer, 340) == "h1" and heard(edit mixer, 540) == "h2"
 }
 
@@ -28,6 +33,7 @@ test "other moments go past a held one, whose songs stay reserved even in a sile
   expect mixer.tick(600) == Decks { playing: none, preload: none }
   expect mixer.request("bubbie", "h1") fails :reserved("h1")
   expect mixer.ban("h1")
+  expect mixer.held_moments() == just_the_hora(200, "h2")
   mixer.cue_moment("hora")
   expect heard(edit mixer, 610) == "h2"
 }
@@ -42,6 +48,7 @@ test "holding a moment that has begun cuts its song, and a move keeps the hold" 
     and track.transition is :cut
   mixer.move_moment("hora", 160)
   expect heard(edit mixer, 350) == "b"
+  expect mixer.held_moments() == just_the_hora(160, "h1")
   mixer.cue_moment("hora")
   expect mixer.tick(360).playing is some(again) and again.song.id == "h1" and again.starts_at == 360
 }
@@ -53,6 +60,7 @@ test "a hold ends with its moment" {
   if each(true, false) {
     mixer.cancel_moment("hora")
     mixer.plan_moment(Plan { name: "hora", songs: ["h1", "h2"], at: 0, build_up: 900 })
+    expect mixer.held_moments() == []
     expect heard(edit mixer, 0) == "h1"
   } else {
     expect mixer.ban("h1") and mixer.ban("h2")
@@ -91,7 +99,9 @@ test "a song that's skipped as its moment is held doesn't come back" {
   expect heard(edit mixer, 0) == "h1"
   mixer.skip("h1")
   mixer.hold_moment("hora")
+  expect mixer.held_moments() == just_the_hora(0, "h1")
   expect heard(edit mixer, 10) == "a"
+  expect mixer.held_moments() == just_the_hora(0, "h2")
   mixer.cue_moment("hora")
   expect heard(edit mixer, 20) == "h2"
 }
@@ -101,6 +111,7 @@ test "lifting a hold lets the song that's playing finish" {
   expect heard(edit mixer, 0) == "a" and heard(edit mixer, 200) == "b"
   expect heard(edit mixer, 330) == "b"
   mixer.lift_hold("hora")
+  expect mixer.held_moments() == []
   expect mixer.next_moment() == Upcoming { name: "hora", due: 330 }
   decks = mixer.tick(399)
   expect decks.playing?.song.id == "b" and decks.preload?.song.id == "h1"
@@ -136,4 +147,21 @@ test "lifting a moment that isn't held, or holding one that is, changes nothing"
   expect mixer.next_moment() is none
   mixer.lift_hold("hora")
   expect mixer.next_moment() == Upcoming { name: "hora", due: 150 }
+}
+
+test "held moments are listed by their times, leaving warm-ups aside, and then as they were planned" {
+  var mixer = small_party_with_hora(200)
+  mixer.plan_moment(Plan { name: "cake", songs: ["c"], at: 200 })
+  mixer.plan_moment(Plan { name: "candles", songs: ["b"], at: 100 })
+  for name in ["cake", "hora", "candles"] { mixer.hold_moment(name) }
+  mixer.start_speech()
+  expect heard(edit mixer, 0) == "silence"
+  mixer.end_speech()
+  expect mixer.held_moments().map(held => held.due) == [100, 200, 200]
+  expect heard(edit mixer, 150) == "a"
+  expect mixer.held_moments() == [
+    Held { name: "candles", due: 150, song: song("b") },
+    Held { name: "hora", due: 390, song: song("h1") },
+    Held { name: "cake", due: 200, song: song("c") },
+  ]
 }

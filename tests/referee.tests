@@ -2,7 +2,7 @@
 // and judges each tick by the rules in NOTES.md and README.md, with none of the mixer's code.
 
 import sim
-import /mixer { Decks, Mixer, Plan, Upcoming }
+import /mixer { Decks, Held, Mixer, Plan, Upcoming }
 import /src/party { Crowding, Reason, Track }
 import /src/songs { Seconds, Song }
 import ./helpers { mixer_with, seconds_played, song }
@@ -121,7 +121,12 @@ fn draw_hold(now: Seconds, playing: Track?) -> List<Report> {
 
   // Round times are often tied.
   at = (now + Seconds(Sim.below(600))) / 300 * 300
-  plan: Report = :plan(occasion, [sim.one_of(Tune.all)], at, sim.one_of([0, 300, 900]))
+  plan: Report = :plan(
+    occasion,
+    List.filled_by(1 + Sim.below(2), _ => sim.one_of(Tune.all)),
+    at,
+    sim.one_of([0, 300, 900]),
+  )
   choices: List<Report> = [
     plan,
     plan,
@@ -298,6 +303,12 @@ fn Referee.due(self, booking: Booking) -> Int {
 
 fn Referee.upcoming(self) -> Upcoming? {
   @next_booking().map(next => Upcoming { name: next.occasion.name, due: @due(next) })
+}
+
+fn Referee.held(self) -> List<Held> {
+  @bookings.sorted_by(booking => booking.at).filter(booking => booking.is_held).map(booking => {
+    Held { name: booking.occasion.name, due: @due(booking), song: song_of(booking.tunes[0]) }
+  })
 }
 
 fn song_of(tune: Tune) -> Song { song(tune.name, tune.tempo, tune.length, tune.energy) }
@@ -572,6 +583,7 @@ fn judge_parties(has_holds: Bool) {
         expect is_accepted == referee.accepts(report)
         if is_accepted { referee.note(report) }
         expect mixer.next_moment() == referee.upcoming()
+        expect mixer.held_moments() == referee.held()
         for (guest, tune) in referee.requests {
           _ = send(edit nagged, :request(guest, tune), referee)
         }
@@ -595,6 +607,7 @@ fn judge_parties(has_holds: Bool) {
 
       referee.judge(now, decks)
       expect mixer.next_moment() == referee.upcoming()
+      expect mixer.held_moments() == referee.held()
       expect seconds_played(mixer).map(seconds => Int(seconds)) == referee.seconds.values()
     }
   }
