@@ -12,7 +12,7 @@ import ./turns
 type Standard =
   // It's timely, and follows the tempo.
   | suitable
-  // It's available, and won't spoil the next moment.
+  // It's available, and won't hold up the next moment or spoil a build-up.
   | timely
   // It isn't banned, reserved or already played.
   | available

@@ -13,7 +13,7 @@ pub data Mood {
   // The energies that are preferred.
   low: Energy,
   high: Energy,
-  // A song with less energy would spoil the build-up to the next moment.
+  // A song with less energy would spoil the build-up to a moment.
   min_energy: Int = 1,
   // A longer song would hold up the next moment.
   max_length: Int?,
@@ -39,17 +39,17 @@ pub fn Mood.of(party: Party) -> Mood {
     :packed => Mood { beat: party.last_tempo, low: 1, high: 3, max_length }
   }
 
-  next = party.schedule.next() else return mood
-  time_left = party.schedule.due(next) - party.now
-  if not 0 < time_left <= next.build_up { return mood }
+  goal = party.schedule.goal(party.now) else return mood
+  time_left = party.schedule.due(goal) - party.now
 
-  // The energy rises a step in each third of the build-up, and ends at the moment's own.
-  steps_left = 3 * (time_left - 1) / next.build_up
-  energy = max(next.song.energy - steps_left, 1)
-  Mood { ..mood, aim: next.song.tempo, low: energy, high: energy, min_energy: energy - 1 }
+  // The energy rises a step in each third of the build-up, and ends at the moment's own. It stays
+  // there while a held moment is late.
+  steps_left = if time_left > 0 { 3 * (time_left - 1) / goal.build_up } else { 0 }
+  energy = max(goal.song.energy - steps_left, 1)
+  Mood { ..mood, aim: goal.song.tempo, low: energy, high: energy, min_energy: energy - 1 }
 }
 
-// Whether a song can play now without spoiling the next moment.
+// Whether a song can play now without holding up the next moment or spoiling a build-up.
 pub fn Mood.is_timely(self, song: Song) -> Bool {
   if @max_length is some(max_length) and song.length > max_length { return false }
   song.energy >= @min_energy

@@ -8,6 +8,9 @@ const max_lateness = 120
 // How much of its build-up a moment still gets when a speech has eaten into that.
 const warm_up = 240
 
+// How long after a held moment is due its build-up stays at the last step.
+const max_suspense = 600
+
 // A song that's kept for a moment.
 pub data Reservation {
   song: Song,
@@ -34,7 +37,9 @@ pub spec fn Schedule.is_sound(self) -> Bool {
     kept.song.id == id
       and not (kept.is_held and @under_way.has(kept.moment))
       and every _, other in @reservations {
-        if other.moment == kept.moment { other.at == kept.at and other.is_held == kept.is_held }
+        if other.moment == kept.moment {
+          other.at == kept.at and other.build_up == kept.build_up and other.is_held == kept.is_held
+        }
       }
   }
 }
@@ -54,6 +59,15 @@ spec fn Schedule.outranks(self, one: Reservation, other: Reservation) -> Bool {
 // for the songs that outrank it.
 pub spec fn Schedule.latest_due(self, kept: Reservation) -> Int {
   if @last_speech is some(speech) { max(kept.at, speech + 4 * 60) } else { kept.at }
+}
+
+// Whether the build-up to a reserved song is in force. The next moment's ends when that's due, and
+// a held one's 10 minutes later.
+spec fn Schedule.is_building(self, kept: Reservation, time: Int) -> Bool {
+  due = @due(kept)
+  kept.build_up > 0
+    and time >= due - kept.build_up
+    and if kept.is_held { time < due + 10 * 60 } else { @next() == kept and time < due }
 }
 
 // The other moments that are under way, in their order.
@@ -136,6 +150,34 @@ pub fn Schedule.due(self, reservation: Reservation) -> Int {
   reservation.at
 }
 
+// The song that the music is building toward, if any.
+pub fn Schedule.goal(self, now: Seconds) -> Reservation? {
+  claim (result is none) == every _, kept in @reservations { not @is_building(kept, now) }
+
+  // Of the build-ups in force, it has the earliest time, and was planned first in a tie.
+  claim if result is some(goal) {
+    all = @reservations.values()
+    @is_building(goal, now)
+      and (every other in all { other.at >= goal.at or not @is_building(other, now) })
+      and any at, kept in all {
+        kept == goal
+          and every other in all[..at] { other.at > goal.at or not @is_building(other, now) }
+      }
+  }
+
+  next = @next()
+  var goal: Reservation? = none
+  for _, kept in @reservations {
+    if goal is some(rival) and rival.at <= kept.at { continue }
+    if kept.build_up == 0 or not (kept.is_held or next == kept) { continue }
+    time_left = @due(kept) - now
+    suspense = if kept.is_held { max_suspense } else { 0 }
+    if -suspense < time_left <= kept.build_up { goal = kept }
+  }
+
+  goal
+}
+
 // The time by which an ordinary song has to end.
 pub fn Schedule.deadline(self) -> Int? { @due(try @next()) + max_lateness }
 
@@ -165,7 +207,7 @@ pub fn Schedule.plan(edit self, moment: Str, songs: [Song], at: Seconds, build_u
     invariant @reservations.keys()
       == (old @reservations).keys() + songs[..index].map(done => done.id)
     invariant @is_sound() and every _, kept in @reservations {
-      kept.moment != moment or (kept.at == at and not kept.is_held)
+      kept.moment != moment or (kept.at == at and kept.build_up == build_up and not kept.is_held)
     }
 
     @reservations[song.id] = Reservation { song, moment, at, build_up }

@@ -10,17 +10,19 @@ import ./songs { Song }
 import ./tempo
 
 // Whether a song would hold the next moment up for two minutes at most, and is no more than a step
-// too calm for its build-up.
+// too calm for the build-up that counts.
 pub spec fn is_timely(party: Party, song: Song) -> Bool {
-  next = party.schedule.next() else return true
-  time_left = party.schedule.due(next) - party.now
-  if song.length > time_left + 2 * 60 { return false }
-  if time_left <= 0 or time_left > next.build_up { return true }
+  if party.schedule.next() is some(next)
+      and party.now + song.length > party.schedule.due(next) + 2 * 60 {
+    return false
+  }
+
+  goal = party.schedule.goal(party.now) else return true
 
   // A second that straddles two thirds of the build-up belongs to the later one.
-  thirds = 3 * (time_left - 1)
-  steps_left = if thirds < next.build_up { 0 } else if thirds < 2 * next.build_up { 1 } else { 2 }
-  song.energy + 1 >= next.song.energy - steps_left
+  thirds = 3 * (party.schedule.due(goal) - party.now - 1)
+  steps_left = if thirds < goal.build_up { 0 } else if thirds < 2 * goal.build_up { 1 } else { 2 }
+  song.energy + 1 >= goal.song.energy - steps_left
 }
 
 pub spec fn follows_tempo(party: Party, song: Song) -> Bool {

@@ -427,13 +427,19 @@ fn Referee.follows(self, tune: Tune) -> Bool {
 
 // During a build-up, the tune that it leads to and the energy that it has reached.
 fn Referee.build_up(self) -> (Tune, Int)? {
-  next = try @next_booking()
-  time_left = @due(next) - @now
-  if time_left > next.build_up { return none }
+  first =
+    try @bookings.sorted_by(booking => booking.at).first_where(booking => @is_building(booking))
+  time_left = @due(first) - @now
 
   // A second that straddles two thirds belongs to the later one.
-  steps_left = [1, 2].count(thirds => 3 * (time_left - 1) >= thirds * next.build_up)
-  (next.tunes[0], max(next.tunes[0].energy - steps_left, 1))
+  steps_left = [1, 2].count(thirds => 3 * (time_left - 1) >= thirds * first.build_up)
+  (first.tunes[0], max(first.tunes[0].energy - steps_left, 1))
+}
+
+fn Referee.is_building(self, booking: Booking) -> Bool {
+  if @due(booking) - @now > booking.build_up { return false }
+  if not booking.is_held { return @next_booking() == booking }
+  booking.build_up > 0 and @now - @due(booking) < 10 * 60
 }
 
 fn Referee.is_ready(self, tune: Tune) -> Bool {
@@ -540,6 +546,11 @@ fn Referee.draw_time(self) -> Seconds {
     deadline = @due(next) + 2 * 60
     edges.extend([deadline, deadline - sim.one_of(Tune.all).length])
     edges.extend([0, 1, 2, 3].map(thirds => @due(next) - thirds * next.build_up / 3))
+  }
+
+  for held in @bookings.filter(booking => booking.is_held) {
+    edges.extend([0, 1, 2, 3].map(thirds => @due(held) - thirds * held.build_up / 3))
+    edges.push(@due(held) + 10 * 60)
   }
 
   if @was_speech and @speeches.last() is some((start, _)) { edges.push(start + 60) }
