@@ -1,13 +1,14 @@
 //! A small DJ's program. It has no audio, but does all else that a real one would.
-use stet_mixer::{Decks, Track};
+use stet_mixer::{Decks, Held, Song, Track};
 
 pub mod party;
 
-/// Stands for the audio: one deck that's playing, and one that's loaded.
+/// Stands for the audio: one deck that's playing, one that's loaded, and one for each held moment.
 #[derive(Default)]
 pub struct Player {
     pub playing: Option<Track>,
     pub loaded: Option<Track>,
+    pub standing_by: Vec<Song>,
 }
 
 impl Player {
@@ -18,6 +19,11 @@ impl Player {
         self.playing = decks.playing;
         self.loaded = decks.preload;
         self.playing.as_ref().filter(|_| has_changed)
+    }
+
+    /// Loads the song that each held moment would start with, since a cue gives no warning.
+    pub fn stand_by(&mut self, held: Vec<Held>) {
+        self.standing_by = held.into_iter().map(|moment| moment.song).collect();
     }
 }
 

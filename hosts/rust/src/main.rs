@@ -30,6 +30,7 @@ fn main() -> party::Result<()> {
                 "*".repeat(song.energy as usize)
             );
         }
+        player.stand_by(mixer.held_moments()?);
     }
 
     println!();

@@ -9,6 +9,8 @@ pub const LENGTH: u32 = 100 * MINUTE;
 pub const HORA_AT: u32 = 45 * MINUTE;
 pub const SPEECH_STARTS: u32 = 30 * MINUTE;
 pub const SPEECH_ENDS: u32 = 47 * MINUTE;
+pub const HORA_HELD: u32 = 40 * MINUTE;
+pub const HORA_CUED: u32 = 56 * MINUTE;
 pub const CANDLES_CUED: u32 = 80 * MINUTE;
 
 /// A song's id, tempo, length and energy.
@@ -112,6 +114,10 @@ pub fn report(mixer: &mut Mixer, player: &Player, now: u32) -> Result<Option<Str
             mixer.start_speech()?;
             "Uncle Morty will say just a few words".into()
         }
+        (HORA_HELD, _) => {
+            mixer.hold_moment("hora")?;
+            "nobody can find the photographer, so the hora is held".into()
+        }
         (SPEECH_ENDS, _) => {
             mixer.end_speech()?;
             mixer.report_floor(Crowding::Empty)?;
@@ -120,6 +126,10 @@ pub fn report(mixer: &mut Mixer, player: &Player, now: u32) -> Result<Option<Str
         (3000, _) => {
             mixer.report_floor(Crowding::Packed)?;
             "the floor is packed".into()
+        }
+        (HORA_CUED, _) => {
+            mixer.cue_moment("hora")?;
+            "the photographer and the chairs are here, and the family cues the hora".into()
         }
         (4000, _) => {
             mixer.report_floor(Crowding::Dancing)?;

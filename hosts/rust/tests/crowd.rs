@@ -57,6 +57,27 @@ fn a_huge_catalog_fills_an_evening_without_requests() {
 }
 
 #[test]
+fn a_thousand_held_moments_are_listed_in_order_and_never_play() {
+    let mut mixer = mixer_with(100_000, 0);
+    for number in 0..1000 {
+        let (name, songs) = (number.to_string(), vec![id(2 * number), id(2 * number + 1)]);
+        mixer.plan_moment(&Plan { name, songs, at: 10 * (1000 - number), build_up: 900 }).unwrap();
+        mixer.hold_moment(&number.to_string()).unwrap();
+    }
+
+    let started = Instant::now();
+    let mut now = 0;
+    for _ in 0..50 {
+        let decks = mixer.tick(now).unwrap();
+        assert!(decks.playing.unwrap().song.id >= id(2000));
+        now = decks.preload.unwrap().starts_at;
+        let openers = mixer.held_moments().unwrap().into_iter().map(|held| held.song.id);
+        assert!(openers.eq((0..1000).rev().map(|number| id(2 * number))));
+    }
+    println!("{:?} for each change of song and list of holds", started.elapsed() / 50);
+}
+
+#[test]
 fn phones_that_repeat_a_request_at_once_add_no_weight() {
     let mut mixer = mixer_with(3, 6);
     mixer.start_speech().unwrap();

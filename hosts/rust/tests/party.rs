@@ -9,12 +9,17 @@ fn evening() -> Vec<Option<Track>> {
     let mut seconds = Vec::new();
     for now in 0..party::LENGTH {
         let loaded = player.loaded.clone();
+        let standing_by = player.standing_by.clone();
         let news = party::report(&mut mixer, &player, now).unwrap();
         if let Some(started) = player.follow(mixer.tick(now).unwrap()) {
             if now > 0 && news.is_none() {
                 assert_eq!(Some(started), loaded.as_ref(), "it wasn't preloaded");
             }
+            if now == party::HORA_CUED {
+                assert_eq!(standing_by, [started.song.clone()], "it wasn't standing by");
+            }
         }
+        player.stand_by(mixer.held_moments().unwrap());
         seconds.push(player.playing.clone());
     }
     seconds
@@ -39,11 +44,29 @@ fn banned_songs_are_never_heard() {
 }
 
 #[test]
-fn the_hora_follows_a_warm_up_and_the_candles_follow_their_cue() {
+fn the_hora_and_the_candles_follow_their_cues() {
     let seconds = evening();
-    let warm_up = first_heard(&seconds, "Siman Tov").unwrap() - party::SPEECH_ENDS;
-    assert!((240..=360).contains(&warm_up), "{warm_up} seconds");
+    assert_eq!(first_heard(&seconds, "Siman Tov"), Some(party::HORA_CUED));
     assert_eq!(first_heard(&seconds, "Sunrise, Sunset"), Some(party::CANDLES_CUED));
+}
+
+#[test]
+fn the_floor_stays_lively_from_the_speech_until_the_hora_is_cued() {
+    let wait = &evening()[party::SPEECH_ENDS as usize..party::HORA_CUED as usize];
+    assert!(wait.iter().flatten().all(|track| track.song.energy >= 4));
+}
+
+#[test]
+fn without_the_hold_the_hora_follows_a_warm_up() {
+    let mut mixer = party::prepare().unwrap();
+    let hora_starts = (0..party::HORA_CUED).find(|&now| {
+        if now != party::HORA_HELD {
+            party::report(&mut mixer, &Player::default(), now).unwrap();
+        }
+        mixer.tick(now).unwrap().playing.is_some_and(|track| track.song.id == "Siman Tov")
+    });
+    let warm_up = hora_starts.unwrap() - party::SPEECH_ENDS;
+    assert!((240..=360).contains(&warm_up), "{warm_up} seconds");
 }
 
 #[test]
