@@ -51,23 +51,50 @@ next tick, and only a tick may start a song, since the preload can be banned at 
 | A guest's request | `request` |
 | The DJ's skip, and how full the floor is | `skip`, `report_floor` |
 | The family's wishes | `ban`, `plan_moment`, `cue_moment`, `move_moment`, `cancel_moment` |
+| That the family isn't ready, or is after all | `hold_moment`, `lift_hold` |
 | A speech | `start_speech`, `end_speech` |
 
-`shares` returns each group's seconds, and `next_moment` what's coming. A tick takes about 2 ms with
-100,000 songs. The party is kept only in memory. hosts/rust/ has the demo and its tests.
+`shares` returns each group's seconds, and `next_moment` the next moment that isn't held. A tick takes
+about 2 ms with 100,000 songs. The party is kept only in memory. hosts/rust/ has the demo and its tests.
+
+## Holding a moment
+A hora has to wait for the chairs and the photographer. Plan it for the time that you hope for, and hold
+it. To carry on from the example above:
+
+```rust
+mixer.hold_moment("hora")?;
+assert!(mixer.tick(3700)?.playing.is_some_and(|track| track.song.id == "Golden"));
+
+// A held song is never the preload, and a cue gives no warning, so load it from this list.
+for held in mixer.held_moments()? {
+    println!("{} is due at {}, and starts with {}", held.name, held.due, held.song.id);
+}
+
+mixer.cue_moment("hora")?;
+assert_eq!(mixer.tick(3750)?.playing.unwrap().song.id, "Hava Nagila");
+```
+
+A held moment keeps its songs reserved and doesn't start, however late it gets. Other moments go past it.
+The music builds toward its due time, and then stays at the last step for 10 minutes.
+
+A cue ends the hold and starts the moment at the next tick. `lift_hold` ends it more gently: the moment
+goes by the clock again, and the song that's playing gets at least 2 minutes to finish. A move keeps the
+hold. Holding a moment that has begun cuts its song, and puts off what's left of it.
 
 ## How it chooses
-1. A moment whose time has come goes first.
+1. A moment whose time has come goes first, unless it's held.
 2. Otherwise, of the groups with a suitable song waiting, the one with the fewest seconds goes.
 3. Otherwise a filler plays, which is a song from the catalog that nobody asked for. If no filler is
    suitable either, the mixer settles for less, and never for silence.
 
 A song is *ready* if it isn't banned, reserved or already played, is short enough not to hold up the
-next moment, and is lively enough for that moment's build-up. It's *suitable* if it also follows the last
-song's tempo, within 8% in the same, half or double time. Any tempo will do on an empty floor, or for a
-group that the tempo has already cost a turn. But if the song that's chosen would break the tempo, the
-turn goes to the group with the fewest seconds of all that have a song ready. NOTES.md has the finer
-rules.
+next moment, and is lively enough for any build-up. It's *suitable* if it also follows the last song's
+tempo, within 8% in the same, half or double time. Any tempo will do on an empty floor, or for a group
+that the tempo has already cost a turn. But if the song that's chosen would break the tempo, the turn goes
+to the group with the fewest seconds of all that have a song ready.
+
+The *next moment* is never a held one. If it and held moments have several build-ups in force, only that
+of the moment with the earliest time counts. NOTES.md has the finer rules.
 
 ## What's proved
 These hold of the calls that your program makes, in any order.
