@@ -105,15 +105,16 @@ These hold of the calls that your program makes, in any order.
 - A tick never plays or preloads a banned song.
 - A song that's banned, or reserved for later, is never blended into the next.
 - A tick never plays a reserved song before its moment's time, or preloads it for before then. Only the
-  family's cue, move, cancellation or ban, or a skip of that song, changes a reservation whose time
-  hasn't come.
+  family's cue, move, hold, lift, cancellation or ban, or a skip of that song, changes a reservation
+  that's held or whose time hasn't come.
 
 **Turns**
 - A guest stays in the group that they were added to, and a request counts for that group and that song
   alone. A guest who asks for a song again changes nothing at all.
 - Whenever a tick starts a song outside a moment and some group has a suitable one waiting, it's a
   request that's ready, and no group with a suitable one has had fewer seconds. The claims work out
-  *ready* and *suitable* for themselves, from the last song, the floor and the next moment.
+  *ready* and *suitable* for themselves, from the last song, the floor, the next moment and the
+  build-up that counts.
 - A request that breaks the tempo never goes before a group that has a song ready and has had fewer
   seconds. A filler never breaks it while any group has a song ready. An empty floor has no tempo.
 - A group is charged for exactly the seconds of its own turns.
@@ -125,9 +126,22 @@ These hold of the calls that your program makes, in any order.
 - At each change of song, the next moment's song starts if it's due, and no moment's starts otherwise.
   It's due at its time, or once the warm-up after a speech is over or has run out of songs.
 - A speech of a minute or more earns a warm-up, and a shorter one changes no moment's due time.
-- Moments that were cued or have begun go first, and the rest by their times. A moment's songs go in
-  the order that they were planned.
+- Of the moments that aren't held, those that were cued or have begun go first, and the rest by their
+  times. A moment's songs go in the order that they were planned.
 - A tick never plays an ordinary song once the next moment has been due for 2 minutes.
+
+**Holds**
+- While a moment is held, a tick never plays or preloads its songs. It counts as neither cued nor begun.
+- A held moment is never the next moment, so it stops no song but its own, and makes none too long.
+  Holding it changes no other moment's due time.
+- Only `hold_moment` holds a moment, and only a cue or a lift ends the hold while the moment lasts.
+  Holding one that's held, or lifting one that isn't, changes nothing.
+- A lift gives a late moment the last tick's time, and stops no song for 2 minutes after that tick.
+- A held moment's build-up, if it has one, is in force until 10 minutes after it's due. Of the build-ups
+  in force, the one that counts has the earliest time, and was planned first in a tie.
+- `held_moments` has every held moment and no other, each with its due time and its first song. If
+  nothing is reported after a tick but a held moment's cue and the end of a speech, the next tick starts
+  the song that was listed.
 
 **Stopping and silence**
 - A song plays on until it ends, is skipped, banned, reserved or put off, or a speech or a moment needs
@@ -136,8 +150,9 @@ These hold of the calls that your program makes, in any order.
   and it wasn't cut for being banned, reserved or put off. It leaves the moment that it was playing for,
   and is never played or preloaded again unless a newly planned moment reserves it.
 - A tick plays nothing during a speech. Otherwise it's silent only if every song is banned, already
-  played, or reserved for a time that hasn't come.
-- There's a preload whenever a song is left to follow, unless the clock would run out first.
+  played, held, or reserved for a time that hasn't come.
+- There's a preload whenever a song that isn't held is left to follow, unless the clock would run out
+  first.
 - If nothing is reported but the end of a speech, and the next tick comes at the preload's time, the
   preload is what plays. If a silence comes first, that's proved with one tick in between, which comes
   when the song ends, or at once if none is playing.
@@ -154,9 +169,11 @@ The proofs say whose turn it is, and stop short of which song fits best. These a
   track is blended or cut in.
 - That the preload still holds when other ticks come before its time.
 - Which plans are accepted, the reason that a refusal gives, and what `shares` and `next_moment` return.
+- The order of `held_moments`, and that it lists a moment only once.
+- That a party with no holds goes just as it did before there were holds.
 - The Rust caller.
 
-Besides the examples, tests/referee.tests runs generated parties past a plain model that shares no code
-with the mixer, and expects the same track at every tick.
+Besides the examples, tests/referee.tests runs generated parties, with and without holds, past a plain
+model that shares no code with the mixer, and expects the same track at every tick.
 
 A number from Rust that's out of range, such as a tempo of 0, is checked and refused at run time.

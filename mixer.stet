@@ -144,6 +144,9 @@ spec fn Mixer.has_asked(self, guest: Str, song: Str) -> Bool {
     and wish.guests.has(guest)
 }
 
+// Lets the steps in proved.stet speak of the party.
+pub spec fn Mixer.state(self) -> Party { @party }
+
 // Begins a party whose floor these groups share. When they're tied, the one that's named first goes
 // first.
 export fn Mixer.new(groups: [Text]) -> Mixer fails Problem {
@@ -365,6 +368,13 @@ export fn Mixer.cue_moment(edit self, name: Str) fails Problem {
   claim succeeds == (old @party.schedule).has_moment(name)
   claim if succeeds {
     @party.schedule.under_way == [name] + (old @party.schedule).under_way_besides(name)
+  }
+
+  // Its first song is now the next to play.
+  claim every _, kept in old @party.schedule.reservations {
+    if kept.moment == name and (old @party.schedule).opens(kept) {
+      @party.schedule.next() is some(next) and next.song == kept.song and next.moment == name
+    }
   }
 
   if not @party.schedule.has_moment(name) { fail :unknown_moment(name) }
@@ -614,6 +624,17 @@ export fn Mixer.next_moment(self) -> Upcoming? {
 // Returns the held moments, by their times and then in the order that they were planned. A cue
 // gives no warning, so have their songs loaded. A skip or a speech shows here from the next tick.
 export fn Mixer.held_moments(self) -> List<Held> {
+  // It has every held moment and no other, each with its due time and its first song.
+  claim every _, kept in @party.schedule.reservations {
+    kept.is_held == any held in result { held.name == kept.moment }
+  }
+
+  claim every held in result {
+    @party.schedule.reservations.get(held.song.id) is some(kept)
+      and @party.schedule.opens(kept)
+      and held == Held { name: kept.moment, due: @party.schedule.due(kept), song: kept.song }
+  }
+
   @party.schedule.held()
     .map(kept => Held { name: kept.moment, due: @party.schedule.due(kept), song: kept.song })
 }

@@ -1,6 +1,7 @@
 // Rules about several calls of the mixer. Nothing runs this code, which is here to be proved.
 
 import ./mixer { Mixer }
+import ./src/schedule { Schedule, stays_next }
 import ./src/songs { Seconds }
 
 // If nothing is reported but the end of any speech, the preload is what plays at its time.
@@ -24,4 +25,39 @@ pub fn plays_its_preload(take mixer: Mixer, now: Seconds) -> Bool {
 
   later = mixer.tick(preload.starts_at) catch _ { return false }
   later.playing == preload
+}
+
+// The DJ is never caught with the wrong song loaded: a cue starts the one that the list gave after
+// the last tick.
+pub fn starts_its_listed_song(take mixer: Mixer, now: Seconds, place: Int, later: Seconds) -> Bool {
+  claim result
+
+  _ = mixer.tick(now) catch _ { return true }
+  held = mixer.held_moments().get(place) else return true
+  mixer.end_speech()
+  spec before = mixer.state()
+  prove before.schedule.reservations.get(held.song.id) is some(kept)
+    and kept.is_held
+    and kept.moment == held.name
+    and kept.song == held.song
+    and before.schedule.opens(kept)
+  prove if before.playing is some(track) {
+    track.song.id != held.song.id
+      and before.schedule.reservations.get(track.song.id)?.moment != held.name
+  }
+
+  mixer.cue_moment(held.name) catch _ { return false }
+  spec cued = mixer.state()
+  prove cued.schedule.next() is some(next) and next.song == held.song and next.moment == held.name
+  prove cued.schedule.under_way.find(held.name) == 0
+  prove not cued.plays_on(later)
+  decks = mixer.tick(later) catch _ { return later < now }
+  spec after = Schedule { ..mixer.state().schedule, under_way: cued.schedule.under_way }
+  prove every id, kept in cued.schedule.reservations {
+    kept.moment != held.name or after.reservations.get(id) == kept
+  }
+
+  prove after.keeps_order_of(cued.schedule)
+  proof stays_next(cued.schedule, after, cued.schedule.reservations[held.song.id])
+  decks.playing is some(track) and track.song == held.song and track.starts_at == later
 }

@@ -91,6 +91,11 @@ pub spec fn Schedule.has_moved(self, moment: Str, at: Seconds, earlier: Schedule
   }
 }
 
+// Whether a reserved song is the first that's left of its moment.
+pub spec fn Schedule.opens(self, kept: Reservation) -> Bool {
+  @reservations.values().first_where(other => other.moment == kept.moment) == kept
+}
+
 pub spec fn Schedule.is_holding(self, moment: Str) -> Bool {
   any _, kept in @reservations { kept.moment == moment and kept.is_held }
 }
@@ -116,10 +121,59 @@ pub fn Schedule.next(self) -> Reservation? {
   if first.is_held { none } else { first }
 }
 
+// The song that's next stays next when others are released.
+pub proof fn stays_next(before: Schedule, after: Schedule, next: Reservation) {
+  require before.is_sound() and before.next() == next and after.reservations.has(next.song.id)
+  require after.under_way == before.under_way and after.keeps_order_of(before)
+  require every id, kept in after.reservations { before.reservations.get(id) == kept }
+  claim after.next() == next
+
+  ids = before.reservations.keys()
+  at = ids.find(next.song.id) else 0
+  prove ids[at] == next.song.id
+  prove every id in ids[..at] { before.outranks(next, before.reservations[id]) }
+  prove ids == ids[..at] + ids[at..]
+  filter_join(ids[..at], ids[at..], id => after.reservations.has(id))
+  earlier = ids[..at].filter(id => after.reservations.has(id))
+  prove ids[at..] == [next.song.id] + ids[at + 1..]
+  filter_join([next.song.id], ids[at + 1..], id => after.reservations.has(id))
+  prove after.reservations.keys()[..earlier.size] == earlier
+  prove after.reservations.keys()[earlier.size] == next.song.id
+  all = after.reservations.values()
+  left = after.reservations.keys()
+  prove before.reservations.get(next.song.id) == next
+  prove after.reservations.get(next.song.id) == next
+  prove every place, id in left { after.reservations.get(id) == all[place] }
+  prove all[earlier.size] == next
+  prove every id in earlier { before.outranks(next, before.reservations[id]) }
+  prove every place in 0..earlier.size {
+    left[place] == earlier[place] and before.reservations.get(earlier[place]) == all[place]
+  }
+
+  prove every place in 0..earlier.size { after.outranks(next, all[place]) }
+  prove every _, other in before.reservations { not before.outranks(other, next) }
+  prove every other in all { not after.outranks(other, next) }
+}
+
 // The first song of each held moment, by time and then in the order that they were planned.
 pub fn Schedule.held(self) -> List<Reservation> {
+  proved require @is_sound()
+  claim every opener in result { opener.is_held and @opens(opener) }
+  claim every _, kept in @reservations {
+    if kept.is_held {
+      any opener in result { opener.moment == kept.moment }
+    }
+  }
+
   var openers = Map<Text, Reservation>()
-  for _, kept in @reservations {
+  all = @reservations.values()
+  for at, kept in all {
+    invariant every name, opener in openers {
+      opener.moment == name and opener.is_held and @opens(opener)
+    }
+
+    invariant every done in all[..at] { not done.is_held or openers.has(done.moment) }
+
     if kept.is_held and not openers.has(kept.moment) { openers[kept.moment] = kept }
   }
 
