@@ -1,15 +1,15 @@
 # Notes
 
 ## Open questions
-- Under a held moment's build-up, each song that's left may be too calm for it or too long for the next
-  moment. Should a short, calm one then go first? For now the mixer settles for less as it does in any
-  build-up, so a lively one can play, and be stopped when the next moment is 2 minutes late.
+- Should a guest be able to ask for a skipped song after an hour? It counts as played, but rule 11 says
+  that only a new moment brings it back, and the ticket on asking again doesn't mention skips. So for now
+  it's refused as already played for the rest of the party, even once it has played through in a new moment.
 
 ## Rules that must always hold
 1. A song that the family banned never plays and is never preloaded, whether the ban or the song came
    first.
 2. A song that's reserved for a special moment never plays early.
-3. Asking for a song again gets it no sooner.
+3. Repeating a request that's still waiting gets the song no sooner.
 4. When several groups have a suitable song waiting, the one with the fewest seconds played goes next.
 5. The classmates' tempo can't keep the grandparents' songs off the floor.
 6. No music plays over a speech.
@@ -21,6 +21,8 @@
 12. While a moment is held, a tick never plays or preloads its songs.
 13. A held moment never changes when another is due, and never stops a song that isn't its own.
 14. A party in which nothing is held goes exactly as it would if there were no holds to be had.
+15. Outside a moment, a song that has played comes back only for a request made an hour or more after it
+    stopped.
 
 ## Other rules
 **Songs**
@@ -29,8 +31,8 @@
   long ago that ended.
 
 **Requests**
-- A repeat is the same guest asking for the same song. Different guests do add weight, but only among
-  their own group's songs.
+- A repeat is the same guest asking for the same song before it has played. Different guests do add
+  weight, but only among their own group's songs.
 - A song is suitable if it may play, follows the last song's tempo, and doesn't spoil the coming moment.
   Tempo holds a group back for one song at most, and never for a song that breaks the tempo too.
 - A group's song is the one that best fits the energy that's wanted, then one that blends, then the one
@@ -41,13 +43,22 @@
   went to a filler or to a group with at least as many seconds.
 - A song that two groups want plays once, and only the group whose turn it was is charged.
 - Fillers and moments are charged to nobody. A group that arrives late starts from no seconds.
-- A song plays once in a party, unless the family then reserves it for a moment.
-- A request for a song that's banned, reserved or already played is refused, with the reason.
+- A request for a song that's banned, reserved, skipped or played within the hour is refused, with the
+  first of those reasons, and isn't remembered. A skipped song is refused as already played.
 - A request or a plan that names a banned id is refused as banned, even if the catalog doesn't have it.
   Only the first fault is given: a request's guest comes before its song, and a plan's name before its
   songs, which go in order.
 - A ban doesn't put a song in the catalog, or stop it from being added.
 - A skip has to name the song that's playing.
+
+**Asking again**
+- A song that has played, whether for a group, as a filler or in a moment, can be requested again after an
+  hour. That's 3600 seconds from the tick that found it over to the last tick before the request.
+- It never comes back by itself or as a filler. A moment can reserve it at any time.
+- Once a song counts as played, every group's requests for it are used up, even those made while it was
+  playing. The same guests may ask again, and those are new requests.
+- It then waits like any other requested song, from the new request on, and its group is charged as usual.
+- Each playing that counts as played begins another hour. One that's cut or stopped too soon doesn't.
 
 **The floor**
 - An empty floor prefers an energy of 4 or 5, and a packed one 3 or less. A build-up overrides both.
@@ -86,6 +97,8 @@
 - Of the build-ups in force, which are those of held moments and of the next moment, only one counts. It's
   that of the moment with the earliest time, leaving warm-ups aside, or in a tie the one planned first.
   Whichever counts, a song that's too long for the next moment isn't ready.
+- If every song that's left is too calm for a held moment's build-up or too long for the next moment, the
+  mixer settles for less, so a lively one can play, and be stopped when the next moment is 2 minutes late.
 - The list of held moments is in that same order, and gives each one's due time and first song. It shows a
   hold, cue, lift, move, cancellation or ban at once, and a skip or a speech from the next tick. A plan
   that takes a skipped song shows at once too.
@@ -94,9 +107,10 @@
 - A cue stops any other song at the next tick. So does a speech, and a cue waits for a speech to end.
 - A song that a speech or a moment stops before halfway can play again from its start, and keeps its
   requests or its reservation.
-- A skipped song doesn't come back. The next tick counts it as played, whatever else was reported and in
-  whichever order. It then leaves the moment that it was playing for, and a moment with no song left is
-  over. If a newly planned moment reserves it, before or after that tick, it plays for that moment.
+- A skipped song doesn't come back, even by request. The next tick counts it as played, whatever else was
+  reported and in whichever order. It then leaves the moment that it was playing for, and a moment with no
+  song left is over. If a newly planned moment reserves it, before or after that tick, it plays for that
+  moment.
 - Until that tick, the song's old moment can still be cued, moved or called off, and keeps its name. But
   a plan that names the skipped song takes it out of that moment at once.
 - A song that's banned, reserved or put off while it's playing is cut at the next tick, with no blend.
