@@ -122,16 +122,16 @@ pub type Mixer { catalog: Map<Text, Song>, group_of_guest: Map<Text, Text>, part
   claim every method except [plan_moment] { @party.schedule.keeps_order_of(old @party.schedule) }
   // A guest never changes groups.
   claim every method except [add_guest] { identical(@group_of_guest, old @group_of_guest) }
-  // Only a guest makes a request, and the catalog's songs never change.
-  claim every method except [request] {
+  // Only a guest makes a request, only a tick uses one up, and the catalog's songs never change.
+  claim every method except [request, tick] {
     every name, was in old @party.groups { identical(@party.groups[name].wishes, was.wishes) }
   }
   claim every method {
     every id, song in old @catalog { @catalog.get(id) == song }
   }
   claim every method except [add_song] { identical(@catalog, old @catalog) }
-  // A request is never forgotten, so it can't be made afresh.
-  claim every method {
+  // No report makes a request be forgotten, so it can't be made afresh while it waits.
+  claim every method except [tick] {
     every guest: Text, song: Text {
       if (old self).has_asked(guest, song) { @has_asked(guest, song) }
     }
@@ -548,6 +548,14 @@ export fn Mixer.tick(edit self, now: Seconds) -> Decks fails Problem {
 
   // What counts as played, the tempo to follow and the end of a speech are recorded exactly.
   claim if succeeds { @party.records_time_since(old @party) }
+
+  // Playing a song uses up every group's requests for it. The others keep their guests and places.
+  claim if succeeds {
+    every name, was in old @party.groups {
+      left = was.wishes.filter((id, _) => not (old @party).uses_up(id, now))
+      identical(@party.groups[name].wishes, left)
+    }
+  }
 
   // A blend keeps the last song going for a while, so that's never one that was cut as forbidden.
   claim if succeeds and is_change_of_song and result.playing?.transition == :blend {

@@ -9,7 +9,7 @@ pub data Group {
   seconds_played: Seconds = 0,
   // Whether it has lost a turn because none of its songs followed the tempo.
   was_passed_over: Bool = false,
-  // By song id, in the order that they were first asked for.
+  // The requests that are still waiting, by song id, in the order that they were first made.
   wishes: Map<Text, Wish> = Map(),
 }
 
@@ -19,4 +19,11 @@ pub spec fn Group.is_sound(self) -> Bool {
 
 pub fn Group.request(edit self, guest: Str, song: Song) {
   @wishes.get_or_insert(song.id, Wish { song }).guests.add(guest)
+}
+
+// Forgets the requests for a song that has played. The others keep their places.
+pub fn Group.use_up(edit self, song: Str) {
+  claim identical(self, Group { ..old self, wishes: (old @wishes).filter((id, _) => id != song) })
+
+  if @wishes.has(song) { @wishes.retain((id, _) => id != song) }
 }

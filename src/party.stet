@@ -43,7 +43,8 @@ pub data Party {
   // If one was going on at the last tick, the time of the first tick that found it.
   speech_start: Seconds? = none,
   crowding: Crowding = :dancing,
-  played: Set<Text> = Set(),
+  // For each song that has played, the time of the tick that last found it over.
+  played: Map<Text, Seconds> = Map(),
   banned: Set<Text> = Set(),
   // By name, in the order that settles a tie.
   groups: Map<Text, Group> = Map(),
@@ -137,7 +138,7 @@ spec fn Party.ending(self, time: Int) -> Track? {
 
 // Whether a song stops at `time` and counts as played: it was skipped, or at least half was heard
 // and it isn't forbidden.
-spec fn Party.uses_up(self, id: Str, time: Int) -> Bool {
+pub spec fn Party.uses_up(self, id: Str, time: Int) -> Bool {
   @playing is some(track)
     and track.song.id == id
     and (@is_skipped
@@ -154,7 +155,7 @@ pub spec fn Party.records_time_since(self, earlier: Party) -> Bool {
     and every id: Text {
       is_used_up = earlier.uses_up(id, @now)
       is_released = is_used_up and not earlier.is_newly_reserved
-      @played.has(id) == (is_used_up or earlier.played.has(id))
+      @played.get(id) == (if is_used_up { @now } else { earlier.played.get(id) })
         and @schedule.reservations.get(id)
           == if is_released { none } else { earlier.schedule.reservations.get(id) }
     }
@@ -210,7 +211,7 @@ pub fn Party.advance(edit self, now: Seconds) {
   claim every name, was in old @groups {
     @groups.get(name) is some(group)
       and group.seconds_played == was.seconds_played + (old self).seconds_heard(name, now)
-      and identical(group.wishes, was.wishes)
+      and identical(group.wishes, was.wishes.filter((id, _) => not (old self).uses_up(id, now)))
       and group.was_passed_over == was.was_passed_over
   }
 
@@ -249,7 +250,8 @@ pub fn Party.advance(edit self, now: Seconds) {
   // was skipped.
   is_half_heard = 2 * (Int(now) - track.starts_at) >= track.song.length
   if was_skipped or (is_half_heard and not is_forbidden) {
-    @played.add(track.song.id)
+    @played[track.song.id] = now
+    for _, edit group in @groups { group.use_up(track.song.id) }
 
     // It leaves the moment that it was playing for, but not one that has been planned since.
     if not was_newly_reserved { @schedule.release(track.song.id) }

@@ -1,4 +1,5 @@
 import /mixer { Mixer }
+import /src/songs { Seconds }
 import ./helpers { heard, mixer_with, seconds_played, song }
 
 test "a request goes before the rest of the catalog" {
@@ -61,6 +62,13 @@ test "a second guest adds weight, and a repeat doesn't" {
   expect heard(edit mixer, 0) == "popular"
   expect heard(edit mixer, 200) == "first"
   expect heard(edit mixer, 400) == "nagged"
+}
+
+test "requests keep their order when one is used up" {
+  ids = ["a", "b", "c", "d"]
+  var mixer = mixer_with(ids.map(id => song(id)))
+  for id in ids { mixer.request("ari", id) }
+  for at, id in ids { expect heard(edit mixer, Seconds(200 * at)) == id }
 }
 
 test "a ban beats the requests that came before it" {
