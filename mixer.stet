@@ -64,8 +64,8 @@ pub type Mixer { catalog: Map<Text, Song>, group_of_guest: Map<Text, Text>, part
   claim every method except [ban, cue_moment, move_moment, hold_moment, lift_hold, cancel_moment] {
     @party.keeps_promises_of(old @party)
   }
-  // Only a new plan brings back a song that has played or been skipped.
-  claim every method except [plan_moment] {
+  // Only a new plan or a new request brings back a song that has played.
+  claim every method except [plan_moment, request] {
     every id: Text {
       if (old @party).is_done_with(id) { @party.is_done_with(id) }
     }
@@ -83,6 +83,7 @@ pub type Mixer { catalog: Map<Text, Song>, group_of_guest: Map<Text, Text>, part
     @party.playing == old @party.playing
       and @party.now == old @party.now
       and identical(@party.played, old @party.played)
+      and identical(@party.skipped, old @party.skipped)
       and @party.speech_start == old @party.speech_start
       and @party.schedule.last_speech == old @party.schedule.last_speech
   }
@@ -166,6 +167,7 @@ export fn Mixer.new(groups: [Text]) -> Mixer fails Problem {
       and start.schedule.last_speech is none
       and start.banned.is_empty()
       and start.played.is_empty()
+      and start.skipped.is_empty()
       and start.schedule.reservations.is_empty()
       and every _, group in start.groups { group.wishes.is_empty() and not group.was_passed_over }
   }
@@ -203,10 +205,15 @@ export fn Mixer.add_song(edit self, song: Song) fails Problem {
   @catalog[song.id] = song
 }
 
-// Reports that a guest asked for a song. If they already have, nothing changes.
+// Reports that a guest asked for a song. If their request for it is still waiting, nothing changes.
+// A song that has played can be asked for again an hour after it stopped, unless it was skipped.
 export fn Mixer.request(edit self, guest: Str, song: Str) fails Problem {
   claim succeeds
-    == (@group_of_guest.has(guest) and @catalog.has(song) and @party.is_available(song))
+    == (@group_of_guest.has(guest)
+      and @catalog.has(song)
+      and @party.is_available(song)
+      and not @party.skipped.has(song)
+      and if @party.played.get(song) is some(stopped) { @party.now >= stopped + 60 * 60 })
   claim if succeeds { @has_asked(guest, song) }
   claim if fails or (old self).has_asked(guest, song) { identical(self, old self) }
 
@@ -218,11 +225,16 @@ export fn Mixer.request(edit self, guest: Str, song: Str) fails Problem {
     }
   }
 
+  // It brings back no song but its own.
+  claim every id: Text {
+    if (old @party).is_done_with(id) and id != song { @party.is_done_with(id) }
+  }
+
   group = @group_of_guest.get(guest) else fail :unknown_guest(guest)
   if @party.banned.has(song) { fail :banned(song) }
   wanted = @catalog.get(song) else fail :unknown_song(song)
   if @party.schedule.reservations.has(song) { fail :reserved(song) }
-  if @party.played.has(song) { fail :already_played(song) }
+  if @party.is_resting(song) { fail :already_played(song) }
   @party.groups[group].request(guest, wanted)
 }
 
@@ -490,7 +502,7 @@ export fn Mixer.tick(edit self, now: Seconds) -> Decks fails Problem {
       if @party.schedule.reservations.get(id) is some(kept) {
         kept.is_held or now < kept.at
       } else {
-        @party.banned.has(id) or @party.played.has(id)
+        @party.banned.has(id) or @party.is_spent(id)
       }
     }
   }
@@ -567,16 +579,16 @@ export fn Mixer.tick(edit self, now: Seconds) -> Decks fails Problem {
     @party.played.has(was.song.id)
   }
 
-  // A song that has played or been skipped is neither heard nor preloaded without a new plan.
+  // A song that has played is neither heard nor preloaded without a new plan or a new request.
   claim if succeeds and result.playing is some(track) {
     not (old @party).is_done_with(track.song.id)
   }
 
   claim if succeeds and result.preload is some(track) { not @party.is_done_with(track.song.id) }
 
-  // A song that has played starts again only for a moment.
+  // A song that has played starts again only for a moment, or for a request made since.
   claim if succeeds and is_change_of_song and result.playing is some(track) {
-    track.reason is :moment(_) or not @party.played.has(track.song.id)
+    track.reason is :moment(_) or not @party.is_spent(track.song.id)
   }
 
   // Outside a moment, the turn goes to a group with the fewest seconds of those with a suitable

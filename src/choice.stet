@@ -14,7 +14,7 @@ type Standard =
   | suitable
   // It's available, and won't hold up the next moment or spoil a build-up.
   | timely
-  // It isn't banned, reserved or already played.
+  // It isn't banned or reserved.
   | available
 
 data Pick { song: Song, reason: Reason }
@@ -26,7 +26,7 @@ spec fn may_start(party: Party, song: Song, reason: Reason) -> Bool {
       and kept.at <= party.now
       and not kept.is_held
   } else {
-    party.is_available(song.id)
+    party.is_available(song.id) and not party.is_spent(song.id)
   }
 }
 
@@ -39,7 +39,7 @@ spec fn is_catalog_of(catalog: Map<Text, Song>, party: Party) -> Bool {
 
 spec fn has_song_left(party: Party, catalog: Map<Text, Song>) -> Bool {
   any id, _ in catalog {
-    not (party.banned.has(id) or party.played.has(id) or party.schedule.reservations.has(id))
+    not (party.banned.has(id) or party.is_spent(id) or party.schedule.reservations.has(id))
   }
 }
 
@@ -56,7 +56,7 @@ pub spec fn has_no_sequel(party: Party, catalog: Map<Text, Song>) -> Bool {
       or if party.schedule.reservations.get(id) is some(kept) {
         kept.is_held
       } else {
-        party.played.has(id)
+        party.is_spent(id)
       }
   }
 }
@@ -249,7 +249,7 @@ fn choose(party: Party, catalog: Map<Text, Song>, mood: Mood) -> Pick? {
   }
 
   claim if result is none and party.is_sound() {
-    every _, song in catalog { not party.is_available(song.id) }
+    every _, song in catalog { not party.is_available(song.id) or party.is_spent(song.id) }
   }
 
   // If the group that's owed the turn can't follow this tempo, the song that plays in its place
@@ -342,8 +342,8 @@ fn pick_for(party: Party, name: Str, mood: Mood, standard: Standard) -> Pick? {
   Pick { song: best.song, reason: :request(name) }
 }
 
-// The catalog's song that best fits the mood. It's never one that was asked for, since that would
-// give a group time that isn't counted.
+// The catalog's song that best fits the mood. It's never one that has played, or one that was asked
+// for, since that would give a group time that isn't counted.
 fn filler(party: Party, catalog: Map<Text, Song>, mood: Mood, standard: Standard) -> Pick? {
   claim if result is some(pick) { pick.reason is :filler and party.is_available(pick.song.id) }
   claim if result is some(pick) {
@@ -352,14 +352,17 @@ fn filler(party: Party, catalog: Map<Text, Song>, mood: Mood, standard: Standard
 
   claim if result is none {
     every _, song in catalog {
-      not meets(party, mood, standard, song, false) or party.is_requested(song.id)
+      not meets(party, mood, standard, song, false)
+        or party.played.has(song.id)
+        or party.is_requested(song.id)
     }
   }
 
   var best: Song? = none
   for _, song in catalog {
     if best is some(rival) and mood.misfit(rival) <= mood.misfit(song) { continue }
-    if meets(party, mood, standard, song, false) and not party.is_requested(song.id) { best = song }
+    if not meets(party, mood, standard, song, false) { continue }
+    if not party.played.has(song.id) and not party.is_requested(song.id) { best = song }
   }
 
   Pick { song: try best, reason: :filler }

@@ -8,6 +8,9 @@ import ./songs { Seconds, Song, Tempo }
 // floor.
 const long_speech = 60
 
+// How long a song that has played rests before a guest can ask for it again.
+const rest = 3600
+
 // Why a song was chosen.
 pub type Reason =
   // It's the turn of this group, which asked for it.
@@ -45,6 +48,8 @@ pub data Party {
   crowding: Crowding = :dancing,
   // For each song that has played, the time of the tick that last found it over.
   played: Map<Text, Seconds> = Map(),
+  // Those of them that the DJ has ever skipped, which no request brings back.
+  skipped: Set<Text> = Set(),
   banned: Set<Text> = Set(),
   // By name, in the order that settles a tie.
   groups: Map<Text, Group> = Map(),
@@ -72,15 +77,19 @@ pub spec fn Party.allows(self, track: Track, time: Int) -> Bool {
     }
 }
 
-// Whether a song has had its turn: it has played or been skipped, and no new moment has it.
+// Whether a song has had its turn: it has played or been skipped, and no new moment has it and no
+// guest has asked for it since.
 pub spec fn Party.is_done_with(self, id: Str) -> Bool {
   is_reserved = @schedule.reservations.has(id)
   if @playing?.song.id == id {
     @is_skipped and not (is_reserved and @is_newly_reserved)
   } else {
-    @played.has(id) and not is_reserved
+    @is_spent(id) and not is_reserved
   }
 }
+
+// Whether a song has played, and nobody has asked for it since.
+pub spec fn Party.is_spent(self, id: Str) -> Bool { @played.has(id) and not @is_requested(id) }
 
 // Whether every ban still stands, and every reservation that's held or whose time hasn't come,
 // other than the one that a skipped song was playing for.
@@ -156,14 +165,21 @@ pub spec fn Party.records_time_since(self, earlier: Party) -> Bool {
       is_used_up = earlier.uses_up(id, @now)
       is_released = is_used_up and not earlier.is_newly_reserved
       @played.get(id) == (if is_used_up { @now } else { earlier.played.get(id) })
+        and @skipped.has(id) == (earlier.skipped.has(id) or (is_used_up and earlier.is_skipped))
         and @schedule.reservations.get(id)
           == if is_released { none } else { earlier.schedule.reservations.get(id) }
     }
 }
 
-// Whether the mixer is free to choose this song.
+// Whether the family leaves the mixer free to choose this song.
 pub fn Party.is_available(self, id: Str) -> Bool {
-  not @banned.has(id) and not @played.has(id) and not @schedule.reservations.has(id)
+  not @banned.has(id) and not @schedule.reservations.has(id)
+}
+
+// Whether a song that has played can't be asked for, because that was too recent or it was skipped.
+pub fn Party.is_resting(self, id: Str) -> Bool {
+  stopped = @played.get(id) else return false
+  @skipped.has(id) or Int(@now) - stopped < rest
 }
 
 pub fn Party.is_requested(self, id: Str) -> Bool { @groups.any((_, group) => group.wishes.has(id)) }
@@ -251,6 +267,7 @@ pub fn Party.advance(edit self, now: Seconds) {
   is_half_heard = 2 * (Int(now) - track.starts_at) >= track.song.length
   if was_skipped or (is_half_heard and not is_forbidden) {
     @played[track.song.id] = now
+    if was_skipped { @skipped.add(track.song.id) }
     for _, edit group in @groups { group.use_up(track.song.id) }
 
     // It leaves the moment that it was playing for, but not one that has been planned since.

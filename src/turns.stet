@@ -29,10 +29,9 @@ pub spec fn follows_tempo(party: Party, song: Song) -> Bool {
   party.crowding is :empty or if party.last_tempo is some(last) { tempo.blends(last, song.tempo) }
 }
 
-// Whether a song is waiting on nothing but the tempo.
+// Whether a requested song is waiting on nothing but the tempo.
 spec fn is_ready(party: Party, song: Song) -> Bool {
   not party.banned.has(song.id)
-    and not party.played.has(song.id)
     and not party.schedule.reservations.has(song.id)
     and is_timely(party, song)
 }

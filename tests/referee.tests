@@ -196,9 +196,12 @@ type Referee {
   // The tune that ended at this tick, unless it was cut for being forbidden.
   just_ended: Tune? = none,
   banned: List<Tune> = [],
-  played: List<Tune> = [],
+  // Each playing that counted, with the tick that found it over.
+  played: List<(Tune, Int)> = [],
+  skipped: List<Tune> = [],
   bookings: List<Booking> = [],
   top_urgency: Int = 0,
+  // Those made since their tunes last played.
   requests: List<(Guest, Tune)> = [],
   seconds: Map<Text, Int> = Map.of_pairs([("grandparents", 0), ("parents", 0), ("classmates", 0)]),
   // The groups that were owed a turn, and have waited for it since.
@@ -208,7 +211,10 @@ type Referee {
 fn Referee.accepts(self, report: Report) -> Bool {
   match report {
     :add(tune) => not @catalog.has(tune)
-    :request(_, tune) => @is_free(tune)
+    :request(_, tune) => {
+      is_recent = @played.any(((other, end)) => other == tune and @now < end + 60 * 60)
+      @is_ordinary(tune) and not is_recent and not @skipped.has(tune)
+    }
     :skip => @playing is not none
     :ban(_) | :floor(_) | :speech(_) => true
     :plan(occasion, tunes, _, _) => {
@@ -317,11 +323,13 @@ fn tune_of(track: Track) -> Tune {
   Tune.from_name(track.song.id) else panic("not in the catalog")
 }
 
+fn Referee.is_ordinary(self, tune: Tune) -> Bool {
+  @catalog.has(tune) and not @banned.has(tune) and @booking_of(tune) is none
+}
+
 fn Referee.is_free(self, tune: Tune) -> Bool {
-  @catalog.has(tune)
-    and not @banned.has(tune)
-    and not @played.has(tune)
-    and @booking_of(tune) is none
+  @is_ordinary(tune)
+    and (@played.all(pair => pair.0 != tune) or @requests.any(pair => pair.1 == tune))
 }
 
 fn Referee.is_forbidden(self, track: Track, now: Seconds) -> Bool {
@@ -361,7 +369,9 @@ fn Referee.pass_time(edit self, now: Seconds) {
     @playing = none
     if not is_cut { @just_ended = tune }
     if is_skipped or (not is_cut and 2 * heard >= tune.length) {
-      @played.push(tune)
+      @played.push((tune, now))
+      @requests.retain(pair => pair.1 != tune)
+      if is_skipped { @skipped.push(tune) }
       if not is_newly_booked { @unbook(tune) }
     }
   }
