@@ -142,6 +142,12 @@ fn draw_hold(now: Seconds, playing: Track?) -> List<Report> {
   reports
 }
 
+// Guests ask for tunes that have played, whether or not they may yet.
+fn draw_encores(played: [(Tune, Int)]) -> List<Report> {
+  if played.is_empty() { return [] }
+  List.filled_by(Sim.below(4), _ => :request(sim.one_of(Guest.all), sim.one_of(played).0))
+}
+
 // Passes a report on, and returns whether it was accepted.
 fn send(edit mixer: Mixer, report: Report, referee: Referee) -> Bool {
   {
@@ -569,14 +575,20 @@ fn Referee.draw_time(self) -> Seconds {
   Seconds(max(time, @now))
 }
 
+// A time within a second of the end of some tune's hour, if that's still to come.
+fn Referee.draw_end_of_hour(self) -> Seconds {
+  if @played.is_empty() { return @now }
+  Seconds(max(sim.one_of(@played).1 + 60 * 60 + Sim.below(3) - 1, @now))
+}
+
 // When the preload starts, or the silence before it does.
 fn Referee.next_change(self, preload: Track) -> Seconds {
   track = @playing else return preload.starts_at
   min(track.starts_at + track.song.length, preload.starts_at)
 }
 
-fn judge_parties(has_holds: Bool) {
-  for _ in 0..10 {
+fn judge_parties(has_holds: Bool, is_long: Bool = false) {
+  for _ in 0..if is_long { 4 } else { 10 } {
     // Half the parties begin without some of their songs.
     is_whole = Sim.below(2) == 0
     catalog = Tune.all.filter(_ => is_whole or Sim.below(2) == 0)
@@ -585,7 +597,7 @@ fn judge_parties(has_holds: Bool) {
     var mixer = mixer_with(catalog.map(song_of)), nagged = copy mixer
     var referee = Referee { catalog }
     var preload: Track? = none
-    for _ in 0..25 {
+    for _ in 0..if is_long { 60 } else { 25 } {
       report_count = Sim.below(if referee.now == 0 { 12 } else { 3 })
       var reports = List.filled_by(report_count, _ => draw_report(referee.now))
       if referee.playing is some(track) and Sim.below(10) == 0 {
@@ -597,6 +609,7 @@ fn judge_parties(has_holds: Bool) {
       }
 
       if has_holds and Sim.below(4) == 0 { reports.append(draw_hold(referee.now, referee.playing)) }
+      if is_long { reports.append(draw_encores(referee.played)) }
 
       for report in reports {
         is_accepted = send(edit mixer, report, referee)
@@ -613,6 +626,8 @@ fn judge_parties(has_holds: Bool) {
       is_on_time = Sim.below(2) == 0 and not referee.is_speech
       now = if is_on_time and preload is some(next) {
         referee.next_change(next)
+      } else if is_long and Sim.below(4) == 0 {
+        referee.draw_end_of_hour()
       } else {
         referee.draw_time()
       }
@@ -637,3 +652,7 @@ fn judge_parties(has_holds: Bool) {
 test "a generated party keeps every rule" (_seed: u32) { judge_parties(has_holds: false) }
 
 test "a generated party with holds keeps every rule" (_seed: u32) { judge_parties(has_holds: true) }
+
+test "a generated party of many hours keeps every rule" (_seed: u32) {
+  judge_parties(has_holds: true, is_long: true)
+}
