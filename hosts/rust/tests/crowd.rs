@@ -1,5 +1,6 @@
 //! Tries the library on far more songs and guests than a real party has.
-use std::{collections::HashSet, sync::Mutex, thread, time::Instant};
+use std::collections::{HashMap, HashSet};
+use std::{sync::Mutex, thread, time::Instant};
 use stet_mixer::{Mixer, Plan, Song};
 
 const GROUPS: [&str; 3] = ["grandparents", "parents", "classmates"];
@@ -43,6 +44,28 @@ fn a_huge_party_gets_six_hours_of_different_songs() {
     }
     println!("{:?} for each change of song", started.elapsed() / heard.len() as u32);
     assert!(heard.contains(&id(0)));
+}
+
+#[test]
+fn a_crowd_that_keeps_asking_hears_its_hits_again_but_never_within_the_hour() {
+    let mut mixer = mixer_with(100_000, 1000);
+    let (mut now, mut ended, mut encores) = (0, HashMap::new(), 0);
+    while now < 6 * 3600 {
+        let decks = mixer.tick(now).unwrap();
+        for guest in 0..1000 {
+            let hit = id(guest % 10);
+            let has_rested = ended.get(&hit).is_none_or(|end| now >= end + 3600);
+            assert_eq!(mixer.request(&guest.to_string(), &hit).is_ok(), has_rested);
+        }
+
+        let song = decks.playing.unwrap().song;
+        if let Some(end) = ended.insert(song.id, now + song.length) {
+            assert!(now >= end + 3600);
+            encores += 1;
+        }
+        now += song.length;
+    }
+    assert!(encores >= 30, "{encores}");
 }
 
 #[test]
