@@ -212,8 +212,7 @@ export fn Mixer.request(edit self, guest: Str, song: Str) fails Problem {
     == (@group_of_guest.has(guest)
       and @catalog.has(song)
       and @party.is_available(song)
-      and not @party.skipped.has(song)
-      and if @party.played.get(song) is some(stopped) { @party.now >= stopped + 60 * 60 })
+      and @party.may_ask_for(song))
   claim if succeeds { @has_asked(guest, song) }
   claim if fails or (old self).has_asked(guest, song) { identical(self, old self) }
 
@@ -223,6 +222,18 @@ export fn Mixer.request(edit self, guest: Str, song: Str) fails Problem {
       (id == song and @group_of_guest.get(guest) == name)
         or identical(@party.groups[name].wishes.get(id), was.wishes.get(id))
     }
+  }
+
+  // It adds one guest's weight, and a song that the group wasn't waiting for joins the end of its
+  // line.
+  claim if succeeds {
+    was = (old @party.groups)[@group_of_guest[guest]].wishes
+    wishes = @party.groups[@group_of_guest[guest]].wishes
+    wishes.keys() == (if was.has(song) { was.keys() } else { was.keys() + [song] })
+      and every other: Text {
+        wishes[song].guests.has(other)
+          == (other == guest or (was.get(song) is some(wish) and wish.guests.has(other)))
+      }
   }
 
   // It brings back no song but its own.
@@ -564,8 +575,7 @@ export fn Mixer.tick(edit self, now: Seconds) -> Decks fails Problem {
   // Playing a song uses up every group's requests for it. The others keep their guests and places.
   claim if succeeds {
     every name, was in old @party.groups {
-      left = was.wishes.filter((id, _) => not (old @party).uses_up(id, now))
-      identical(@party.groups[name].wishes, left)
+      @party.groups[name].has_wishes_of(was, besides: (old @party).used_up(now))
     }
   }
 
@@ -586,9 +596,15 @@ export fn Mixer.tick(edit self, now: Seconds) -> Decks fails Problem {
 
   claim if succeeds and result.preload is some(track) { not @party.is_done_with(track.song.id) }
 
-  // A song that has played starts again only for a moment, or for a request made since.
+  // Outside a moment, a song that has played starts again only for a group that has asked for it
+  // since. That's never as a filler, within the hour, or after a skip.
   claim if succeeds and is_change_of_song and result.playing is some(track) {
-    track.reason is :moment(_) or not @party.is_spent(track.song.id)
+    if track.reason is not :moment(_) and @party.played.get(track.song.id) is some(stopped) {
+      track.reason is :request(name)
+        and @party.groups[name].wishes.has(track.song.id)
+        and now >= stopped + 60 * 60
+        and not @party.skipped.has(track.song.id)
+    }
   }
 
   // Outside a moment, the turn goes to a group with the fewest seconds of those with a suitable

@@ -26,7 +26,16 @@ spec fn may_start(party: Party, song: Song, reason: Reason) -> Bool {
       and kept.at <= party.now
       and not kept.is_held
   } else {
-    party.is_available(song.id) and not party.is_spent(song.id)
+    party.is_available(song.id) and is_called_for(party, song, reason)
+  }
+}
+
+// Whether a request is one that its group has waiting, and a filler hasn't played.
+spec fn is_called_for(party: Party, song: Song, reason: Reason) -> Bool {
+  if reason is :request(name) {
+    party.groups.get(name) is some(group) and group.wishes.has(song.id)
+  } else {
+    not party.played.has(song.id)
   }
 }
 
@@ -170,6 +179,10 @@ pub fn at_time(take party: Party, catalog: Map<Text, Song>, now: Seconds) -> Par
     if (old party).is_done_with(id) { result.is_done_with(id) }
   }
 
+  claim every name, group in result.groups {
+    every id, wish in group.wishes { (old party.groups)[name].wishes.get(id)?.song == wish.song }
+  }
+
   party.advance(now)
   if party.playing is none and not party.is_speech { start_next(edit party, catalog) }
   party
@@ -244,6 +257,10 @@ fn choose(party: Party, catalog: Map<Text, Song>, mood: Mood) -> Pick? {
   claim if result is some(pick) { turns.is_fair(party, party, pick.song, pick.reason) }
   claim if result is some(pick) { turns.breaks_tempo_fairly(party, pick.song, pick.reason) }
   claim if result is some(pick) and pick.reason is :request(name) { party.groups.has(name) }
+  claim if result is some(pick) and party.is_sound() {
+    is_called_for(party, pick.song, pick.reason)
+  }
+
   claim if result is some(pick) and party.is_sound() and is_catalog_of(catalog, party) {
     catalog.has(pick.song.id)
   }
@@ -346,6 +363,7 @@ fn pick_for(party: Party, name: Str, mood: Mood, standard: Standard) -> Pick? {
 // for, since that would give a group time that isn't counted.
 fn filler(party: Party, catalog: Map<Text, Song>, mood: Mood, standard: Standard) -> Pick? {
   claim if result is some(pick) { pick.reason is :filler and party.is_available(pick.song.id) }
+  claim if result is some(pick) { not party.played.has(pick.song.id) }
   claim if result is some(pick) {
     any _, song in catalog { song == pick.song }
   }

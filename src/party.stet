@@ -1,7 +1,7 @@
 // The state of the party, and what the passing of time does to it.
 
 import ./groups { Group }
-import ./schedule { Schedule }
+import ./schedule { Schedule, stays_next }
 import ./songs { Seconds, Song, Tempo }
 
 // A speech that lasts this long earns a warm-up. After a shorter one, the guests are still on the
@@ -66,6 +66,15 @@ pub spec fn Party.is_sound(self) -> Bool {
       not @banned.has(id) and if @schedule.under_way.has(kept.moment) { kept.at <= @now }
     })
     and (every _, group in @groups { group.is_sound() and group.seconds_played <= @now })
+    and (every id in @skipped { @played.has(id) })
+    and every _, group in @groups {
+      every id, _ in group.wishes { @may_ask_for(id) }
+    }
+}
+
+// Whether a song was never skipped, and either hasn't played or stopped an hour ago or more.
+pub spec fn Party.may_ask_for(self, id: Str) -> Bool {
+  not @skipped.has(id) and if @played.get(id) is some(stopped) { @now >= stopped + 60 * 60 }
 }
 
 // The family's two rules: the song isn't banned, and if it's reserved, its moment has come and
@@ -147,11 +156,16 @@ spec fn Party.ending(self, time: Int) -> Track? {
 
 // Whether a song stops at `time` and counts as played: it was skipped, or at least half was heard
 // and it isn't forbidden.
-pub spec fn Party.uses_up(self, id: Str, time: Int) -> Bool {
+spec fn Party.uses_up(self, id: Str, time: Int) -> Bool {
   @playing is some(track)
     and track.song.id == id
     and (@is_skipped
       or (@ending(time) is not none and 2 * (time - track.starts_at) >= track.song.length))
+}
+
+// That song, if there is one.
+pub spec fn Party.used_up(self, time: Int) -> Text? {
+  if @playing is some(track) and @uses_up(track.song.id, time) { track.song.id } else { none }
 }
 
 // Whether the party has an exact record of what happened since the tick before.
@@ -227,8 +241,12 @@ pub fn Party.advance(edit self, now: Seconds) {
   claim every name, was in old @groups {
     @groups.get(name) is some(group)
       and group.seconds_played == was.seconds_played + (old self).seconds_heard(name, now)
-      and identical(group.wishes, was.wishes.filter((id, _) => not (old self).uses_up(id, now)))
+      and group.has_wishes_of(was, besides: (old self).used_up(now))
       and group.was_passed_over == was.was_passed_over
+  }
+
+  claim every name, group in @groups {
+    every id, wish in group.wishes { identical((old @groups)[name].wishes.get(id), wish) }
   }
 
   // The only change to the reservations is that a song that has played is released.
@@ -268,10 +286,20 @@ pub fn Party.advance(edit self, now: Seconds) {
   if was_skipped or (is_half_heard and not is_forbidden) {
     @played[track.song.id] = now
     if was_skipped { @skipped.add(track.song.id) }
-    for _, edit group in @groups { group.use_up(track.song.id) }
+    groups.use_up(edit @groups, track.song.id)
 
     // It leaves the moment that it was playing for, but not one that has been planned since.
+    spec booked = @schedule
     if not was_newly_reserved { @schedule.release(track.song.id) }
+
+    // If it made way for a moment, that moment is still next.
+    prove if not (old self).ends_anyway(track, now) {
+      booked.next() is some(next) and next.song.id != track.song.id and booked.due(next) <= now
+    }
+
+    prove if not (old self).ends_anyway(track, now) { @schedule.next() == booked.next() } by {
+      if booked.next() is some(next) { stays_next(booked, @schedule, next) }
+    }
   }
 }
 
