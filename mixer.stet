@@ -145,8 +145,10 @@ spec fn Mixer.has_asked(self, guest: Str, song: Str) -> Bool {
     and wish.guests.has(guest)
 }
 
-// Lets the steps in proved.stet speak of the party.
+// These let the steps in proved.stet speak of the party and the catalog.
 pub spec fn Mixer.state(self) -> Party { @party }
+
+pub spec fn Mixer.songs(self) -> Map<Text, Song> { @catalog }
 
 // Begins a party whose floor these groups share. When they're tied, the one that's named first goes
 // first.

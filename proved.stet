@@ -1,6 +1,8 @@
 // Rules about several calls of the mixer. Nothing runs this code, which is here to be proved.
 
 import ./mixer { Mixer }
+import ./src/choice
+import ./src/party { Party }
 import ./src/schedule { Schedule, stays_next }
 import ./src/songs { Seconds }
 
@@ -10,7 +12,14 @@ pub fn plays_its_preload(take mixer: Mixer, now: Seconds) -> Bool {
 
   decks = mixer.tick(now) catch _ { return true }
   preload = decks.preload else return true
+  spec ticked = mixer.state()
+  spec catalog = mixer.songs()
+  prove choice.forecast(ticked, catalog) == preload
   mixer.end_speech()
+
+  // The mixer is now just what the forecast began from.
+  prove identical(mixer.state(), Party { ..ticked, is_speech: false })
+  prove identical(mixer.songs(), catalog)
 
   // If a silence comes first, so does the tick that begins it.
   end = if decks.playing is some(track) {
@@ -23,6 +32,8 @@ pub fn plays_its_preload(take mixer: Mixer, now: Seconds) -> Bool {
     _ = mixer.tick(Seconds(end)) catch _ { return false }
   }
 
+  prove mixer.state().now <= preload.starts_at
+  prove choice.at_time(mixer.state(), catalog, preload.starts_at).playing == preload
   later = mixer.tick(preload.starts_at) catch _ { return false }
   later.playing == preload
 }
