@@ -81,17 +81,34 @@ A cue ends the hold and starts the moment at the next tick. `lift_hold` ends it 
 goes by the clock again, and the song that's playing gets at least 2 minutes to finish. A move keeps the
 hold. Holding a moment that has begun cuts its song, and puts off what's left of it.
 
+## Asking for a song again
+A song that has played can be requested again after an hour. That's 3600 seconds from the tick that found
+it over to the last tick before the request. Until then, `request` refuses it as already played, and
+doesn't remember that it was asked for. To carry on, "Sway" was found over at 3700:
+
+```rust
+mixer.tick(7299)?;
+assert!(mixer.request("Bubbie", "Sway").is_err());
+
+mixer.tick(7300)?;
+mixer.request("Bubbie", "Sway")?;
+assert_eq!(mixer.tick(7480)?.playing.unwrap().song.id, "Sway");
+```
+
+Playing a song uses up every group's requests for it, so it never comes back by itself or as a filler. A
+new request waits its turn like any other. A song that the DJ skipped stays refused for the whole party.
+
 ## How it chooses
 1. A moment whose time has come goes first, unless it's held.
 2. Otherwise, of the groups with a suitable song waiting, the one with the fewest seconds goes.
-3. Otherwise a filler plays, which is a song from the catalog that nobody asked for. If no filler is
-   suitable either, the mixer settles for less, and never for silence.
+3. Otherwise a filler plays, which is a song from the catalog that hasn't played and that nobody asked
+   for. If no filler is suitable either, the mixer settles for less, and never for silence.
 
-A song is *ready* if it isn't banned, reserved or already played, is short enough not to hold up the
-next moment, and is lively enough for any build-up. It's *suitable* if it also follows the last song's
-tempo, within 8% in the same, half or double time. Any tempo will do on an empty floor, or for a group
-that the tempo has already cost a turn. But if the song that's chosen would break the tempo, the turn goes
-to the group with the fewest seconds of all that have a song ready.
+A request waits until its song has played. The song is *ready* if it isn't banned or reserved, is short
+enough not to hold up the next moment, and is lively enough for any build-up. It's *suitable* if it also
+follows the last song's tempo, within 8% in the same, half or double time. Any tempo will do on an empty
+floor, or for a group that the tempo has already cost a turn. But if the song that's chosen would break
+the tempo, the turn goes to the group with the fewest seconds of all that have a song ready.
 
 The *next moment* is never a held one. If it and held moments have several build-ups in force, only that
 of the moment with the earliest time counts. NOTES.md has the finer rules.
@@ -110,7 +127,7 @@ These hold of the calls that your program makes, in any order.
 
 **Turns**
 - A guest stays in the group that they were added to, and a request counts for that group and that song
-  alone. A guest who asks for a song again changes nothing at all.
+  alone. A guest who repeats a request that's still waiting changes nothing at all.
 - Whenever a tick starts a song outside a moment and some group has a suitable one waiting, it's a
   request that's ready, and no group with a suitable one has had fewer seconds. The claims work out
   *ready* and *suitable* for themselves, from the last song, the floor, the next moment and the
@@ -121,6 +138,16 @@ These hold of the calls that your program makes, in any order.
 - A group with a song ready that loses a turn, to a filler or to a group that has had more, doesn't
   lose another that way before it has had one. While a suitable request waits, the tempo is broken only
   if a group that it held back is first in line of those with one.
+
+**Asking again**
+- A known guest's request for a song in the catalog is accepted unless the song is banned or reserved, has
+  ever been skipped as of the last tick, or was last found over less than an hour before that tick.
+- The tick that counts a song as played begins its hour, and uses up every group's requests for it. Other
+  requests keep their guests and their order.
+- Outside a moment, a song that has played starts only for a group that asked for it an hour or more after
+  it last counted as played. It's never a filler, and never one that was skipped.
+- A new request adds that one guest. If their group wasn't waiting for the song, it joins the end of the
+  group's line. How the line and the guests then decide among a group's songs is only tested.
 
 **Moments**
 - At each change of song, the next moment's song starts if it's due, and no moment's starts otherwise.
@@ -148,9 +175,10 @@ These hold of the calls that your program makes, in any order.
   the floor, and it stops at the first tick after that. If it's stopped for a moment, one starts.
 - A song counts as played if it was skipped, whatever else was reported, or if at least half was heard
   and it wasn't cut for being banned, reserved or put off. It leaves the moment that it was playing for,
-  and is never played or preloaded again unless a newly planned moment reserves it.
-- A tick plays nothing during a speech. Otherwise it's silent only if every song is banned, already
-  played, held, or reserved for a time that hasn't come.
+  and is never played or preloaded again unless a newly planned moment reserves it or, if it was never
+  skipped, a guest asks for it again.
+- A tick plays nothing during a speech. Otherwise it's silent only if every song is banned, played and not
+  asked for since, held, or reserved for a time that hasn't come.
 - There's a preload whenever a song that isn't held is left to follow, unless the clock would run out
   first.
 - If nothing is reported but the end of a speech, and the next tick comes at the preload's time, the
@@ -171,9 +199,10 @@ The proofs say whose turn it is, and stop short of which song fits best. These a
 - Which plans are accepted, the reason that a refusal gives, and what `shares` and `next_moment` return.
 - The order of `held_moments`, and that it lists a moment only once.
 - That a party with no holds goes just as it did before there were holds.
+- That a party in which nobody asks for a song that has played goes just as it did before they could.
 - The Rust caller.
 
-Besides the examples, tests/referee.tests runs generated parties, with and without holds, past a plain
-model that shares no code with the mixer, and expects the same track at every tick.
+Besides the examples, tests/referee.tests runs generated parties, short and long, with and without holds,
+past a plain model that shares no code with the mixer, and expects the same track at every tick.
 
 A number from Rust that's out of range, such as a tempo of 0, is checked and refused at run time.
