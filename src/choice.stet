@@ -224,6 +224,20 @@ pub fn forecast(party: Party, catalog: Map<Text, Song>) -> Track? {
   later = at_time(Party { ..party, is_speech: false }, catalog, change)
   if later.playing is not none { return later.playing }
 
+  // What the silence leaves as it was. Saying so keeps the proof quick.
+  prove identical(later.banned, party.banned)
+  prove every id, kept in later.schedule.reservations {
+    party.schedule.reservations.get(id) == kept
+  }
+
+  prove every id: Text {
+    if later.is_spent(id) { party.is_spent(id) or party.playing?.song.id == id }
+  }
+
+  prove every id, _ in party.schedule.reservations {
+    later.schedule.reservations.has(id) or party.playing?.song.id == id
+  }
+
   // The songs have run out, so the silence lasts until the next moment.
   next = try later.schedule.next()
   at_time(later, catalog, next.at).playing
