@@ -183,7 +183,15 @@ pub fn at_time(take party: Party, catalog: Map<Text, Song>, now: Seconds) -> Par
     every id, wish in group.wishes { (old party.groups)[name].wishes.get(id)?.song == wish.song }
   }
 
+  claim if result.playing is some(track) and not (old party).plays_on(now) {
+    track.reason is :moment(_) or turns.is_fair(result, old party, track.song, track.reason)
+  }
+
   party.advance(now)
+  prove every name: Text {
+    turns.is_passed_over(party, name) == turns.is_passed_over(old party, name)
+  }
+
   if party.playing is none and not party.is_speech { start_next(edit party, catalog) }
   party
 }
