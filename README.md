@@ -110,11 +110,18 @@ follows the last song's tempo, within 8% in the same, half or double time. Any t
 floor, or for a group that the tempo has already cost a turn. But if the song that's chosen would break
 the tempo, the turn goes to the group with the fewest seconds of all that have a song ready.
 
+There's no tempo to follow after a speech or a silence, however short, or after a song that was cut for
+being banned, reserved or put off. Any tempo will do then too.
+
 The *next moment* is never a held one. If it and held moments have several build-ups in force, only that
 of the moment with the earliest time counts. NOTES.md has the finer rules.
 
 ## What's proved
 These hold of the calls that your program makes, in any order.
+
+A song that stops has *played* if it was skipped, or if at least half was heard and it wasn't cut for being
+banned, reserved or put off. So a song that's reserved or put off in its last second hasn't played, and can
+be heard again within the hour.
 
 **Bans and reservations**
 - Every ban is kept, whether or not the catalog has the song, and is never lifted. `ban` returns whether
@@ -128,20 +135,20 @@ These hold of the calls that your program makes, in any order.
 **Turns**
 - A guest stays in the group that they were added to, and a request counts for that group and that song
   alone. A guest who repeats a request that's still waiting changes nothing at all.
-- Whenever a tick starts a song outside a moment and some group has a suitable one waiting, it's a
-  request that's ready, and no group with a suitable one has had fewer seconds. The claims work out
-  *ready* and *suitable* for themselves, from the last song, the floor, the next moment and the
-  build-up that counts.
+- Outside a moment, if any group has a suitable song waiting, the next song is a request that's ready.
+  No group with a suitable song has had fewer seconds than the one that it plays for.
 - A request that breaks the tempo never goes before a group that has a song ready and has had fewer
-  seconds. A filler never breaks it while any group has a song ready. An empty floor has no tempo.
+  seconds. A filler never breaks it while any group has a song ready.
 - A group is charged for exactly the seconds of its own turns.
-- A group with a song ready that loses a turn, to a filler or to a group that has had more, doesn't
-  lose another that way before it has had one. While a suitable request waits, the tempo is broken only
-  if a group that it held back is first in line of those with one.
+- A group with a song ready loses at most one turn, to a filler or to a group that has had more seconds,
+  before it gets one. That protects the group, and not each of its songs: one that's off the tempo can
+  wait for as long as the group has others that follow it.
+- If there's a tempo to follow and a suitable request is waiting, an ordinary song breaks the tempo only
+  when a group that it has already cost a turn has the fewest seconds of those with a suitable song.
 
 **Asking again**
-- A known guest's request for a song in the catalog is accepted unless the song is banned or reserved, has
-  ever been skipped as of the last tick, or was last found over less than an hour before that tick.
+- A known guest's request for a song in the catalog is refused if the song is banned or reserved, or if,
+  as of the last tick, it has ever been skipped or has played within the hour. Otherwise it's accepted.
 - The tick that counts a song as played begins its hour, and uses up every group's requests for it. Other
   requests keep their guests and their order.
 - Outside a moment, a song that has played starts only for a group that asked for it an hour or more after
@@ -152,10 +159,13 @@ These hold of the calls that your program makes, in any order.
 **Moments**
 - At each change of song, the next moment's song starts if it's due, and no moment's starts otherwise.
   It's due at its time, or once the warm-up after a speech is over or has run out of songs.
-- A speech of a minute or more earns a warm-up, and a shorter one changes no moment's due time.
+- A speech of a minute or more earns a warm-up of 4 minutes, or the length of the moment's build-up if
+  that's less. A moment that has no build-up, was cued or has begun gets none. A shorter speech changes no
+  moment's due time.
 - Of the moments that aren't held, those that were cued or have begun go first, and the rest by their
   times. A moment's songs go in the order that they were planned.
-- A tick never plays an ordinary song once the next moment has been due for 2 minutes.
+- A tick never plays an ordinary song once the next moment has been due for 2 minutes. An earlier
+  moment's songs can hold it up for longer.
 
 **Holds**
 - While a moment is held, a tick never plays or preloads its songs. It counts as neither cued nor begun.
@@ -173,17 +183,17 @@ These hold of the calls that your program makes, in any order.
 **Stopping and silence**
 - A song plays on until it ends, is skipped, banned, reserved or put off, or a speech or a moment needs
   the floor, and it stops at the first tick after that. If it's stopped for a moment, one starts.
-- A song counts as played if it was skipped, whatever else was reported, or if at least half was heard
-  and it wasn't cut for being banned, reserved or put off. It leaves the moment that it was playing for,
-  and is never played or preloaded again unless a newly planned moment reserves it or, if it was never
-  skipped, a guest asks for it again.
+- A skip counts a song as played, whatever else was reported.
+- A song that has played leaves the moment that it was playing for. It's never played or preloaded again
+  unless a newly planned moment reserves it or, if it was never skipped, a guest asks for it again.
 - A tick plays nothing during a speech. Otherwise it's silent only if every song is banned, played and not
   asked for since, held, or reserved for a time that hasn't come.
 - There's a preload whenever a song that isn't held is left to follow, unless the clock would run out
   first.
 - If nothing is reported but the end of a speech, and the next tick comes at the preload's time, the
   preload is what plays. If a silence comes first, that's proved with one tick in between, which comes
-  when the song ends, or at once if none is playing.
+  when the song ends, or at once if none is playing. A tick that's even a second late may start another
+  song, such as that of a moment that has just come due.
 
 **Every call**
 - The speech, the floor, the skip, the bans and the moments that a tick goes by are the ones reported.
