@@ -51,3 +51,54 @@ tempo 120, length 200 and energy 3.
 
 The open question in NOTES.md stands. A song that has played in full, and is skipped in the last second of its
 second playing, is still refused more than an hour later.
+
+## 2027-01-09, a second review, of 723fbca
+**No bug found.** There are seven more cases below for the owner to decide.
+
+### What was tried
+This looked where the review above didn't, again from Rust callers that aren't committed.
+- The two promises that a party goes just as it did before, against crates built from the old commits:
+  8f249e5, before asking again, and 305a53a, before holds. Each got 5,000 random parties, or 1.1 million
+  ticks, less the requests that it refused as already played. Every answer was the same as today's.
+- 2,000 more parties, each changed in three ways that shouldn't matter: with its refused calls left out, with
+  its clock 4 billion seconds later, and with an idle group, a banned song and a held moment added. None did.
+- Eight parties at once on threads with small stacks, and one mixer shared by eight threads.
+- Memory, which stayed at about 11 MB from tick 250,000 to tick 750,000, with a request and a refused call
+  before each. It didn't grow over 20,000 mixers that were made and dropped either.
+- Many moments, half cued and half held. A tick took 1.5 ms with 1,000, and 31 ms with 5,000.
+- Gaps that NOTES.md names, and a DJ's slips, which gave the cases below.
+
+### For the owner to decide
+These follow the written rules, and the worst come first. They're set up as the cases above are, and a moment
+has no build-up unless one is given.
+
+8. **Should a short announcement end the hora?** The catalog is a and h, and the hora is planned for 0 with h.
+   Tick 0 plays h. A speech runs from tick 100 to tick 105, which plays a. Half of h was heard, so the hora is
+   over, and a cue is refused as unknown. Had the speech begun at 99, h would have started again. With a
+   10-minute medley, "stand back from the chairs" can cost 5 minutes, unless the DJ plans the hora afresh.
+9. **Should a group that starts asking late get the floor until it has caught up?** Bubbie asks for 40 songs,
+   and they play for an hour. Ari then asks for 40 others. The classmates get the next 18 in a row, and the
+   grandparents hear nothing of theirs from 3600 to 7200. That's the rule of fewest seconds, but it's also the
+   drowning out that SPEC.md wants to prevent. It takes only an hour in which the classmates ask for nothing.
+10. **Should a moment's songs be changed without releasing them?** The catalog is a, h1 and h2, and the hora is
+    planned for 3600 with h1. Tick 0. The only way to add h2 is to call the hora off and plan it again. Do that,
+    but misspell h2, so that the plan is refused. Tick 200 plays h1 as a filler, nearly an hour early. With no
+    slip, the tick that README.md asks for after the cancellation can start h1 too, if a song ends just then.
+11. **Should one wrong time be beyond repair?** The catalog is a, b and h, and the hora is planned for 3600 with
+    h. Tick 0, and then 60000, as if a minute were given in milliseconds. That starts the hora. Ticks 61, 62
+    and so on are all refused, so neither a ban nor a speech stops it. The DJ's program has to keep to the wrong
+    clock, on which every moment is overdue, or start a new mixer and lose the party (case 5).
+12. **Should a small moment just before the hora cancel its build-up?** The catalog is t, h (energy 5), slow
+    (energy 1) and pop (energy 5). The hora is planned for 200 with h and a build-up of 900, and tick 0 plays
+    pop. If a fanfare is also planned for 190 with t, tick 0 plays slow. NOTES.md says that an earlier moment
+    "shortens" a later one's build-up, and here nothing is left of it, though the fanfare has none of its own.
+13. **Should holding one moment let another cut a song without warning?** The catalog is a, b, c and h. The hora
+    is planned for 100 with h and a build-up of 900, and the cake for 150 with c. A speech runs from tick 0 to
+    tick 300, which plays a to warm up. Tick 430 preloads b. Hold the hora, and a second tick at 430 stops a for
+    c, which wasn't loaded. The cake was waiting behind the hora, and is now over 2 minutes late. So rule 13
+    holds, but to the DJ the hold stopped a song that wasn't its own.
+14. **Should two late moments keep their order when both holds are lifted?** The catalog is a, b, c and h. Plan
+    the cake for 200 with c, and then the hora for 100 with h, and hold both. Tick 0, 200 and 300. Lift the hora,
+    and then the cake. Tick 400 plays the cake, though the hora was earlier, listed first and lifted first. Both
+    took the time 300, and the cake was planned first. With the clock a second on between the lifts, the hora
+    would be earlier.
