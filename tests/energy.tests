@@ -1,5 +1,5 @@
 import /mixer { Mixer, Plan }
-import /src/songs { Song }
+import /src/songs { Seconds, Song }
 import ./helpers { heard, mixer_with, song }
 
 // A party with a hora at 600, which the music builds toward from the start.
@@ -52,6 +52,41 @@ test "the music calms down toward a slow moment" {
   var mixer = mixer_with([song("pop", energy: 5), song("calm", energy: 2), song("slow", energy: 1)])
   mixer.plan_moment(Plan { name: "mother and son", songs: ["slow"], at: 200, build_up: 300 })
   expect heard(edit mixer, 0) == "calm"
+}
+
+// A party with a fanfare at 190, which is ten seconds before the hora.
+fn fanfare_then_hora(fanfare_build_up: Seconds) -> Mixer {
+  var mixer = mixer_with([
+    song("t", energy: 1),
+    song("h", energy: 5),
+    song("slow", energy: 1),
+    song("pop", energy: 5),
+  ])
+
+  mixer.plan_moment(Plan { name: "hora", songs: ["h"], at: 200, build_up: 900 })
+  mixer.plan_moment(Plan { name: "fanfare", songs: ["t"], at: 190, build_up: fanfare_build_up })
+  mixer
+}
+
+test "the music builds toward the hora behind a fanfare" {
+  var mixer = fanfare_then_hora(0)
+  decks = mixer.tick(0)
+  expect decks.playing?.song.id == "pop" and decks.preload?.song.id == "t"
+  expect heard(edit mixer, 200) == "t" and heard(edit mixer, 400) == "h"
+}
+
+test "a fanfare's own build-up counts only while it's in force" {
+  (build_up, id) = each((100, "pop"), (189, "pop"), (190, "slow"), (300, "slow"))
+  var mixer = fanfare_then_hora(Seconds(build_up))
+  expect heard(edit mixer, 0) == id
+}
+
+test "in the hora's build-up, a song still has to be short enough for the fanfare" {
+  (length, id) = each((310, "long"), (311, "pop"))
+  var mixer = fanfare_then_hora(0)
+  mixer.add_song(song("long", length: Seconds(length), energy: 5))
+  mixer.request("bubbie", "long")
+  expect heard(edit mixer, 0) == id
 }
 
 test "a song that doesn't suit the build-up is better than silence" {
