@@ -61,13 +61,13 @@ pub spec fn Schedule.latest_due(self, kept: Reservation) -> Int {
   if @last_speech is some(speech) { max(kept.at, speech + 4 * 60) } else { kept.at }
 }
 
-// Whether the build-up to a reserved song is in force. The next moment's ends when that's due, and
-// a held one's 10 minutes later.
+// Whether the build-up to a reserved song is in force. It ends when that's due, or 10 minutes later
+// if it's held.
 spec fn Schedule.is_building(self, kept: Reservation, time: Int) -> Bool {
   due = @due(kept)
   kept.build_up > 0
     and time >= due - kept.build_up
-    and if kept.is_held { time < due + 10 * 60 } else { @next() == kept and time < due }
+    and if kept.is_held { time < due + 10 * 60 } else { time < due }
 }
 
 // The other moments that are under way, in their order.
@@ -230,6 +230,17 @@ pub fn Schedule.goal(self, now: Seconds) -> Reservation? {
   }
 
   goal
+}
+
+// A moment with no build-up never takes another's out of force. Whatever is done to it, the music
+// builds toward the same time, or toward none.
+pub proof fn spares_build_ups(before: Schedule, after: Schedule, moment: Str, now: Seconds) {
+  require every _, kept in before.reservations { kept.moment != moment or kept.build_up == 0 }
+  require every _, kept in after.reservations { kept.moment != moment or kept.build_up == 0 }
+  require after.changes_only(moment, before) and before.changes_only(moment, after)
+  require after.under_way_besides(moment) == before.under_way_besides(moment)
+  require after.last_speech == before.last_speech
+  claim after.goal(now)?.at == before.goal(now)?.at
 }
 
 // The time by which an ordinary song has to end.

@@ -454,7 +454,7 @@ fn Referee.build_up(self) -> (Tune, Int)? {
 
 fn Referee.is_building(self, booking: Booking) -> Bool {
   if @due(booking) - @now > booking.build_up { return false }
-  if not booking.is_held { return @next_booking() == booking }
+  if not booking.is_held { return @now < @due(booking) }
   booking.build_up > 0 and @now - @due(booking) < 10 * 60
 }
 
@@ -561,12 +561,11 @@ fn Referee.draw_time(self) -> Seconds {
   if @next_booking() is some(next) {
     deadline = @due(next) + 2 * 60
     edges.extend([deadline, deadline - sim.one_of(Tune.all).length])
-    edges.extend([0, 1, 2, 3].map(thirds => @due(next) - thirds * next.build_up / 3))
   }
 
-  for held in @bookings.filter(booking => booking.is_held) {
-    edges.extend([0, 1, 2, 3].map(thirds => @due(held) - thirds * held.build_up / 3))
-    edges.push(@due(held) + 10 * 60)
+  for booking in @bookings {
+    edges.extend([0, 1, 2, 3].map(thirds => @due(booking) - thirds * booking.build_up / 3))
+    if booking.is_held { edges.push(@due(booking) + 10 * 60) }
   }
 
   if @was_speech and @speeches.last() is some((start, _)) { edges.push(start + 60) }
