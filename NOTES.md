@@ -23,6 +23,7 @@
 14. A party in which nothing is held goes exactly as it would if there were no holds to be had.
 15. Outside a moment, a song that has played comes back only for a request made an hour or more after it
     stopped.
+16. A moment with no build-up never takes another's build-up out of force.
 
 ## Other rules
 **Songs**
@@ -73,8 +74,13 @@
   then in the order that they were planned. A moment that's moved counts as neither cued nor begun.
 - In each third of a build-up the preferred energy rises a step, ending at that of the moment's first
   song, and the tempo aims for that song's. A song that's more than one step too calm isn't ready.
-- Of the moments that aren't held, only the next one's build-up is in force, so an earlier moment
-  shortens a later one's.
+- Every moment's build-up is in force from its length before the moment is due until it's due, whichever
+  moment is next.
+- Of the build-ups in force, only one counts. It's that of the moment with the earliest time, leaving
+  warm-ups aside, or in a tie the one planned first. Whichever counts, a song that's too long for the next
+  moment isn't ready.
+- If every song that's left is too calm for the build-up or too long for the next moment, the mixer
+  settles for less, so a lively one can play, and be stopped when the next moment is 2 minutes late.
 - A song can be reserved only once at a time. Banning it takes it out of its moment, and calling the
   moment off makes it an ordinary song.
 
@@ -94,14 +100,10 @@
   then stays at its last step for songs that start less than 10 minutes after it. If a move or a speech
   makes it due later, the build-up follows, even one that had run out. With no build-up, it has no effect
   on the choice.
-- Of the build-ups in force, which are those of held moments and of the next moment, only one counts. It's
-  that of the moment with the earliest time, leaving warm-ups aside, or in a tie the one planned first.
-  Whichever counts, a song that's too long for the next moment isn't ready.
-- If every song that's left is too calm for a held moment's build-up or too long for the next moment, the
-  mixer settles for less, so a lively one can play, and be stopped when the next moment is 2 minutes late.
-- The list of held moments is in that same order, and gives each one's due time and first song. It shows a
-  hold, cue, lift, move, cancellation or ban at once, and a skip or a speech from the next tick. A plan
-  that takes a skipped song shows at once too.
+- The list of held moments goes by their times, leaving warm-ups aside, and then in the order that they
+  were planned. It gives each one's due time and first song. It shows a hold, cue, lift, move,
+  cancellation or ban at once, and a skip or a speech from the next tick. A plan that takes a skipped song
+  shows at once too.
 
 **Stopping a song**
 - A cue stops any other song at the next tick. So does a speech, and a cue waits for a speech to end.

@@ -113,8 +113,8 @@ the tempo, the turn goes to the group with the fewest seconds of all that have a
 There's no tempo to follow after a speech or a silence, however short, or after a song that was cut for
 being banned, reserved or put off. Any tempo will do then too.
 
-The *next moment* is never a held one. If it and held moments have several build-ups in force, only that
-of the moment with the earliest time counts. NOTES.md has the finer rules.
+The *next moment* is never a held one. Every moment has its build-up, whether or not it's next. If several
+are in force, only that of the moment with the earliest time counts. NOTES.md has the finer rules.
 
 ## What's proved
 These hold of the calls that your program makes, in any order.
@@ -166,6 +166,9 @@ be heard again within the hour.
   times. A moment's songs go in the order that they were planned.
 - A tick never plays an ordinary song once the next moment has been due for 2 minutes. An earlier
   moment's songs can hold it up for longer.
+- A moment's build-up is in force from its length before the moment is due until it's due, whichever moment
+  is next. A moment with no build-up never takes another's out of force.
+- Of the build-ups in force, the one that counts has the earliest time, and was planned first in a tie.
 
 **Holds**
 - While a moment is held, a tick never plays or preloads its songs. It counts as neither cued nor begun.
@@ -174,8 +177,7 @@ be heard again within the hour.
 - Only `hold_moment` holds a moment, and only a cue or a lift ends the hold while the moment lasts.
   Holding one that's held, or lifting one that isn't, changes nothing.
 - A lift gives a late moment the last tick's time, and stops no song for 2 minutes after that tick.
-- A held moment's build-up, if it has one, is in force until 10 minutes after it's due. Of the build-ups
-  in force, the one that counts has the earliest time, and was planned first in a tie.
+- A held moment's build-up, if it has one, is in force until 10 minutes after it's due.
 - `held_moments` has every held moment and no other, each with its due time and its first song. If
   nothing is reported after a tick but a held moment's cue and the end of a speech, the next tick starts
   the song that was listed.

@@ -219,11 +219,10 @@ pub fn Schedule.goal(self, now: Seconds) -> Reservation? {
       }
   }
 
-  next = @next()
   var goal: Reservation? = none
   for _, kept in @reservations {
     if goal is some(rival) and rival.at <= kept.at { continue }
-    if kept.build_up == 0 or not (kept.is_held or next == kept) { continue }
+    if kept.build_up == 0 { continue }
     time_left = @due(kept) - now
     suspense = if kept.is_held { max_suspense } else { 0 }
     if -suspense < time_left <= kept.build_up { goal = kept }
