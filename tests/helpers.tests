@@ -30,6 +30,13 @@ pub fn heard(edit mixer: Mixer, now: Seconds) -> Text {
   mixer.tick(now).playing?.song.id else "silence"
 }
 
+// Ticks, and returns the id of the song that's then playing, which mustn't have been blended in.
+pub fn cut_to(edit mixer: Mixer, now: Seconds) -> Text? {
+  playing = mixer.tick(now).playing
+  expect playing?.transition == :cut
+  playing?.song.id
+}
+
 // The seconds that the grandparents, the parents and the classmates have had.
 pub fn seconds_played(mixer: Mixer) -> List<Seconds> {
   mixer.shares().map(share => share.seconds_played)

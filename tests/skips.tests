@@ -1,8 +1,7 @@
 // A skip that meets other reports before the next tick.
 
 import /mixer { Mixer, Plan }
-import /src/songs { Seconds }
-import ./helpers { heard, small_party, small_party_with_hora }
+import ./helpers { cut_to, heard, small_party, small_party_with_hora }
 
 type Report = move_hora | plan_cake
 
@@ -16,13 +15,6 @@ fn skip_around(edit mixer: Mixer, id: Str, report: Report) {
   }
 
   if not is_skip_first { mixer.skip(id) }
-}
-
-// Ticks, and returns the id of the song that's then playing, which mustn't have been blended in.
-fn cut_to(edit mixer: Mixer, now: Seconds) -> Text? {
-  playing = mixer.tick(now).playing
-  expect playing?.transition == :cut
-  playing?.song.id
 }
 
 test "a skipped song doesn't open a hora that's put off" {
