@@ -59,8 +59,8 @@ pub type Mixer { catalog: Map<Text, Song>, group_of_guest: Map<Text, Text>, part
   claim every method {
     every id in old @party.banned { @party.banned.has(id) }
   }
-  // Only the family brings a reserved song forward or ends its hold, and only they or a skip
-  // release it.
+  // Only the family brings a reserved song forward or ends its hold, and only they, a skip or
+  // its own end release it.
   claim every method except [ban, cue_moment, move_moment, hold_moment, lift_hold, cancel_moment] {
     @party.keeps_promises_of(old @party)
   }
@@ -589,6 +589,16 @@ export fn Mixer.tick(edit self, now: Seconds) -> Decks fails Problem {
   // A skip always counts the song as played.
   claim if succeeds and old @party.is_skipped and (old @party.playing) is some(was) {
     @party.played.has(was.song.id)
+  }
+
+  // A song that was heard to its end has had its turn, whatever was reported. Its hour begins, no
+  // request for it is left, and only a moment that has just been planned can keep it.
+  claim every id: Text {
+    if succeeds and (old @party).is_heard_out(id, now) {
+      @party.played.get(id) == now
+        and @party.is_spent(id)
+        and (old @party.is_newly_reserved or @party.is_done_with(id))
+    }
   }
 
   // A song that has played is neither heard nor preloaded without a new plan or a new request.

@@ -101,10 +101,11 @@ pub spec fn Party.is_done_with(self, id: Str) -> Bool {
 pub spec fn Party.is_spent(self, id: Str) -> Bool { @played.has(id) and not @is_requested(id) }
 
 // Whether every ban still stands, and every reservation that's held or whose time hasn't come,
-// other than the one that a skipped song was playing for.
+// other than the one that a song was playing for when it was skipped or reached its end.
 pub spec fn Party.keeps_promises_of(self, earlier: Party) -> Bool {
   identical(@banned, earlier.banned) and every id, kept in earlier.schedule.reservations {
-    if (kept.is_held or @now < kept.at) and not earlier.is_done_with(id) {
+    has_ended = earlier.is_heard_out(id, @now) and not earlier.is_newly_reserved
+    if (kept.is_held or @now < kept.at) and not earlier.is_done_with(id) and not has_ended {
       @schedule.reservations.get(id) == kept
     }
   }
@@ -154,12 +155,18 @@ spec fn Party.ending(self, time: Int) -> Track? {
   }
 }
 
-// Whether a song stops at `time` and counts as played: it was skipped, or at least half was heard
-// and it isn't forbidden.
+// Whether a song is the one that's playing, and has reached its end by `time`.
+pub spec fn Party.is_heard_out(self, id: Str, time: Int) -> Bool {
+  @playing is some(track) and track.song.id == id and time >= track.starts_at + track.song.length
+}
+
+// Whether a song stops at `time` and counts as played: it was skipped or heard to its end, or at
+// least half was heard and it isn't forbidden.
 spec fn Party.uses_up(self, id: Str, time: Int) -> Bool {
   @playing is some(track)
     and track.song.id == id
     and (@is_skipped
+      or @is_heard_out(id, time)
       or (@ending(time) is not none and 2 * (time - track.starts_at) >= track.song.length))
 }
 

@@ -374,7 +374,7 @@ fn Referee.pass_time(edit self, now: Seconds) {
   if is_cut or is_skipped or heard == tune.length or @is_speech or @must_yield(tune) {
     @playing = none
     if not is_cut { @just_ended = tune }
-    if is_skipped or (not is_cut and 2 * heard >= tune.length) {
+    if is_skipped or heard == tune.length or (not is_cut and 2 * heard >= tune.length) {
       @played.push((tune, now))
       @requests.retain(pair => pair.1 != tune)
       if is_skipped { @skipped.push(tune) }
