@@ -24,6 +24,8 @@
 15. Outside a moment, a song that has played comes back only for a request made an hour or more after it
     stopped.
 16. A moment with no build-up never takes another's build-up out of force.
+17. A song that was heard to its end comes back only for a newly planned moment, or for a request made an
+    hour or more later.
 
 ## Other rules
 **Songs**
@@ -102,8 +104,8 @@
   on the choice.
 - The list of held moments goes by their times, leaving warm-ups aside, and then in the order that they
   were planned. It gives each one's due time and first song. It shows a hold, cue, lift, move,
-  cancellation or ban at once, and a skip or a speech from the next tick. A plan that takes a skipped song
-  shows at once too.
+  cancellation or ban at once, and a skip, a speech or the end of a song from the next tick. A plan that
+  takes a skipped song shows at once too.
 
 **Stopping a song**
 - A cue stops any other song at the next tick. So does a speech, and a cue waits for a speech to end.
@@ -116,7 +118,10 @@
 - Until that tick, the song's old moment can still be cued, moved or called off, and keeps its name. But
   a plan that names the skipped song takes it out of that moment at once.
 - A song that's banned, reserved or put off while it's playing is cut at the next tick, with no blend.
-  It doesn't count as played, unless it was skipped.
+  It doesn't count as played, unless it was skipped or that tick finds that it has reached its end.
+- A song that a tick finds at or past its end counts as played, whatever was reported since the tick
+  before. It leaves the moment that it was playing for, and a moment with no song left is over, even if it
+  was just held or moved. A newly planned moment that reserved the song keeps it.
 
 **After a speech**
 - A speech of 60 seconds or more earns a warm-up. A moment waits until 4 minutes after it, or for the

@@ -119,9 +119,10 @@ are in force, only that of the moment with the earliest time counts. NOTES.md ha
 ## What's proved
 These hold of the calls that your program makes, in any order.
 
-A song that stops has *played* if it was skipped, or if at least half was heard and it wasn't cut for being
-banned, reserved or put off. So a song that's reserved or put off in its last second hasn't played, and can
-be heard again within the hour.
+A song that stops has *played* if it was skipped, if the tick finds that it has reached its end, or if at
+least half was heard and it wasn't cut for being banned, reserved or put off. So a song that's cut for one
+of those, even a second before its end, hasn't played, and unless it's banned can be heard again within the
+hour.
 
 **Bans and reservations**
 - Every ban is kept, whether or not the catalog has the song, and is never lifted. `ban` returns whether
@@ -129,8 +130,8 @@ be heard again within the hour.
 - A tick never plays or preloads a banned song.
 - A song that's banned, or reserved for later, is never blended into the next.
 - A tick never plays a reserved song before its moment's time, or preloads it for before then. Only the
-  family's cue, move, hold, lift, cancellation or ban, or a skip of that song, changes a reservation
-  that's held or whose time hasn't come.
+  family's cue, move, hold, lift, cancellation or ban, or that song's being skipped or heard to its end,
+  changes a reservation that's held or whose time hasn't come.
 
 **Turns**
 - A guest stays in the group that they were added to, and a request counts for that group and that song
@@ -185,7 +186,7 @@ be heard again within the hour.
 **Stopping and silence**
 - A song plays on until it ends, is skipped, banned, reserved or put off, or a speech or a moment needs
   the floor, and it stops at the first tick after that. If it's stopped for a moment, one starts.
-- A skip counts a song as played, whatever else was reported.
+- A song that's skipped or heard to its end counts as played, whatever else was reported.
 - A song that has played leaves the moment that it was playing for. It's never played or preloaded again
   unless a newly planned moment reserves it or, if it was never skipped, a guest asks for it again.
 - A tick plays nothing during a speech. Otherwise it's silent only if every song is banned, played and not

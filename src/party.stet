@@ -288,9 +288,9 @@ pub fn Party.advance(edit self, now: Seconds) {
   if not is_forbidden { @last_tempo = track.song.tempo }
 
   // A song that's forbidden or had hardly begun keeps its requests or its reservation, unless it
-  // was skipped.
+  // was skipped or has reached its end.
   is_half_heard = 2 * (Int(now) - track.starts_at) >= track.song.length
-  if was_skipped or (is_half_heard and not is_forbidden) {
+  if was_skipped or now >= track.natural_end() or (is_half_heard and not is_forbidden) {
     @played[track.song.id] = now
     if was_skipped { @skipped.add(track.song.id) }
     groups.use_up(edit @groups, track.song.id)
