@@ -630,6 +630,12 @@ export fn Mixer.tick(edit self, now: Seconds) -> Decks fails Problem {
     turns.breaks_tempo_fairly(@party, track.song, track.reason)
   }
 
+  // A livelier request never waits behind a filler that isn't ready either, or behind such a song
+  // of a group that has had more seconds.
+  claim if succeeds and is_change_of_song and result.playing is some(track) {
+    turns.settles_fairly(@party, track.song, track.reason)
+  }
+
   // A group that loses a turn doesn't lose another before it has had one, however far off its tempo
   // is. Nothing else lets a group ignore the tempo.
   claim if succeeds {

@@ -125,6 +125,8 @@ pub fn start_next(edit party: Party, catalog: Map<Text, Song>) {
     turns.breaks_tempo_fairly(party, track.song, track.reason)
   }
 
+  claim if party.playing is some(track) { turns.settles_fairly(party, track.song, track.reason) }
+
   claim every name, was in old party.groups {
     party.groups.get(name) is some(group)
       and group.seconds_played == was.seconds_played
@@ -278,6 +280,7 @@ fn choose(party: Party, catalog: Map<Text, Song>, mood: Mood) -> Pick? {
 
   claim if result is some(pick) { turns.is_fair(party, party, pick.song, pick.reason) }
   claim if result is some(pick) { turns.breaks_tempo_fairly(party, pick.song, pick.reason) }
+  claim if result is some(pick) { turns.settles_fairly(party, pick.song, pick.reason) }
   claim if result is some(pick) and pick.reason is :request(name) { party.groups.has(name) }
   claim if result is some(pick) and party.is_sound() {
     is_called_for(party, pick.song, pick.reason)

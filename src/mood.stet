@@ -23,6 +23,7 @@ pub data Mood {
 pub spec fn Mood.is_true_to(self, party: Party) -> Bool {
   every song: Song {
     @is_timely(song) == turns.is_timely(party, song)
+      and @is_short_enough(song) == turns.is_short_enough(party, song)
       and @keeps_beat(song) == turns.follows_tempo(party, song)
   }
 }
@@ -51,8 +52,12 @@ pub fn Mood.of(party: Party) -> Mood {
 
 // Whether a song can play now without holding up the next moment or spoiling a build-up.
 pub fn Mood.is_timely(self, song: Song) -> Bool {
-  if @max_length is some(max_length) and song.length > max_length { return false }
-  song.energy >= @min_energy
+  @is_short_enough(song) and song.energy >= @min_energy
+}
+
+fn Mood.is_short_enough(self, song: Song) -> Bool {
+  max_length = @max_length else return true
+  song.length <= max_length
 }
 
 pub fn Mood.keeps_beat(self, song: Song) -> Bool {

@@ -9,13 +9,15 @@ import ./party { Party, Reason }
 import ./songs { Song }
 import ./tempo
 
-// Whether a song would hold the next moment up for two minutes at most, and is no more than a step
-// too calm for the build-up that counts.
+// Whether a song would hold the next moment up for two minutes at most.
+pub spec fn is_short_enough(party: Party, song: Song) -> Bool {
+  next = party.schedule.next() else return true
+  party.now + song.length <= party.schedule.due(next) + 2 * 60
+}
+
+// Whether a song is short enough, and no more than a step too calm for the build-up that counts.
 pub spec fn is_timely(party: Party, song: Song) -> Bool {
-  if party.schedule.next() is some(next)
-      and party.now + song.length > party.schedule.due(next) + 2 * 60 {
-    return false
-  }
+  if not is_short_enough(party, song) { return false }
 
   goal = party.schedule.goal(party.now) else return true
 
@@ -87,6 +89,24 @@ spec fn went_past(party: Party, reason: Reason, seconds: Int) -> Bool {
 pub spec fn breaks_tempo_fairly(party: Party, song: Song, reason: Reason) -> Bool {
   follows_tempo(party, song) or every _, group in party.groups {
     not (has_song_ready(party, group) and went_past(party, reason, group.seconds_played + 1))
+  }
+}
+
+// Whether a group has a request that may play, is short enough, and has more energy than a song.
+spec fn has_livelier(party: Party, group: Group, song: Song) -> Bool {
+  any _, wish in group.wishes {
+    not party.banned.has(wish.song.id)
+      and not party.schedule.reservations.has(wish.song.id)
+      and is_short_enough(party, wish.song)
+      and wish.song.energy > song.energy
+  }
+}
+
+// Whether no group with a livelier request lost the turn to a song that isn't timely, other than
+// the song of a group that has had no more seconds.
+pub spec fn settles_fairly(party: Party, song: Song, reason: Reason) -> Bool {
+  is_timely(party, song) or every _, group in party.groups {
+    not (has_livelier(party, group, song) and went_past(party, reason, group.seconds_played + 1))
   }
 }
 

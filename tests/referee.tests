@@ -458,13 +458,14 @@ fn Referee.is_building(self, booking: Booking) -> Bool {
   booking.build_up > 0 and @now - @due(booking) < 10 * 60
 }
 
-fn Referee.is_ready(self, tune: Tune) -> Bool {
-  if @next_booking() is some(next) and Int(@now) + tune.length > @due(next) + 2 * 60 {
-    return false
-  }
+fn Referee.is_short_enough(self, tune: Tune) -> Bool {
+  next = @next_booking() else return true
+  Int(@now) + tune.length <= @due(next) + 2 * 60
+}
 
+fn Referee.is_ready(self, tune: Tune) -> Bool {
   if @build_up() is some((_, energy)) and tune.energy + 1 < energy { return false }
-  @is_free(tune)
+  @is_short_enough(tune) and @is_free(tune)
 }
 
 fn Referee.energy_gap(self, tune: Tune) -> Int {
@@ -527,8 +528,17 @@ fn Referee.choice(self) -> (Reason, Tune)? {
   @filler(tune => @is_ready(tune) and @follows(tune), bridge)
     else owed
     else @filler(tune => @is_ready(tune), goal)
-    else @filler(tune => @is_free(tune), goal)
-    else @turn(group => @waiting(group), goal)
+    else @last_resort(goal)
+}
+
+// What should start when no tune is ready.
+fn Referee.last_resort(self, goal: Tune?) -> (Reason, Tune)? {
+  filler = @filler(tune => @is_free(tune), goal) else return @turn(group => @waiting(group), goal)
+  @turn(group => @livelier(group, filler.1), goal) else filler
+}
+
+fn Referee.livelier(self, group: Str, than: Tune) -> List<Tune> {
+  @waiting(group).filter(tune => @is_short_enough(tune) and tune.energy > than.energy)
 }
 
 fn Referee.judge_choice(edit self, track: Track) {
