@@ -40,6 +40,10 @@
   Tempo holds a group back for one song at most, and never for a song that breaks the tempo too.
 - A group's song is the one that best fits the energy that's wanted, then one that blends, then the one
   nearest any tempo that's being aimed for, then the one with the most guests, then the oldest request.
+- When no song is ready, the filler that fits best plays, even if it's too long. But requests that may
+  play, are short enough for the next moment and have more energy than that filler go before it, at any
+  tempo. Of the groups that have one, that with the fewest seconds goes, and its song is chosen among those
+  as usual. With no filler, any request that may play will do.
 - A song that plays in a passed-over group's place aims for that group's tempo.
 - Groups with equal seconds go in the order that they were named. Equal fillers go in catalog order.
 - The tempo has cost a group a turn if it had songs ready, none of them followed the tempo, and the turn
@@ -70,7 +74,7 @@
 - Moments start by the clock, and a cue brings one forward. To wait for a cue, hold the moment. The
   *next* moment is always one that isn't held.
 - A moment starts at the first change of song from its time on. An ordinary song is stopped once it has
-  held a moment up for 2 minutes. A filler takes that risk before a request does.
+  held a moment up for 2 minutes. A filler takes that risk before a request that's too long does.
 - A moment's songs play one after another, and only the family puts another moment between them.
 - Moments that were cued or have begun go first, the latest cue first. The rest go by their times, and
   then in the order that they were planned. A moment that's moved counts as neither cued nor begun.

@@ -102,7 +102,8 @@ new request waits its turn like any other. A song that the DJ skipped stays refu
 1. A moment whose time has come goes first, unless it's held.
 2. Otherwise, of the groups with a suitable song waiting, the one with the fewest seconds goes.
 3. Otherwise a filler plays, which is a song from the catalog that hasn't played and that nobody asked
-   for. If no filler is suitable either, the mixer settles for less, and never for silence.
+   for. If no filler is suitable either, the mixer settles for less, and never for silence. When no song
+   is ready, a request that's short enough for the next moment goes before a filler with less energy.
 
 A request waits until its song has played. The song is *ready* if it isn't banned or reserved, is short
 enough not to hold up the next moment, and is lively enough for any build-up. It's *suitable* if it also
@@ -140,6 +141,8 @@ hour.
   No group with a suitable song has had fewer seconds than the one that it plays for.
 - A request that breaks the tempo never goes before a group that has a song ready and has had fewer
   seconds. A filler never breaks it while any group has a song ready.
+- A request that may play and is short enough for the next moment never waits behind a song that has less
+  energy and isn't ready, unless that's a moment's song or the turn of a group that has had no more seconds.
 - A group is charged for exactly the seconds of its own turns.
 - A group with a song ready loses at most one turn, to a filler or to a group that has had more seconds,
   before it gets one. That protects the group, and not each of its songs: one that's off the tempo can
@@ -206,8 +209,8 @@ hour.
 The proofs say whose turn it is, and stop short of which song fits best. These are only tested:
 - Which of a group's songs or of the fillers plays, including the energy that the floor or a build-up
   prefers, the tempo that's aimed for, and the weight of more guests.
-- Which of two tied groups goes first, what plays when no request is suitable, and whether any other
-  track is blended or cut in.
+- Which of two tied groups goes first, the rest of what plays when no request is suitable, and whether any
+  other track is blended or cut in.
 - That the preload still holds when other ticks come before its time.
 - Which plans are accepted, the reason that a refusal gives, and what `shares` and `next_moment` return.
 - The order of `held_moments`, and that it lists a moment only once.

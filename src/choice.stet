@@ -307,12 +307,23 @@ fn choose(party: Party, catalog: Map<Text, Song>, mood: Mood) -> Pick? {
     return if mood.keeps_beat(stand_in.song) { stand_in } else { owed }
   }
 
-  // A song that isn't timely may be cut short, so a filler takes that risk before a request does.
   filler(party, catalog, bridge, :suitable)
     else owed
     else filler(party, catalog, mood, :timely)
-    else filler(party, catalog, mood, :available)
-    else request(party, mood, :available)
+    else last_resort(party, catalog, mood)
+}
+
+// What plays when no song is timely.
+fn last_resort(party: Party, catalog: Map<Text, Song>, mood: Mood) -> Pick? {
+  proved require mood.is_true_to(party)
+  claim if result is some(pick) { turns.settles_fairly(party, pick.song, pick.reason) }
+
+  // A song that's too long will be cut short, so a filler takes that risk before a request does.
+  fallback = filler(party, catalog, mood, :available) else return request(party, mood, :available)
+
+  // A request that's short enough runs no such risk, and goes first if it's livelier.
+  livelier = Mood { ..mood, min_energy: fallback.song.energy + 1 }
+  request(party, livelier, :timely) else fallback
 }
 
 // Whether a song meets a standard. For a group that has been passed over, any tempo will do.
