@@ -127,8 +127,8 @@ test "a song's hour may end after the clock does" {
 test "no request brings back a skipped song, even once a new moment has played it" {
   var mixer = asked_by(["ari"])
   expect heard(edit mixer, 0) == "a"
-  mixer.skip("a")
   mixer.request("bubbie", "a")
+  mixer.skip("a")
   expect heard(edit mixer, each(10, 150, 200)) == "silence"
   if each(true, false) {
     mixer.plan_moment(Plan { name: "cake", songs: ["a"], at: 300 })

@@ -68,3 +68,28 @@ test "a moment whose last song is skipped can be planned again around that song"
   expect cut_to(edit mixer, 210) == "a"
   expect heard(edit mixer, 410) == "h2"
 }
+
+test "a request is refused from the skip on" {
+  var mixer = small_party()
+  if each(true, false) { mixer.request("bubbie", "a") }
+  expect heard(edit mixer, 0) == "a"
+  mixer.skip("a")
+  expect mixer.request("bubbie", "a") fails :already_played("a")
+  mixer.request("bubbie", "b")
+  expect heard(edit mixer, 1) == "b"
+  _ = mixer.tick(3601)
+  expect mixer.request("bubbie", "a") fails :already_played("a")
+}
+
+test "a song that has just been skipped is refused as banned or reserved first" {
+  var mixer = small_party_with_hora(0)
+  expect heard(edit mixer, 0) == "h1"
+  mixer.skip("h1")
+  expect mixer.request("ari", "h1") fails :reserved("h1")
+  mixer.plan_moment(Plan { name: "cake", songs: ["h1"], at: 900 })
+  expect mixer.request("ari", "h1") fails :reserved("h1")
+  mixer.cancel_moment("cake")
+  expect mixer.request("ari", "h1") fails :already_played("h1")
+  expect mixer.ban("h1")
+  expect mixer.request("ari", "h1") fails :banned("h1")
+}
