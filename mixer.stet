@@ -59,6 +59,12 @@ pub type Mixer { catalog: Map<Text, Song>, group_of_guest: Map<Text, Text>, part
   claim every method {
     every id in old @party.banned { @party.banned.has(id) }
   }
+  // Nor is a skip ever forgotten.
+  claim every method {
+    every id: Text {
+      if (old @party).was_skipped(id) { @party.was_skipped(id) }
+    }
+  }
   // Only the family brings a reserved song forward or ends its hold, and only they, a skip or
   // its own end release it.
   claim every method except [ban, cue_moment, move_moment, hold_moment, lift_hold, cancel_moment] {
@@ -214,7 +220,8 @@ export fn Mixer.request(edit self, guest: Str, song: Str) fails Problem {
     == (@group_of_guest.has(guest)
       and @catalog.has(song)
       and @party.is_available(song)
-      and @party.may_ask_for(song))
+      and @party.may_ask_for(song)
+      and not @party.was_skipped(song))
   claim if succeeds { @has_asked(guest, song) }
   claim if fails or (old self).has_asked(guest, song) { identical(self, old self) }
 
@@ -270,7 +277,7 @@ export fn Mixer.ban(edit self, song: Str) -> Bool {
 // end the song after it.
 export fn Mixer.skip(edit self, song: Str) fails Problem {
   claim succeeds == (@party.playing?.song.id == song)
-  claim if succeeds { @party.is_skipped }
+  claim if succeeds { @party.is_skipped and @party.was_skipped(song) }
 
   if not (@party.playing is some(track) and track.song.id == song) { fail :not_playing(song) }
   @party.is_skipped = true

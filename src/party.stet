@@ -77,6 +77,11 @@ pub spec fn Party.may_ask_for(self, id: Str) -> Bool {
   not @skipped.has(id) and if @played.get(id) is some(stopped) { @now >= stopped + 60 * 60 }
 }
 
+// Whether the DJ has ever skipped a song, even since the last tick.
+pub spec fn Party.was_skipped(self, id: Str) -> Bool {
+  @skipped.has(id) or (@is_skipped and @playing?.song.id == id)
+}
+
 // The family's two rules: the song isn't banned, and if it's reserved, its moment has come and
 // isn't held.
 pub spec fn Party.allows(self, track: Track, time: Int) -> Bool {

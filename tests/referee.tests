@@ -92,6 +92,7 @@ fn draw_busy_skip(now: Seconds, track: Track) -> List<Report> {
   own = if track.reason is :moment(name) { Occasion.from_name(name) else other } else { other }
   at = now + Seconds(sim.one_of([0, Sim.below(400)]))
   choices: List<Report> = [
+    :request(sim.one_of(Guest.all), tune),
     :ban(tune),
     :speech(true),
     :move(own, at),
@@ -219,7 +220,8 @@ fn Referee.accepts(self, report: Report) -> Bool {
     :add(tune) => not @catalog.has(tune)
     :request(_, tune) => {
       is_recent = @played.any(((other, end)) => other == tune and @now < end + 60 * 60)
-      @is_ordinary(tune) and not is_recent and not @skipped.has(tune)
+      is_skipped = @skipped.has(tune) or (@is_skipped and @playing?.song.id == tune.name)
+      @is_ordinary(tune) and not is_recent and not is_skipped
     }
     :skip => @playing is not none
     :ban(_) | :floor(_) | :speech(_) => true
