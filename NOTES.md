@@ -1,9 +1,7 @@
 # Notes
 
 ## Open questions
-- Should a guest be able to ask for a skipped song after an hour? It counts as played, but rule 11 says
-  that only a new moment brings it back, and the ticket on asking again doesn't mention skips. So for now
-  it's refused as already played for the rest of the party, even once it has played through in a new moment.
+None.
 
 ## Rules that must always hold
 1. A song that the family banned never plays and is never preloaded, whether the ban or the song came
@@ -51,7 +49,9 @@
 - A song that two groups want plays once, and only the group whose turn it was is charged.
 - Fillers and moments are charged to nobody. A group that arrives late starts from no seconds.
 - A request for a song that's banned, reserved, skipped or played within the hour is refused, with the
-  first of those reasons, and isn't remembered. A skipped song is refused as already played.
+  first of those reasons, and isn't remembered.
+- A skipped song is refused as already played from the skip on, and for the whole party, even once a new
+  moment has played it. A moment's song is still reserved until the tick after its skip, and refused as that.
 - A request or a plan that names a banned id is refused as banned, even if the catalog doesn't have it.
   Only the first fault is given: a request's guest comes before its song, and a plan's name before its
   songs, which go in order.

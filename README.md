@@ -96,7 +96,8 @@ assert_eq!(mixer.tick(7480)?.playing.unwrap().song.id, "Sway");
 ```
 
 Playing a song uses up every group's requests for it, so it never comes back by itself or as a filler. A
-new request waits its turn like any other. A song that the DJ skipped stays refused for the whole party.
+new request waits its turn like any other. A song that the DJ skipped is refused from the skip on, and for
+the whole party, even once a new moment has played it.
 
 ## How it chooses
 1. A moment whose time has come goes first, unless it's held.
@@ -151,8 +152,8 @@ hour.
   when a group that it has already cost a turn has the fewest seconds of those with a suitable song.
 
 **Asking again**
-- A known guest's request for a song in the catalog is refused if the song is banned or reserved, or if,
-  as of the last tick, it has ever been skipped or has played within the hour. Otherwise it's accepted.
+- A known guest's request for a song in the catalog is refused if the song is banned or reserved, has ever
+  been skipped, or as of the last tick has played within the hour. Otherwise it's accepted.
 - The tick that counts a song as played begins its hour, and uses up every group's requests for it. Other
   requests keep their guests and their order.
 - Outside a moment, a song that has played starts only for a group that asked for it an hour or more after

@@ -202,8 +202,9 @@ pub fn Party.is_available(self, id: Str) -> Bool {
   not @banned.has(id) and not @schedule.reservations.has(id)
 }
 
-// Whether a song that has played can't be asked for, because that was too recent or it was skipped.
+// Whether a song can't be asked for, because it played too recently or it was skipped.
 pub fn Party.is_resting(self, id: Str) -> Bool {
+  if @skipped_song() == id { return true }
   stopped = @played.get(id) else return false
   @skipped.has(id) or Int(@now) - stopped < rest
 }
