@@ -169,3 +169,64 @@ test "two speeches are measured alone, unless no tick comes between them" {
   expect heard(edit mixer, 180) == "a"
   expect mixer.next_moment()?.due == if has_tick_between { 200 } else { 420 }
 }
+
+// A party with no ordinary songs and a hora at 300, where a speech began at 0.
+fn with_only_the_hora() -> Mixer {
+  var mixer = mixer_with([song("h")])
+  mixer.plan_moment(Plan { name: "hora", songs: ["h"], at: 300, build_up: 900 })
+  mixer.start_speech()
+  expect heard(edit mixer, 0) == "silence"
+  mixer
+}
+
+test "the warm-up that's reported ends when the songs will run out" {
+  var mixer = with_only_the_hora()
+  mixer.end_speech()
+  decks = mixer.tick(200)
+  expect decks.playing is none and decks.preload?.song.id == "h" and decks.preload?.starts_at == 300
+  expect mixer.next_moment() == Upcoming { name: "hora", due: 300 }
+  mixer.add_song(song("a", length: 150))
+  expect mixer.next_moment()?.due == 440
+  expect heard(edit mixer, 200) == "a" and mixer.next_moment()?.due == 350
+  expect heard(edit mixer, 350) == "h"
+}
+
+test "the last song makes a moment due neither before its time nor after its warm-up" {
+  (length, due) = each((99, 300), (101, 301), (239, 439), (241, 440))
+  var mixer = with_only_the_hora()
+  mixer.add_song(song("a", length: Seconds(length)))
+  mixer.end_speech()
+  expect heard(edit mixer, 200) == "a" and mixer.next_moment()?.due == due
+}
+
+test "with no song left, a late moment is due at the last tick, but a held one is listed as before" {
+  var mixer = with_only_the_hora()
+  expect heard(edit mixer, 500) == "silence" and mixer.next_moment()?.due == 500
+  mixer.hold_moment("hora")
+  expect mixer.held_moments().map(held => held.due) == [740]
+}
+
+test "a song that has played is left to warm up with only once it's asked for again" {
+  var mixer = mixer_with([song("a"), song("h")])
+  mixer.plan_moment(Plan { name: "hora", songs: ["h"], at: 4000, build_up: 900 })
+  expect heard(edit mixer, 0) == "a"
+  mixer.start_speech()
+  expect heard(edit mixer, 200) == "silence" and heard(edit mixer, 3900) == "silence"
+  expect mixer.next_moment()?.due == 4000
+  mixer.request("ari", "a")
+  expect mixer.next_moment()?.due == 4140
+  expect mixer.ban("a")
+  expect mixer.next_moment()?.due == 4000
+}
+
+test "an announcement that uses up the last song ends the warm-up, and that's reported" {
+  var mixer = with_only_the_hora()
+  mixer.add_song(song("a"))
+  mixer.end_speech()
+  expect heard(edit mixer, 200) == "a" and mixer.next_moment()?.due == 400
+  mixer.start_speech()
+  expect mixer.next_moment()?.due == 400
+  expect mixer.tick(320).preload?.starts_at == 320 and mixer.next_moment()?.due == 320
+  mixer.end_speech()
+  expect heard(edit mixer, 325) == "h"
+}
