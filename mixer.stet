@@ -678,6 +678,15 @@ export fn Mixer.shares(self) -> List<Share> {
 // Returns the next moment that isn't held, with any delay that a speech has caused up to the last
 // tick.
 export fn Mixer.next_moment(self) -> Upcoming? {
+  // It's never reported as due before its own time, or after its whole warm-up.
+  claim if @party.schedule.next() is some(next) {
+    result is some(upcoming)
+      and upcoming.name == next.moment
+      and next.at <= upcoming.due <= @party.schedule.due(next)
+  } else {
+    result is none
+  }
+
   reservation = try @party.schedule.next()
   Upcoming { name: reservation.moment, due: @party.schedule.due(reservation) }
 }

@@ -38,6 +38,17 @@ pub fn plays_its_preload(take mixer: Mixer, now: Seconds) -> Bool {
   later.playing == preload
 }
 
+// The next moment never takes the DJ by surprise: once its song is the preload, it's reported as
+// due by the time that song starts.
+pub fn is_due_by_its_preload(take mixer: Mixer, now: Seconds) -> Bool {
+  claim result
+
+  decks = mixer.tick(now) catch _ { return true }
+  preload = decks.preload else return true
+  upcoming = mixer.next_moment() else return true
+  preload.reason != :moment(upcoming.name) or upcoming.due <= preload.starts_at
+}
+
 // The DJ is never caught with the wrong song loaded: a cue starts the one that the list gave after
 // the last tick.
 pub fn starts_its_listed_song(take mixer: Mixer, now: Seconds, place: Int, later: Seconds) -> Bool {

@@ -316,7 +316,14 @@ fn Referee.due(self, booking: Booking) -> Int {
 }
 
 fn Referee.upcoming(self) -> Upcoming? {
-  @next_booking().map(next => Upcoming { name: next.occasion.name, due: @due(next) })
+  next = try @next_booking()
+  var due = @due(next)
+  if Tune.all.all(tune => not @is_free(tune) or @playing?.song.id == tune.name) {
+    music_ends = @playing.map(track => Int(track.starts_at) + track.song.length) else @now
+    due = max(min(due, music_ends), next.at)
+  }
+
+  Upcoming { name: next.occasion.name, due }
 }
 
 fn Referee.held(self) -> List<Held> {
@@ -651,6 +658,9 @@ fn judge_parties(has_holds: Bool, is_long: Bool = false) {
       }
 
       preload = decks.preload
+      if preload is some(next) and mixer.next_moment() is some(upcoming) {
+        expect next.reason != :moment(upcoming.name) or upcoming.due <= next.starts_at
+      }
 
       referee.judge(now, decks)
       expect mixer.next_moment() == referee.upcoming()
