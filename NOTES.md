@@ -24,6 +24,8 @@ None.
 16. A moment with no build-up never takes another's build-up out of force.
 17. A song that was heard to its end comes back only for a newly planned moment, or for a request made an
     hour or more later.
+18. Straight after a tick that preloads the next moment's song, that moment is never reported as due later
+    than the preload starts.
 
 ## Other rules
 **Songs**
@@ -135,3 +137,8 @@ None.
 - A speech lasts from the first tick that finds it going on to the first that finds it over. Each is
   measured alone, but two with no tick between them are one. While one is going on, the preload and
   `next_moment` go by its length up to the last tick.
+- When no other ordinary song is left that may start, the warm-up that `next_moment` reports ends with the
+  song that's playing, or at the last tick if none is, where that's sooner. It never reports a moment as due
+  before its own time. A song that a report will stop counts as playing to its end until the next tick.
+- That shortens only the report. The choice of songs, the list of held moments and rules 10 and 13 go by
+  the whole warm-up. So a short speech that stops the last song can bring the reported time forward.

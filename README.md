@@ -54,7 +54,8 @@ next tick, and only a tick may start a song, since the preload can be banned at 
 | That the family isn't ready, or is after all | `hold_moment`, `lift_hold` |
 | A speech | `start_speech`, `end_speech` |
 
-`shares` returns each group's seconds, and `next_moment` the next moment that isn't held. A tick takes
+`shares` returns each group's seconds. `next_moment` returns the next moment that isn't held, and when it's
+due. That includes any warm-up after a speech, which ends early if the songs will run out. A tick takes
 about 2 ms with 100,000 songs. The party is kept only in memory. hosts/rust/ has the demo and its tests.
 
 ## Holding a moment
@@ -165,8 +166,10 @@ hour.
 - At each change of song, the next moment's song starts if it's due, and no moment's starts otherwise.
   It's due at its time, or once the warm-up after a speech is over or has run out of songs.
 - A speech of a minute or more earns a warm-up of 4 minutes, or the length of the moment's build-up if
-  that's less. A moment that has no build-up, was cued or has begun gets none. A shorter speech changes no
-  moment's due time.
+  that's less. A moment that has no build-up, was cued or has begun gets none. A shorter speech starts
+  no warm-up and lengthens none, though it can stop the last song that one had.
+- `next_moment` names the next moment, and never reports it as due before its own time or after its whole
+  warm-up. Straight after a tick that preloads its song, it's never reported as due later than that starts.
 - Of the moments that aren't held, those that were cued or have begun go first, and the rest by their
   times. A moment's songs go in the order that they were planned.
 - A tick never plays an ordinary song once the next moment has been due for 2 minutes. An earlier
@@ -213,7 +216,8 @@ The proofs say whose turn it is, and stop short of which song fits best. These a
 - Which of two tied groups goes first, the rest of what plays when no request is suitable, and whether any
   other track is blended or cut in.
 - That the preload still holds when other ticks come before its time.
-- Which plans are accepted, the reason that a refusal gives, and what `shares` and `next_moment` return.
+- Which plans are accepted, the reason that a refusal gives, what `shares` returns, and the exact time that
+  `next_moment` gives during a warm-up.
 - The order of `held_moments`, and that it lists a moment only once.
 - That a party with no holds goes just as it did before there were holds.
 - That a party in which nobody asks for a song that has played goes just as it did before they could.

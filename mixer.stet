@@ -676,7 +676,7 @@ export fn Mixer.shares(self) -> List<Share> {
 }
 
 // Returns the next moment that isn't held, with any delay that a speech has caused up to the last
-// tick.
+// tick. If no other ordinary song is left, that delay ends with the song that's playing.
 export fn Mixer.next_moment(self) -> Upcoming? {
   // It's never reported as due before its own time, or after its whole warm-up.
   claim if @party.schedule.next() is some(next) {
@@ -688,7 +688,7 @@ export fn Mixer.next_moment(self) -> Upcoming? {
   }
 
   reservation = try @party.schedule.next()
-  Upcoming { name: reservation.moment, due: @party.schedule.due(reservation) }
+  Upcoming { name: reservation.moment, due: choice.expected_due(@party, @catalog, reservation) }
 }
 
 // Returns the held moments, by their times and then in the order that they were planned. A cue

@@ -3,7 +3,7 @@
 import ./groups { Group }
 import ./mood { Mood }
 import ./party { Party, Reason, Track, Transition }
-import ./schedule { Schedule }
+import ./schedule { Reservation, Schedule }
 import ./songs { Seconds, Song }
 import ./tempo
 import ./turns
@@ -251,6 +251,23 @@ pub fn forecast(party: Party, catalog: Map<Text, Song>) -> Track? {
   // The songs have run out, so the silence lasts until the next moment.
   next = try later.schedule.next()
   at_time(later, catalog, next.at).playing
+}
+
+// When the next moment is due, given that its warm-up ends early if the songs run out.
+pub fn expected_due(party: Party, catalog: Map<Text, Song>, next: Reservation) -> Int {
+  due = party.schedule.due(next)
+  change = if party.playing is some(track) { party.end_of(track) } else { Int(party.now) }
+  soonest = max(Int(next.at), change)
+  if soonest < due and not has_other_song(party, catalog) { soonest } else { due }
+}
+
+// Whether an ordinary song may start, besides the one that's playing.
+fn has_other_song(party: Party, catalog: Map<Text, Song>) -> Bool {
+  catalog.any((id, _) => {
+    party.is_available(id)
+      and party.playing?.song.id != id
+      and (not party.played.has(id) or party.is_requested(id))
+  })
 }
 
 fn due_moment(party: Party, warms_up: Bool) -> Pick? {
