@@ -30,8 +30,10 @@ None.
 ## Other rules
 **Songs**
 - Songs are known by their ids alone, so each version of one has to be banned or reserved.
-- A tick may be any amount late and still blend. The next song follows the last one's tempo, however
-  long ago that ended.
+- A tick may be any amount late and still blend. The song that it starts follows the tempo of the one that
+  it finds over, however long ago that ended.
+- There's no tempo to follow after a speech or a silence, however short, or after a song that was cut for
+  being banned, reserved or put off.
 
 **Requests**
 - A repeat is the same guest asking for the same song before it has played. Different guests do add

@@ -54,6 +54,12 @@ next tick, and only a tick may start a song, since the preload can be banned at 
 | That the family isn't ready, or is after all | `hold_moment`, `lift_hold` |
 | A speech | `start_speech`, `end_speech` |
 
+Two slips are easy to make:
+- **A tick's time can't be taken back.** One tick that's far ahead, such as one in milliseconds, makes every
+  moment before it overdue, and any tick with an earlier time is then refused.
+- **Calling a moment off frees its songs, even if its replacement is refused.** They can then play at the
+  next tick like any others. So check that the new plan was accepted before you tick.
+
 `shares` returns each group's seconds. `next_moment` returns the next moment that isn't held, and when it's
 due. That includes any warm-up after a speech, which ends early if the songs will run out. A tick takes
 about 2 ms with 100,000 songs. The party is kept only in memory. hosts/rust/ has the demo and its tests.

@@ -1,4 +1,6 @@
 # Reviews
+The owner has decided all fourteen cases below. Cases 2, 4, 7 and 12 were faults, and are fixed. The others
+stay as they were, and a skipped song stays refused for the whole party.
 
 ## 2027-01-09, of 4f5280a
 **No bug found.** There are seven cases below for the owner to decide.
