@@ -42,7 +42,7 @@ spec fn is_called_for(party: Party, song: Song, reason: Reason) -> Bool {
 // Whether each song is under its own id, and every request is for one of them.
 spec fn is_catalog_of(catalog: Map<Text, Song>, party: Party) -> Bool {
   (every id, song in catalog { song.id == id }) and every _, group in party.groups {
-    every id, _ in group.wishes { catalog.has(id) }
+    every id, wish in group.wishes { catalog.get(id) == wish.song }
   }
 }
 
@@ -189,6 +189,46 @@ pub fn at_time(take party: Party, catalog: Map<Text, Song>, now: Seconds) -> Par
     track.reason is :moment(_) or turns.is_fair(result, old party, track.song, track.reason)
   }
 
+  claim if result.playing is some(track) and not (old party).plays_on(now) {
+    track.starts_at == now and may_start(result, track.song, track.reason)
+  }
+
+  claim if result.playing is some(track) { now < result.end_of(track) }
+  claim if result.playing is some(track) and not result.schedule.reservations.has(track.song.id) {
+    every _, kept in result.schedule.reservations {
+      kept.is_held or now < result.schedule.latest_due(kept) + 2 * 60
+    }
+  }
+
+  claim identical(result.banned, old party.banned)
+
+  claim result.records_time_since(old party)
+  claim if not old party.is_speech and not (old party).plays_on(now) {
+    keeps_schedule(result, catalog, old party.schedule.under_way)
+  }
+
+  claim if result.playing is none and not old party.is_speech {
+    not has_song_left(result, catalog)
+      and every _, kept in result.schedule.reservations { kept.is_held or now < kept.at }
+  }
+
+  claim if result.playing is some(track) and not (old party).plays_on(now) {
+    turns.breaks_tempo_fairly(result, track.song, track.reason)
+      and turns.settles_fairly(result, track.song, track.reason)
+      and turns.shuts_nobody_out(result, old party, track.reason)
+      and turns.waives_tempo_rightly(result, old party, track.reason)
+  } else {
+    every name, group in result.groups {
+      group.was_passed_over == turns.is_passed_over(old party, name)
+    }
+  }
+
+  claim every name, was in old party.groups {
+    result.groups.get(name) is some(group)
+      and group.seconds_played == was.seconds_played + (old party).seconds_heard(name, now)
+      and group.has_wishes_of(was, besides: (old party).used_up(now))
+  }
+
   party.advance(now)
   prove every name: Text {
     turns.is_passed_over(party, name) == turns.is_passed_over(old party, name)
@@ -206,9 +246,18 @@ pub fn forecast(party: Party, catalog: Map<Text, Song>) -> Track? {
     not party.is_speech and not party.is_skipped and party.now < party.end_of(track)
   }
 
+  proved require if party.speech_start is some(start) and party.now - start >= 60 {
+    party.schedule.last_speech == party.now
+  }
+
   claim if result is some(track) { party.allows(track, track.starts_at) }
   claim if result is some(track) { not party.is_done_with(track.song.id) }
   claim if result is none { has_no_sequel(party, catalog) }
+
+  // The next moment's song starts no sooner than it's expected to.
+  claim if result is some(track) and party.schedule.next() is some(next) {
+    track.reason != :moment(next.moment) or expected_due(party, catalog, next) <= track.starts_at
+  }
 
   // It's what starts at the next change, or else what ends the silence that begins then.
   claim if result is some(next) {
@@ -232,14 +281,30 @@ pub fn forecast(party: Party, catalog: Map<Text, Song>) -> Track? {
   }
 
   later = at_time(Party { ..party, is_speech: false }, catalog, change)
-  if later.playing is not none { return later.playing }
-
-  // What the silence leaves as it was. Saying so keeps the proof quick.
-  prove identical(later.banned, party.banned)
+  prove not Party { ..party, is_speech: false }.plays_on(change)
+  prove later.schedule.last_speech == party.schedule.last_speech
   prove every id, kept in later.schedule.reservations {
     party.schedule.reservations.get(id) == kept
   }
 
+  prove every id: Text {
+    if party.playing?.song.id != id and party.is_requested(id) { later.is_requested(id) }
+  }
+
+  prove if has_other_song(party, catalog) { has_song_left(later, catalog) }
+  spec waiting = Schedule { ..later.schedule, under_way: party.schedule.under_way }
+  prove keeps_schedule(later, catalog, party.schedule.under_way)
+  prove if party.schedule.next() is some(next) and later.playing?.reason == :moment(next.moment) {
+    waiting.next() is some(first)
+      and first.moment == next.moment
+      and first.at == next.at
+      and waiting.due(first) == party.schedule.due(next)
+  }
+
+  if later.playing is not none { return later.playing }
+
+  // What the silence leaves as it was. Saying so keeps the proof quick.
+  prove identical(later.banned, party.banned)
   prove every id: Text {
     if later.is_spent(id) { party.is_spent(id) or party.playing?.song.id == id }
   }
