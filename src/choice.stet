@@ -185,6 +185,7 @@ pub fn at_time(take party: Party, catalog: Map<Text, Song>, now: Seconds) -> Par
     every id, wish in group.wishes { (old party.groups)[name].wishes.get(id)?.song == wish.song }
   }
 
+  // These spare the proof of the tick from looking inside this function, which takes too long.
   claim if result.playing is some(track) and not (old party).plays_on(now) {
     track.reason is :moment(_) or turns.is_fair(result, old party, track.song, track.reason)
   }
@@ -201,7 +202,6 @@ pub fn at_time(take party: Party, catalog: Map<Text, Song>, now: Seconds) -> Par
   }
 
   claim identical(result.banned, old party.banned)
-
   claim result.records_time_since(old party)
   claim if not old party.is_speech and not (old party).plays_on(now) {
     keeps_schedule(result, catalog, old party.schedule.under_way)
@@ -246,6 +246,7 @@ pub fn forecast(party: Party, catalog: Map<Text, Song>) -> Track? {
     not party.is_speech and not party.is_skipped and party.now < party.end_of(track)
   }
 
+  // A long speech has been counted up to now, so ending it makes no moment due later.
   proved require if party.speech_start is some(start) and party.now - start >= 60 {
     party.schedule.last_speech == party.now
   }
@@ -281,30 +282,24 @@ pub fn forecast(party: Party, catalog: Map<Text, Song>) -> Track? {
   }
 
   later = at_time(Party { ..party, is_speech: false }, catalog, change)
-  prove not Party { ..party, is_speech: false }.plays_on(change)
-  prove later.schedule.last_speech == party.schedule.last_speech
-  prove every id, kept in later.schedule.reservations {
-    party.schedule.reservations.get(id) == kept
-  }
 
+  // The change uses up no song but the last one, so any other is still there to warm up with.
+  prove not Party { ..party, is_speech: false }.plays_on(change)
   prove every id: Text {
     if party.playing?.song.id != id and party.is_requested(id) { later.is_requested(id) }
   }
 
   prove if has_other_song(party, catalog) { has_song_left(later, catalog) }
-  spec waiting = Schedule { ..later.schedule, under_way: party.schedule.under_way }
   prove keeps_schedule(later, catalog, party.schedule.under_way)
-  prove if party.schedule.next() is some(next) and later.playing?.reason == :moment(next.moment) {
-    waiting.next() is some(first)
-      and first.moment == next.moment
-      and first.at == next.at
-      and waiting.due(first) == party.schedule.due(next)
-  }
 
   if later.playing is not none { return later.playing }
 
   // What the silence leaves as it was. Saying so keeps the proof quick.
   prove identical(later.banned, party.banned)
+  prove every id, kept in later.schedule.reservations {
+    party.schedule.reservations.get(id) == kept
+  }
+
   prove every id: Text {
     if later.is_spent(id) { party.is_spent(id) or party.playing?.song.id == id }
   }
