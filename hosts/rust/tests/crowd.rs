@@ -101,6 +101,32 @@ fn a_thousand_held_moments_are_listed_in_order_and_never_play() {
 }
 
 #[test]
+fn a_warm_up_is_reported_to_end_with_the_last_song_of_a_huge_catalog() {
+    let mut mixer = mixer_with(100_000, 0);
+    for number in 0..1000 {
+        let (name, songs) = (number.to_string(), vec![id(number)]);
+        mixer.plan_moment(&Plan { name, songs, at: 300 + number, build_up: 900 }).unwrap();
+    }
+    for number in 1000..100_000 {
+        mixer.ban(&id(number)).unwrap();
+    }
+    let last = Song { id: "last".into(), tempo: 120, length: 150, energy: 5 };
+    mixer.add_song(&last).unwrap();
+    mixer.start_speech().unwrap();
+    mixer.tick(0).unwrap();
+    mixer.end_speech().unwrap();
+    assert_eq!(mixer.tick(200).unwrap().playing.unwrap().song, last);
+    mixer.add_song(&Song { id: "spare".into(), ..last }).unwrap();
+    assert_eq!(mixer.next_moment().unwrap().unwrap().due, 440);
+
+    mixer.ban("spare").unwrap();
+    let started = Instant::now();
+    assert_eq!(mixer.next_moment().unwrap().unwrap().due, 350);
+    println!("{:?} to find that no other song is left", started.elapsed());
+    assert_eq!(mixer.tick(350).unwrap().playing.unwrap().song.id, id(0));
+}
+
+#[test]
 fn phones_that_repeat_a_request_at_once_add_no_weight() {
     let mut mixer = mixer_with(3, 6);
     mixer.start_speech().unwrap();
