@@ -149,8 +149,8 @@ hour.
   No group with a suitable song has had fewer seconds than the one that it plays for.
 - A request that breaks the tempo never goes before a group that has a song ready and has had fewer
   seconds. A filler never breaks it while any group has a song ready.
-- A request that may play and is short enough for the next moment never waits behind a song that has less
-  energy and isn't ready, unless that's a moment's song or the turn of a group that has had no more seconds.
+- Outside a moment, a song that isn't ready never starts ahead of a livelier request that may play and is
+  short enough for the next moment, unless it plays for a group that has had no more seconds.
 - A group is charged for exactly the seconds of its own turns.
 - A group with a song ready loses at most one turn, to a filler or to a group that has had more seconds,
   before it gets one. That protects the group, and not each of its songs: one that's off the tempo can
@@ -225,8 +225,8 @@ The proofs say whose turn it is, and stop short of which song fits best. These a
 - Which plans are accepted, the reason that a refusal gives, what `shares` returns, and the exact time that
   `next_moment` gives during a warm-up.
 - The order of `held_moments`, and that it lists a moment only once.
-- That a party with no holds goes just as it did before there were holds.
-- That a party in which nobody asks for a song that has played goes just as it did before they could.
+- That a party with no holds goes just as it would if there were no holds to be had.
+- That a party in which nobody asks for a song that has played goes just as it would if they couldn't.
 - The Rust caller.
 
 Besides the examples, tests/referee.tests runs generated parties, short and long, with and without holds,
