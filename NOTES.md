@@ -6,25 +6,23 @@ None.
 ## Rules that must always hold
 1. A song that the family banned never plays and is never preloaded, whether the ban or the song came
    first.
-2. A song that's reserved for a special moment never plays early.
+2. A song that's reserved for a special moment never plays early. While its moment is held, it's neither
+   played nor preloaded.
 3. Repeating a request that's still waiting gets the song no sooner.
 4. When several groups have a suitable song waiting, the one with the fewest seconds played goes next.
 5. The classmates' tempo can't keep the grandparents' songs off the floor.
-6. No music plays over a speech.
-7. Otherwise the music never stops while there's a song that may play.
-8. A song plays on until it ends, or a report or a moment stops it.
+6. No music plays over a speech. Otherwise the music never stops while there's a song that may play.
+7. A song plays on until it ends, or a report or a moment stops it.
+8. A song that has played, as one that was skipped or heard to its end always has, comes back only for a
+   newly planned moment or, if it was never skipped, for a request made an hour or more after it stopped.
 9. Moments that aren't held start on time and in order.
-10. A speech of less than a minute never changes when a moment is due.
-11. A skipped song never plays again, unless a newly planned moment reserves it.
-12. While a moment is held, a tick never plays or preloads its songs.
-13. A held moment never changes when another is due, and never stops a song that isn't its own.
-14. A party in which nothing is held goes exactly as it would if there were no holds to be had.
-15. Outside a moment, a song that has played comes back only for a request made an hour or more after it
-    stopped.
-16. A moment with no build-up never takes another's build-up out of force.
-17. A song that was heard to its end comes back only for a newly planned moment, or for a request made an
-    hour or more later.
-18. Straight after a tick that preloads the next moment's song, that moment is never reported as due later
+10. A speech of less than a minute never changes when a moment is due, counting its whole warm-up. But it
+    can stop the last song that the warm-up had, which ends that early and brings forward the time that
+    `next_moment` reports.
+11. A held moment never changes when another is due, counting that one's whole warm-up, and never stops a
+    song that isn't its own.
+12. A moment with no build-up never takes another's build-up out of force.
+13. Straight after a tick that preloads the next moment's song, that moment is never reported as due later
     than the preload starts.
 
 ## Other rules
@@ -51,7 +49,8 @@ None.
 - The tempo has cost a group a turn if it had songs ready, none of them followed the tempo, and the turn
   went to a filler or to a group with at least as many seconds.
 - A song that two groups want plays once, and only the group whose turn it was is charged.
-- Fillers and moments are charged to nobody. A group that arrives late starts from no seconds.
+- Fillers and moments are charged to nobody. A group that starts asking late has had no seconds, so it
+  goes first until it has caught up.
 - A request for a song that's banned, reserved, skipped or played within the hour is refused, with the
   first of those reasons, and isn't remembered.
 - A skipped song is refused as already played from the skip on, and for the whole party, even once a new
@@ -142,5 +141,4 @@ None.
 - When no other ordinary song is left that may start, the warm-up that `next_moment` reports ends with the
   song that's playing, or at the last tick if none is, where that's sooner. It never reports a moment as due
   before its own time. A song that a report will stop counts as playing to its end until the next tick.
-- That shortens only the report. The choice of songs, the list of held moments and rules 10 and 13 go by
-  the whole warm-up. So a short speech that stops the last song can bring the reported time forward.
+- That shortens only the report. The choice of songs and the list of held moments go by the whole warm-up.
