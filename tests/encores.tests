@@ -1,7 +1,6 @@
 // Asking for a song that has already played.
 
 import /mixer { Mixer, Plan }
-import /src/party { Reason }
 import /src/songs { Seconds }
 import ./helpers { heard, mixer_with, seconds_played, song }
 
@@ -10,12 +9,6 @@ fn asked_by(guests: [Text]) -> Mixer {
   var mixer = mixer_with([song("a")])
   for guest in guests { mixer.request(guest, "a") }
   mixer
-}
-
-// Ticks, and returns why a is then playing, if it is.
-fn reason_for_a(edit mixer: Mixer, now: Seconds) -> Reason? {
-  track = try mixer.tick(now).playing
-  if track.song.id == "a" { track.reason } else { none }
 }
 
 // Plays a from 0 to 200, and waits out its hour in silence.
@@ -40,12 +33,12 @@ test "a song can be asked for after an hour, and a request that came too soon is
   decks = mixer.tick(3800)
   expect decks.playing is none and decks.preload is none
   mixer.request("bubbie", "a")
-  expect reason_for_a(edit mixer, 3801) == :request("grandparents")
+  expect heard(edit mixer, 3801, reason: :request("grandparents")) == "a"
 }
 
 test "the hour counts from the tick that found the song over" {
   var mixer = asked_by([])
-  expect reason_for_a(edit mixer, 0) == :filler and heard(edit mixer, 500) == "silence"
+  expect heard(edit mixer, 0, reason: :filler) == "a" and heard(edit mixer, 500) == "silence"
   ask_no_sooner_than(edit mixer, 4100)
 }
 
@@ -53,7 +46,7 @@ test "a song that plays again is charged as usual, and begins another hour" {
   var mixer = asked_by(["ari"])
   play_and_rest(edit mixer)
   mixer.request("ari", "a")
-  expect reason_for_a(edit mixer, 3800) == :request("classmates")
+  expect heard(edit mixer, 3800, reason: :request("classmates")) == "a"
   expect heard(edit mixer, 4000) == "silence" and seconds_played(mixer) == [0, 0, 400]
   ask_no_sooner_than(edit mixer, 7600)
 }
@@ -70,10 +63,10 @@ test "old requests give a song neither weight nor a place in line" {
 
 test "playing a song uses up the other groups' requests too" {
   var mixer = asked_by(["bubbie", "ari"])
-  expect reason_for_a(edit mixer, 0) == :request("grandparents")
+  expect heard(edit mixer, 0, reason: :request("grandparents")) == "a"
   play_and_rest(edit mixer)
   mixer.request("bubbie", "a")
-  expect reason_for_a(edit mixer, 3800) == :request("grandparents")
+  expect heard(edit mixer, 3800, reason: :request("grandparents")) == "a"
 }
 
 test "a moment's song comes back by request, and keeps that through a speech" {
@@ -81,11 +74,11 @@ test "a moment's song comes back by request, and keeps that through a speech" {
   mixer.plan_moment(Plan { name: "hora", songs: ["a"], at: 0 })
   play_and_rest(edit mixer)
   mixer.request("ari", "a")
-  expect reason_for_a(edit mixer, 3800) == :request("classmates")
+  expect heard(edit mixer, 3800, reason: :request("classmates")) == "a"
   mixer.start_speech()
   expect heard(edit mixer, 3850) == "silence"
   mixer.end_speech()
-  expect reason_for_a(edit mixer, 3860) == :request("classmates")
+  expect heard(edit mixer, 3860, reason: :request("classmates")) == "a"
   expect mixer.tick(3860).playing?.starts_at == 3860
 }
 
@@ -110,10 +103,10 @@ test "a moment that plays a song again uses up its new request, and begins anoth
   play_and_rest(edit mixer)
   mixer.request("bubbie", "a")
   mixer.plan_moment(Plan { name: "finale", songs: ["a"], at: 3800 })
-  expect reason_for_a(edit mixer, 3800) == :moment("finale")
+  expect heard(edit mixer, 3800, reason: :moment("finale")) == "a"
   expect heard(edit mixer, 4000) == "silence"
   ask_no_sooner_than(edit mixer, 7600)
-  expect reason_for_a(edit mixer, 7600) == :request("classmates")
+  expect heard(edit mixer, 7600, reason: :request("classmates")) == "a"
 }
 
 test "a song's hour may end after the clock does" {

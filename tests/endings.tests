@@ -1,7 +1,7 @@
 // A song that reaches its end just after a report that would have cut it.
 
 import /mixer { Mixer, Plan }
-import ./helpers { cut_to, heard, mixer_with, song }
+import ./helpers { heard, mixer_with, song }
 
 // A party in the last second of h1, which opens a hora of two songs.
 fn last_second_of_h1() -> Mixer {
@@ -18,7 +18,7 @@ test "a song that's reserved in its last second has played, and the new moment k
   mixer.request("ari", "a")
   expect heard(edit mixer, 0) == "a" and heard(edit mixer, 199) == "a"
   mixer.plan_moment(Plan { name: "finale", songs: ["a"], at: 9000 })
-  expect cut_to(edit mixer, 200) == "b"
+  expect heard(edit mixer, 200, transition: :cut) == "b"
   expect mixer.tick(200).preload is some(next)
     and next.song.id == "a"
     and next.reason == :moment("finale")
@@ -33,7 +33,7 @@ test "a song that's reserved in its last second has played, and the new moment k
 test "a song leaves a moment that's held in its last second, and the last song ends the moment" {
   var mixer = last_second_of_h1()
   mixer.hold_moment("hora")
-  expect cut_to(edit mixer, 200) == "a" and held_songs(mixer) == ["h2"]
+  expect heard(edit mixer, 200, transition: :cut) == "a" and held_songs(mixer) == ["h2"]
   mixer.cue_moment("hora")
   expect heard(edit mixer, 210) == "h2" and heard(edit mixer, 409) == "h2"
   mixer.hold_moment("hora")
@@ -45,13 +45,13 @@ test "a song leaves a moment that's held in its last second, and the last song e
 test "a song that's cut a second before its end stays in its moment" {
   var mixer = last_second_of_h1()
   mixer.hold_moment("hora")
-  expect cut_to(edit mixer, 199) == "a" and held_songs(mixer) == ["h1"]
+  expect heard(edit mixer, 199, transition: :cut) == "a" and held_songs(mixer) == ["h1"]
 }
 
 test "a song leaves a moment that's moved in its last second, however late the tick is" {
   var mixer = last_second_of_h1()
   mixer.move_moment("hora", 1000)
-  expect cut_to(edit mixer, each(200, 700)) == "a"
+  expect heard(edit mixer, each(200, 700), transition: :cut) == "a"
   expect heard(edit mixer, 1000) == "h2" and heard(edit mixer, 1199) == "h2"
   mixer.move_moment("hora", 5000)
   expect heard(edit mixer, 1200) == "silence" and mixer.next_moment() is none
@@ -61,6 +61,7 @@ test "a moment that's planned afresh in its song's last second keeps that song" 
   var mixer = last_second_of_h1()
   mixer.cancel_moment("hora")
   mixer.plan_moment(Plan { name: "hora", songs: ["h1", "h2"], at: 0 })
-  expect cut_to(edit mixer, 200) == "h1" and mixer.tick(200).playing?.starts_at == 200
+  expect heard(edit mixer, 200, transition: :cut) == "h1"
+    and mixer.tick(200).playing?.starts_at == 200
   expect heard(edit mixer, 400) == "h2"
 }

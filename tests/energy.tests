@@ -99,8 +99,7 @@ test "an empty floor gets something lively, at any tempo" {
   var mixer = mixer_with([song("opener"), song("same again"), song("lively", 90, energy: 4)])
   expect mixer.tick(0).preload?.song.id == "same again"
   mixer.report_floor(:empty)
-  expect heard(edit mixer, 200) == "lively"
-  expect mixer.tick(200).playing?.transition == :cut
+  expect heard(edit mixer, 200, transition: :cut) == "lively"
 }
 
 test "a packed floor gets something calmer, but the turn stays with the same group" {

@@ -1,4 +1,5 @@
 import /mixer { Mixer, Plan }
+import /src/party { Reason, Transition }
 import /src/songs { Energy, Length, Seconds, Song, Tempo }
 
 pub fn song(id: Str, tempo: Tempo = 120, length: Length = 200, energy: Energy = 3) -> Song {
@@ -25,16 +26,18 @@ pub fn small_party_with_hora(at: Seconds) -> Mixer {
   mixer
 }
 
-// Ticks, and returns the id of the song that's then playing, or "silence".
-pub fn heard(edit mixer: Mixer, now: Seconds) -> Text {
-  mixer.tick(now).playing?.song.id else "silence"
-}
-
-// Ticks, and returns the id of the song that's then playing, which mustn't have been blended in.
-pub fn cut_to(edit mixer: Mixer, now: Seconds) -> Text? {
+// Ticks, and returns the id of the song that's then playing, or "silence". If it's given a reason
+// or a transition, it expects a track that has it.
+pub fn heard(
+  edit mixer: Mixer,
+  now: Seconds,
+  reason: Reason? = none,
+  transition: Transition? = none,
+) -> Text {
   playing = mixer.tick(now).playing
-  expect playing?.transition == :cut
-  playing?.song.id
+  if reason is not none { expect playing?.reason == reason }
+  if transition is not none { expect playing?.transition == transition }
+  playing?.song.id else "silence"
 }
 
 // The seconds that the grandparents, the parents and the classmates have had.

@@ -12,8 +12,7 @@ fn hora_at(at: Seconds) -> Mixer {
 test "a moment's songs play in order, at the first change of song from its time on" {
   var mixer = hora_at(each(100, 200))
   expect heard(edit mixer, 0) == "a" and heard(edit mixer, 199) == "a"
-  expect heard(edit mixer, 200) == "hava nagila"
-  expect mixer.tick(200).playing?.reason == :moment("hora")
+  expect heard(edit mixer, 200, reason: :moment("hora")) == "hava nagila"
   expect heard(edit mixer, 400) == "siman tov"
   expect heard(edit mixer, 600) == "b"
   expect seconds_played(mixer) == [0, 0, 0]
@@ -57,8 +56,7 @@ test "a group keeps its turn with a song that holds a moment up for just two min
 test "the songs of a moment that's called off become ordinary ones" {
   var mixer = hora_at(5000)
   mixer.cancel_moment("hora")
-  expect heard(edit mixer, 0) == "siman tov"
-  expect mixer.tick(0).playing?.reason == :filler
+  expect heard(edit mixer, 0, reason: :filler) == "siman tov"
 }
 
 test "a song whose moment is called off plays on, but can't hold up the next moment" {

@@ -1,9 +1,8 @@
 // What plays when no song is ready.
 
 import /mixer { Mixer, Plan }
-import /src/party { Reason }
 import /src/songs { Energy, Length, Song }
-import ./helpers { mixer_with, song }
+import ./helpers { heard, mixer_with, song }
 
 // A party that's 200 seconds from the hora, so that only an energy of 4 or 5 is lively enough.
 fn nearly_hora(catalog: [Song]) -> Mixer {
@@ -12,17 +11,15 @@ fn nearly_hora(catalog: [Song]) -> Mixer {
   mixer
 }
 
-// The song that the first tick plays, and why.
-fn opener(edit mixer: Mixer) -> (Text, Reason)? {
-  mixer.tick(0).playing.map(track => (track.song.id, track.reason))
-}
-
 test "a livelier request goes before a dirge, if it's short enough for the hora" {
   length: Length = each(200, 320, 321)
   var mixer = nearly_hora([song("dirge", energy: 1), song("pop", length: length)])
   mixer.request("ari", "pop")
-  expect opener(edit mixer)
-    == if length <= 320 { ("pop", :request("classmates")) } else { ("dirge", :filler) }
+  if length <= 320 {
+    expect heard(edit mixer, 0, reason: :request("classmates")) == "pop"
+  } else {
+    expect heard(edit mixer, 0, reason: :filler) == "dirge"
+  }
 }
 
 test "of the groups with a request that's livelier than the filler, the first in line goes" {
@@ -30,10 +27,10 @@ test "of the groups with a request that's livelier than the filler, the first in
   var mixer = nearly_hora([song("f", energy: energy), song("waltz", energy: 2), song("pop")])
   mixer.request("ari", "pop")
   mixer.request("bubbie", "waltz")
-  expect opener(edit mixer) == match energy {
-    1 => ("waltz", :request("grandparents"))
-    2 => ("pop", :request("classmates"))
-    else => ("f", :filler)
+  match energy {
+    1 => expect heard(edit mixer, 0, reason: :request("grandparents")) == "waltz"
+    2 => expect heard(edit mixer, 0, reason: :request("classmates")) == "pop"
+    else => expect heard(edit mixer, 0, reason: :filler) == "f"
   }
 }
 
@@ -48,19 +45,19 @@ test "a group's best fit goes, of its requests that may play and are short enoug
 
   for id in ["waltz", "long", "banned", "pop"] { mixer.request("ari", id) }
   expect mixer.ban("banned")
-  expect opener(edit mixer) == ("pop", :request("classmates"))
+  expect heard(edit mixer, 0, reason: :request("classmates")) == "pop"
 }
 
 test "a filler that's too long gives way only to a livelier request" {
   energy: Energy = each(2, 3)
   var mixer = nearly_hora([song("f", length: 321, energy: energy), song("pop")])
   mixer.request("ari", "pop")
-  expect opener(edit mixer)?.0 == if energy == 2 { "pop" } else { "f" }
+  expect heard(edit mixer, 0) == if energy == 2 { "pop" } else { "f" }
 }
 
 test "with no filler, the first group in line goes, however calm its song is" {
   var mixer = nearly_hora([song("dirge", energy: 1), song("pop")])
   mixer.request("ari", "pop")
   mixer.request("bubbie", "dirge")
-  expect opener(edit mixer) == ("dirge", :request("grandparents"))
+  expect heard(edit mixer, 0, reason: :request("grandparents")) == "dirge"
 }

@@ -1,7 +1,7 @@
 // A skip that meets other reports before the next tick.
 
 import /mixer { Mixer, Plan }
-import ./helpers { cut_to, heard, small_party, small_party_with_hora }
+import ./helpers { heard, small_party, small_party_with_hora }
 
 type Report = move_hora | plan_cake
 
@@ -21,7 +21,7 @@ test "a skipped song doesn't open a hora that's put off" {
   var mixer = small_party_with_hora(0)
   expect heard(edit mixer, 0) == "h1"
   skip_around(edit mixer, "h1", :move_hora)
-  expect cut_to(edit mixer, 10) == "a" and mixer.tick(10).preload?.song.id == "h2"
+  expect heard(edit mixer, 10, transition: :cut) == "a" and mixer.tick(10).preload?.song.id == "h2"
   expect heard(edit mixer, 210) == "h2"
 }
 
@@ -29,7 +29,7 @@ test "a moment whose last song is skipped is over, even if it's put off" {
   var mixer = small_party_with_hora(0)
   expect heard(edit mixer, 0) == "h1" and heard(edit mixer, 200) == "h2"
   skip_around(edit mixer, "h2", :move_hora)
-  expect cut_to(edit mixer, 205) == "a" and mixer.next_moment() is none
+  expect heard(edit mixer, 205, transition: :cut) == "a" and mixer.next_moment() is none
   expect heard(edit mixer, 405) == "b"
 }
 
@@ -37,9 +37,9 @@ test "a skipped song plays for a newly planned moment, and for nothing else" {
   var mixer = small_party()
   expect heard(edit mixer, 0) == "a"
   skip_around(edit mixer, "a", :plan_cake)
-  expect cut_to(edit mixer, 10) == "b"
+  expect heard(edit mixer, 10, transition: :cut) == "b"
   if each(true, false) {
-    expect heard(edit mixer, 210) == "a" and mixer.tick(210).playing?.reason == :moment("cake")
+    expect heard(edit mixer, 210, reason: :moment("cake")) == "a"
   } else {
     mixer.cancel_moment("cake")
     expect mixer.request("ari", "a") fails :already_played("a")
@@ -57,7 +57,7 @@ test "a song that's skipped out of one moment can be reserved once more, before 
   mixer.plan_moment(cake)
   expect mixer.plan_moment(Plan { ..cake, name: "candles" }) fails :reserved("h1")
   expect heard(edit mixer, 10) == "h2"
-  expect heard(edit mixer, 210) == "h1" and mixer.tick(210).playing?.reason == :moment("cake")
+  expect heard(edit mixer, 210, reason: :moment("cake")) == "h1"
 }
 
 test "a moment whose last song is skipped can be planned again around that song" {
@@ -65,7 +65,7 @@ test "a moment whose last song is skipped can be planned again around that song"
   expect heard(edit mixer, 0) == "h1" and heard(edit mixer, 200) == "h2"
   mixer.skip("h2")
   mixer.plan_moment(Plan { name: "hora", songs: ["h2"], at: 410 })
-  expect cut_to(edit mixer, 210) == "a"
+  expect heard(edit mixer, 210, transition: :cut) == "a"
   expect heard(edit mixer, 410) == "h2"
 }
 

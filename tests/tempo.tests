@@ -15,10 +15,8 @@ test "a song that blends goes before a more popular one that doesn't" {
   var mixer = after_opener([song("far", 90), song("near", 126)])
   for guest in ["bubbie", "zaidy"] { mixer.request(guest, "far") }
   mixer.request("bubbie", "near")
-  expect heard(edit mixer, 200) == "near"
-  expect mixer.tick(200).playing?.transition == :blend
-  expect heard(edit mixer, 400) == "far"
-  expect mixer.tick(400).playing?.transition == :cut
+  expect heard(edit mixer, 200, transition: :blend) == "near"
+  expect heard(edit mixer, 400, transition: :cut) == "far"
 }
 
 test "a filler follows the tempo, in half time if need be" {
@@ -75,8 +73,7 @@ test "the song that plays in a group's place leads toward its tempo" {
   for id in ["faster", "slower"] { mixer.request(guest, id) }
   mixer.request("bubbie", "sway")
   expect heard(edit mixer, 200) == "slower"
-  expect heard(edit mixer, 400) == "sway"
-  expect mixer.tick(400).playing?.transition == :blend
+  expect heard(edit mixer, 400, transition: :blend) == "sway"
 }
 
 test "a filler bridges to a request that doesn't blend" {
