@@ -1,5 +1,5 @@
 import /mixer { Plan }
-import ./helpers { heard, mixer_with, small_party, song }
+import ./helpers { heard, mixer_with, song, songs }
 
 test "a banned song doesn't play, even when nothing else is left" {
   var mixer = mixer_with([song("chicken dance"), song("b")])
@@ -31,7 +31,7 @@ test "a song that was banned before it was added doesn't play" {
 }
 
 test "a banned id is refused as banned, before and after its song is added" {
-  var mixer = small_party()
+  var mixer = mixer_with(songs(["a", "b", "c", "h1", "h2"]))
   cake = Plan { name: "cake", songs: ["x"], at: 0 }
   expect not mixer.ban("x")
   expect mixer.request("stranger", "x") fails :unknown_guest("stranger")

@@ -1,15 +1,7 @@
 // A song that reaches its end just after a report that would have cut it.
 
 import /mixer { Mixer, Plan }
-import ./helpers { heard, mixer_with, song }
-
-// A party in the last second of h1, which opens a hora of two songs.
-fn last_second_of_h1() -> Mixer {
-  var mixer = mixer_with(["a", "h1", "h2"].map(id => song(id)))
-  mixer.plan_moment(Plan { name: "hora", songs: ["h1", "h2"], at: 0 })
-  expect heard(edit mixer, 0) == "h1" and heard(edit mixer, 199) == "h1"
-  mixer
-}
+import ./helpers { heard, hora_at, mixer_with, song }
 
 fn held_songs(mixer: Mixer) -> List<Text> { mixer.held_moments().map(held => held.song.id) }
 
@@ -31,7 +23,8 @@ test "a song that's reserved in its last second has played, and the new moment k
 }
 
 test "a song leaves a moment that's held in its last second, and the last song ends the moment" {
-  var mixer = last_second_of_h1()
+  var mixer = hora_at(0, others: [song("a")])
+  expect heard(edit mixer, 0) == "h1" and heard(edit mixer, 199) == "h1"
   mixer.hold_moment("hora")
   expect heard(edit mixer, 200, transition: :cut) == "a" and held_songs(mixer) == ["h2"]
   mixer.cue_moment("hora")
@@ -43,13 +36,15 @@ test "a song leaves a moment that's held in its last second, and the last song e
 }
 
 test "a song that's cut a second before its end stays in its moment" {
-  var mixer = last_second_of_h1()
+  var mixer = hora_at(0, others: [song("a")])
+  expect heard(edit mixer, 0) == "h1" and heard(edit mixer, 199) == "h1"
   mixer.hold_moment("hora")
   expect heard(edit mixer, 199, transition: :cut) == "a" and held_songs(mixer) == ["h1"]
 }
 
 test "a song leaves a moment that's moved in its last second, however late the tick is" {
-  var mixer = last_second_of_h1()
+  var mixer = hora_at(0, others: [song("a")])
+  expect heard(edit mixer, 0) == "h1" and heard(edit mixer, 199) == "h1"
   mixer.move_moment("hora", 1000)
   expect heard(edit mixer, each(200, 700), transition: :cut) == "a"
   expect heard(edit mixer, 1000) == "h2" and heard(edit mixer, 1199) == "h2"
@@ -58,7 +53,8 @@ test "a song leaves a moment that's moved in its last second, however late the t
 }
 
 test "a moment that's planned afresh in its song's last second keeps that song" {
-  var mixer = last_second_of_h1()
+  var mixer = hora_at(0, others: [song("a")])
+  expect heard(edit mixer, 0) == "h1" and heard(edit mixer, 199) == "h1"
   mixer.cancel_moment("hora")
   mixer.plan_moment(Plan { name: "hora", songs: ["h1", "h2"], at: 0 })
   expect heard(edit mixer, 200, transition: :cut) == "h1"

@@ -1,21 +1,17 @@
 import /mixer { Mixer, Plan }
-import /src/songs { Seconds, Song }
-import ./helpers { heard, mixer_with, song }
+import /src/songs { Seconds }
+import ./helpers { heard, hora_at, mixer_with, song }
 
-// A party with a hora at 600, which the music builds toward from the start.
-fn building(catalog: [Song]) -> Mixer {
-  var mixer = mixer_with([song("hava nagila", 140, energy: 5)] + catalog)
-  mixer.plan_moment(Plan { name: "hora", songs: ["hava nagila"], at: 600, build_up: 600 })
-  mixer
-}
+const hava_nagila = song("hava nagila", 140, energy: 5)
 
 test "the energy rises toward the hora" {
-  var mixer = building([
+  catalog = [
     song("five", energy: 5),
     song("one", energy: 1),
     song("four", energy: 4),
     song("three", energy: 3),
-  ])
+  ]
+  var mixer = hora_at(600, build_up: 600, hora: [hava_nagila], others: catalog)
 
   if each(true, false) {
     for id in ["five", "one", "four", "three"] { mixer.request("ari", id) }
@@ -28,12 +24,14 @@ test "the energy rises toward the hora" {
 }
 
 test "the tempo moves toward the hora's" {
-  var mixer = building([song("slower", 110), song("faster", 130)])
+  catalog = [song("slower", 110), song("faster", 130)]
+  var mixer = hora_at(600, build_up: 600, hora: [hava_nagila], others: catalog)
   expect heard(edit mixer, 0) == "faster"
 }
 
 test "a slow dance waits until after the hora, even if its group is owed the turn" {
-  var mixer = building([song("waltz", 140, energy: 1), song("pop", 140, energy: 4)])
+  catalog = [song("waltz", 140, energy: 1), song("pop", 140, energy: 4)]
+  var mixer = hora_at(600, build_up: 600, hora: [hava_nagila], others: catalog)
   mixer.request("bubbie", "waltz")
   mixer.request("ari", "pop")
   expect heard(edit mixer, 400) == "pop"
@@ -42,7 +40,8 @@ test "a slow dance waits until after the hora, even if its group is owed the tur
 }
 
 test "before the build-up, a slow dance plays as usual" {
-  var mixer = building([song("waltz", energy: 1), song("pop", energy: 4)])
+  catalog = [song("waltz", energy: 1), song("pop", energy: 4)]
+  var mixer = hora_at(600, build_up: 600, hora: [hava_nagila], others: catalog)
   mixer.move_moment("hora", 601)
   mixer.request("bubbie", "waltz")
   expect heard(edit mixer, 0) == "waltz"
@@ -56,14 +55,8 @@ test "the music calms down toward a slow moment" {
 
 // A party with a fanfare at 190, which is ten seconds before the hora.
 fn fanfare_then_hora(fanfare_build_up: Seconds) -> Mixer {
-  var mixer = mixer_with([
-    song("t", energy: 1),
-    song("h", energy: 5),
-    song("slow", energy: 1),
-    song("pop", energy: 5),
-  ])
-
-  mixer.plan_moment(Plan { name: "hora", songs: ["h"], at: 200, build_up: 900 })
+  catalog = [song("t", energy: 1), song("slow", energy: 1), song("pop", energy: 5)]
+  var mixer = hora_at(200, build_up: 900, hora: [song("h", energy: 5)], others: catalog)
   mixer.plan_moment(Plan { name: "fanfare", songs: ["t"], at: 190, build_up: fanfare_build_up })
   mixer
 }
@@ -90,7 +83,8 @@ test "in the hora's build-up, a song still has to be short enough for the fanfar
 }
 
 test "a song that doesn't suit the build-up is better than silence" {
-  var mixer = building([song("waltz", energy: 1)])
+  catalog = [song("waltz", energy: 1)]
+  var mixer = hora_at(600, build_up: 600, hora: [hava_nagila], others: catalog)
   mixer.request("bubbie", "waltz")
   expect heard(edit mixer, 400) == "waltz"
 }
@@ -111,7 +105,8 @@ test "a packed floor gets something calmer, but the turn stays with the same gro
 }
 
 test "a build-up goes on, however packed the floor is" {
-  var mixer = building([song("three", energy: 3), song("five", energy: 5)])
+  catalog = [song("three", energy: 3), song("five", energy: 5)]
+  var mixer = hora_at(600, build_up: 600, hora: [hava_nagila], others: catalog)
   mixer.report_floor(:packed)
   expect heard(edit mixer, 400) == "five"
 }

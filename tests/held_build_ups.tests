@@ -1,14 +1,13 @@
 import /mixer { Held, Mixer, Plan }
 import /src/songs { Seconds }
-import ./helpers { heard, mixer_with, song }
+import ./helpers { heard, hora_at, song }
 
 // A party of 300-second songs, in which Bubbie wants a slow one. Its hora is held.
 fn waiting_for_hora(at: Seconds = 900, build_up: Seconds = 900) -> Mixer {
   calm = ["slow", "w"].map(id => song(id, length: 300, energy: 1))
   rising = [song("e3", length: 300, energy: 3), song("e4", length: 300, energy: 4)]
-  peak = ["p1", "p2", "p3", "p4", "h1"].map(id => song(id, length: 300, energy: 5))
-  var mixer = mixer_with(calm + rising + peak)
-  mixer.plan_moment(Plan { name: "hora", songs: ["h1"], at, build_up })
+  peak = ["p1", "p2", "p3", "p4"].map(id => song(id, length: 300, energy: 5))
+  var mixer = hora_at(at, build_up, [song("h1", length: 300, energy: 5)], calm + rising + peak)
   mixer.hold_moment("hora")
   mixer.request("bubbie", "slow")
   mixer

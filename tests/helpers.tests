@@ -16,13 +16,18 @@ pub fn mixer_with(catalog: [Song]) -> Mixer {
   mixer
 }
 
-// Three ordinary songs, and two for a hora that isn't planned yet.
-pub fn small_party() -> Mixer { mixer_with(["a", "b", "c", "h1", "h2"].map(id => song(id))) }
+pub fn songs(ids: [Text]) -> List<Song> { ids.map(id => song(id)) }
 
-// The small party, once its hora is planned with a build-up of 15 minutes.
-pub fn small_party_with_hora(at: Seconds) -> Mixer {
-  var mixer = small_party()
-  mixer.plan_moment(Plan { name: "hora", songs: ["h1", "h2"], at, build_up: 900 })
+// A party whose hora is planned. The hora's songs head the catalog, last one first, so that going
+// by the catalog's order would play them too early, or the wrong way round.
+pub fn hora_at(
+  at: Seconds,
+  build_up: Seconds = 0,
+  hora: [Song] = songs(["h1", "h2"]),
+  others: [Song] = songs(["a", "b", "c"]),
+) -> Mixer {
+  var mixer = mixer_with(hora.reversed() + others)
+  mixer.plan_moment(Plan { name: "hora", songs: hora.map(entry => entry.id), at, build_up })
   mixer
 }
 

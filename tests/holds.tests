@@ -1,10 +1,10 @@
 import /mixer { Decks, Held, Mixer, Plan, Upcoming }
 import /src/songs { Seconds }
-import ./helpers { heard, small_party_with_hora, song }
+import ./helpers { heard, hora_at, song }
 
-// The small party, with its hora planned for 200 and held.
+// A party whose hora is planned for 200, and held.
 fn held_hora() -> Mixer {
-  var mixer = small_party_with_hora(200)
+  var mixer = hora_at(200, build_up: 900)
   mixer.hold_moment("hora")
   mixer
 }
@@ -78,7 +78,7 @@ test "a held moment makes no song too long" {
 }
 
 test "a cue that's held before the next tick stops nothing" {
-  var mixer = small_party_with_hora(1000)
+  var mixer = hora_at(1000, build_up: 900)
   expect heard(edit mixer, 0) == "a"
   mixer.cue_moment("hora")
   mixer.hold_moment("hora")
@@ -95,7 +95,7 @@ test "a held moment's warm-up holds no later moment up" {
 }
 
 test "a song that's skipped as its moment is held doesn't come back" {
-  var mixer = small_party_with_hora(0)
+  var mixer = hora_at(0, build_up: 900)
   expect heard(edit mixer, 0) == "h1"
   mixer.skip("h1")
   mixer.hold_moment("hora")
@@ -130,7 +130,7 @@ test "after a lift, a long song gets 2 minutes from the last tick or the moment'
 }
 
 test "a hold that ends before the next tick leaves the moment's song playing" {
-  var mixer = small_party_with_hora(0)
+  var mixer = hora_at(0, build_up: 900)
   playing = mixer.tick(0).playing
   mixer.hold_moment("hora")
   if each(true, false) { mixer.lift_hold("hora") } else { mixer.cue_moment("hora") }
@@ -138,7 +138,7 @@ test "a hold that ends before the next tick leaves the moment's song playing" {
 }
 
 test "lifting a moment that isn't held, or holding one that is, changes nothing" {
-  var mixer = small_party_with_hora(100)
+  var mixer = hora_at(100, build_up: 900)
   expect heard(edit mixer, 0) == "a" and heard(edit mixer, 150) == "a"
   mixer.lift_hold("hora")
   expect mixer.next_moment() == Upcoming { name: "hora", due: 100 }
@@ -150,7 +150,7 @@ test "lifting a moment that isn't held, or holding one that is, changes nothing"
 }
 
 test "held moments are listed by their times, leaving warm-ups aside, and then as they were planned" {
-  var mixer = small_party_with_hora(200)
+  var mixer = hora_at(200, build_up: 900)
   mixer.plan_moment(Plan { name: "cake", songs: ["c"], at: 200 })
   mixer.plan_moment(Plan { name: "candles", songs: ["b"], at: 100 })
   for name in ["cake", "hora", "candles"] { mixer.hold_moment(name) }

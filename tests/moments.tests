@@ -1,19 +1,12 @@
-import /mixer { Mixer, Plan }
+import /mixer { Plan }
 import /src/songs { Seconds }
-import ./helpers { heard, mixer_with, seconds_played, song }
-
-// A party with a hora of two songs and three ordinary ones, all of 200 seconds.
-fn hora_at(at: Seconds) -> Mixer {
-  var mixer = mixer_with(["siman tov", "hava nagila", "a", "b", "c"].map(id => song(id)))
-  mixer.plan_moment(Plan { name: "hora", songs: ["hava nagila", "siman tov"], at })
-  mixer
-}
+import ./helpers { heard, hora_at, mixer_with, seconds_played, song }
 
 test "a moment's songs play in order, at the first change of song from its time on" {
   var mixer = hora_at(each(100, 200))
   expect heard(edit mixer, 0) == "a" and heard(edit mixer, 199) == "a"
-  expect heard(edit mixer, 200, reason: :moment("hora")) == "hava nagila"
-  expect heard(edit mixer, 400) == "siman tov"
+  expect heard(edit mixer, 200, reason: :moment("hora")) == "h1"
+  expect heard(edit mixer, 400) == "h2"
   expect heard(edit mixer, 600) == "b"
   expect seconds_played(mixer) == [0, 0, 0]
 }
@@ -22,8 +15,8 @@ test "a reserved song doesn't play early, even in a silence" {
   var mixer = hora_at(5000)
   for now in [0, 200, 400] { expect heard(edit mixer, Seconds(now)) != "silence" }
   expect heard(edit mixer, 4999) == "silence"
-  expect mixer.request("ari", "hava nagila") fails :reserved("hava nagila")
-  expect heard(edit mixer, 5000) == "hava nagila"
+  expect mixer.request("ari", "h1") fails :reserved("h1")
+  expect heard(edit mixer, 5000) == "h1"
 }
 
 test "reserving a song stops it, and beats the requests that came before" {
@@ -40,7 +33,7 @@ test "a request that would hold up a moment waits until after it" {
   mixer.add_song(song("long", length: 321))
   mixer.request("bubbie", "long")
   expect heard(edit mixer, 0) == "a"
-  expect heard(edit mixer, 200) == "hava nagila" and heard(edit mixer, 400) == "siman tov"
+  expect heard(edit mixer, 200) == "h1" and heard(edit mixer, 400) == "h2"
   expect heard(edit mixer, 600) == "long"
 }
 
@@ -50,27 +43,27 @@ test "a group keeps its turn with a song that holds a moment up for just two min
   mixer.request("bubbie", "long")
   mixer.request("ari", "a")
   expect heard(edit mixer, 0) == "long" and heard(edit mixer, 319) == "long"
-  expect heard(edit mixer, 320) == "hava nagila"
+  expect heard(edit mixer, 320) == "h1"
 }
 
 test "the songs of a moment that's called off become ordinary ones" {
   var mixer = hora_at(5000)
   mixer.cancel_moment("hora")
-  expect heard(edit mixer, 0, reason: :filler) == "siman tov"
+  expect heard(edit mixer, 0, reason: :filler) == "h2"
 }
 
 test "a song whose moment is called off plays on, but can't hold up the next moment" {
   var mixer = hora_at(0)
   mixer.plan_moment(Plan { name: "cake", songs: ["c"], at: 50 })
-  expect heard(edit mixer, 0) == "hava nagila"
+  expect heard(edit mixer, 0) == "h1"
   mixer.cancel_moment("hora")
-  expect heard(edit mixer, 169) == "hava nagila"
+  expect heard(edit mixer, 169) == "h1"
   expect heard(edit mixer, 170) == "c"
 }
 
 test "a cue stops a song whose moment was called off, even one of the same name" {
   var mixer = hora_at(0)
-  expect heard(edit mixer, 0) == "hava nagila"
+  expect heard(edit mixer, 0) == "h1"
   mixer.cancel_moment("hora")
   mixer.plan_moment(Plan { name: "hora", songs: ["c"], at: 5000 })
   mixer.cue_moment("hora")
@@ -79,17 +72,13 @@ test "a cue stops a song whose moment was called off, even one of the same name"
 
 test "a moment that's planned afresh starts with its first song, whatever it's called" {
   var mixer = hora_at(0)
-  expect heard(edit mixer, 0) == "hava nagila"
+  expect heard(edit mixer, 0) == "h1"
   mixer.cancel_moment("hora")
-  expect heard(edit mixer, 10) == "hava nagila"
-  mixer.plan_moment(Plan {
-    name: each("circle", "hora"),
-    songs: ["siman tov", "hava nagila"],
-    at: 10,
-  })
+  expect heard(edit mixer, 10) == "h1"
+  mixer.plan_moment(Plan { name: each("circle", "hora"), songs: ["h2", "h1"], at: 10 })
 
-  expect heard(edit mixer, 10) == "siman tov"
-  expect heard(edit mixer, 210) == "hava nagila"
+  expect heard(edit mixer, 10) == "h2"
+  expect heard(edit mixer, 210) == "h1"
 }
 
 test "a moment waits two minutes at most, and it's a filler that gets cut short" {
@@ -97,7 +86,7 @@ test "a moment waits two minutes at most, and it's a filler that gets cut short"
   mixer.request("bubbie", "c")
   expect mixer.tick(0).preload?.starts_at == 130
   expect heard(edit mixer, 129) == "a"
-  expect heard(edit mixer, 130) == "hava nagila"
+  expect heard(edit mixer, 130) == "h1"
 }
 
 test "a cue starts a moment at once, and a song that had hardly begun plays again" {
@@ -106,29 +95,29 @@ test "a cue starts a moment at once, and a song that had hardly begun plays agai
   expect heard(edit mixer, 0) == "c"
   cued_at: Seconds = each(99, 100)
   mixer.cue_moment("hora")
-  expect heard(edit mixer, cued_at) == "hava nagila"
-  expect heard(edit mixer, cued_at + 200) == "siman tov"
+  expect heard(edit mixer, cued_at) == "h1"
+  expect heard(edit mixer, cued_at + 200) == "h2"
   expect heard(edit mixer, cued_at + 400) == if cued_at == 99 { "c" } else { "a" }
 }
 
 test "a moment that's under way is interrupted by a cue, but not by the clock" {
   var mixer = hora_at(0)
-  expect heard(edit mixer, 0) == "hava nagila"
+  expect heard(edit mixer, 0) == "h1"
   mixer.plan_moment(Plan { name: "cake", songs: ["c"], at: 0 })
-  expect heard(edit mixer, 199) == "hava nagila" and heard(edit mixer, 200) == "siman tov"
+  expect heard(edit mixer, 199) == "h1" and heard(edit mixer, 200) == "h2"
   mixer.cue_moment("cake")
   expect heard(edit mixer, 210) == "c"
-  expect heard(edit mixer, 410) == "siman tov"
+  expect heard(edit mixer, 410) == "h2"
 }
 
 test "a moment that a cue interrupted goes on before one that's only overdue" {
   var mixer = hora_at(100)
-  expect heard(edit mixer, 100) == "hava nagila"
+  expect heard(edit mixer, 100) == "h1"
   mixer.plan_moment(Plan { name: "candles", songs: ["b"], at: 50 })
   mixer.plan_moment(Plan { name: "cake", songs: ["c"], at: 5000 })
   mixer.cue_moment("cake")
   expect heard(edit mixer, 250) == "c"
-  expect heard(edit mixer, 450) == "siman tov"
+  expect heard(edit mixer, 450) == "h2"
   expect heard(edit mixer, 650) == "b"
 }
 
@@ -138,15 +127,15 @@ test "taking one cue back leaves another standing" {
   expect heard(edit mixer, 0) == "a"
   for name in ["hora", "cake"] { mixer.cue_moment(name) }
   if each(true, false) { mixer.cancel_moment("cake") } else { mixer.move_moment("cake", 6000) }
-  expect heard(edit mixer, 10) == "hava nagila"
+  expect heard(edit mixer, 10) == "h1"
 }
 
 test "putting a moment off stops its song, and keeps it" {
   var mixer = hora_at(0)
-  expect heard(edit mixer, 0) == "hava nagila"
+  expect heard(edit mixer, 0) == "h1"
   mixer.move_moment("hora", 390)
   expect heard(edit mixer, 190) == "a"
-  expect heard(edit mixer, 390) == "hava nagila"
+  expect heard(edit mixer, 390) == "h1"
 }
 
 test "once a moment that was cued or begun is put off, other songs play to their ends" {
@@ -160,9 +149,9 @@ test "once a moment that was cued or begun is put off, other songs play to their
 
 test "a ban or a skip takes one song out of a moment" {
   var mixer = hora_at(0)
-  expect heard(edit mixer, 0) == "hava nagila"
-  if each(true, false) { expect mixer.ban("hava nagila") } else { mixer.skip("hava nagila") }
-  expect heard(edit mixer, 1) == "siman tov"
+  expect heard(edit mixer, 0) == "h1"
+  if each(true, false) { expect mixer.ban("h1") } else { mixer.skip("h1") }
+  expect heard(edit mixer, 1) == "h2"
   expect heard(edit mixer, 201) == "a"
   expect mixer.cue_moment("hora") fails :unknown_moment("hora")
 }
@@ -170,9 +159,9 @@ test "a ban or a skip takes one song out of a moment" {
 test "a second hora can reuse the first one's name and song, and waits for its own time" {
   var mixer = hora_at(0)
   for now in [0, 200, 400] { _ = mixer.tick(Seconds(now)) }
-  mixer.plan_moment(Plan { name: "hora", songs: ["hava nagila"], at: 600 })
+  mixer.plan_moment(Plan { name: "hora", songs: ["h1"], at: 600 })
   expect heard(edit mixer, 550) == "a"
-  expect heard(edit mixer, 600) == "hava nagila"
+  expect heard(edit mixer, 600) == "h1"
 }
 
 test "a bad plan is refused whole" {
@@ -184,7 +173,7 @@ test "a bad plan is refused whole" {
   expect mixer.plan_moment(Plan { ..cake, songs: ["a", "z"] }) fails :unknown_song("z")
   expect mixer.plan_moment(Plan { ..cake, songs: ["a", "c"] }) fails :banned("c")
   expect mixer.plan_moment(Plan { ..cake, songs: ["a", "a"] }) fails :reserved("a")
-  expect mixer.plan_moment(Plan { ..cake, songs: ["a", "siman tov"] }) fails :reserved("siman tov")
+  expect mixer.plan_moment(Plan { ..cake, songs: ["a", "h2"] }) fails :reserved("h2")
   expect mixer.move_moment("cake", 0) fails :unknown_moment("cake")
   expect mixer.cancel_moment("cake") fails :unknown_moment("cake")
   expect heard(edit mixer, 0) == "a"

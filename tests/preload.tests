@@ -1,6 +1,5 @@
-import /mixer { Plan }
 import /src/songs { Seconds }
-import ./helpers { heard, mixer_with, seconds_played, song }
+import ./helpers { heard, hora_at, mixer_with, seconds_played, song }
 
 test "the preload counts the rest of the song that's playing" {
   var mixer = mixer_with([song("sway"), song("waltz"), song("pop")])
@@ -30,8 +29,7 @@ test "a late request still gets its turn" {
 
 test "a moment is preloaded when a silence comes before it" {
   at: Seconds = each(201, 5000)
-  var mixer = mixer_with([song("a"), song("hava nagila")])
-  mixer.plan_moment(Plan { name: "hora", songs: ["hava nagila"], at })
+  var mixer = hora_at(at, hora: [song("hava nagila")], others: [song("a")])
   preload = mixer.tick(0).preload
   expect preload?.song.id == "hava nagila" and preload?.starts_at == at
   expect preload?.transition == :cut

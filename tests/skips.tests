@@ -1,7 +1,7 @@
 // A skip that meets other reports before the next tick.
 
 import /mixer { Mixer, Plan }
-import ./helpers { heard, small_party, small_party_with_hora }
+import ./helpers { heard, hora_at, mixer_with, songs }
 
 type Report = move_hora | plan_cake
 
@@ -18,7 +18,7 @@ fn skip_around(edit mixer: Mixer, id: Str, report: Report) {
 }
 
 test "a skipped song doesn't open a hora that's put off" {
-  var mixer = small_party_with_hora(0)
+  var mixer = hora_at(0, build_up: 900)
   expect heard(edit mixer, 0) == "h1"
   skip_around(edit mixer, "h1", :move_hora)
   expect heard(edit mixer, 10, transition: :cut) == "a" and mixer.tick(10).preload?.song.id == "h2"
@@ -26,7 +26,7 @@ test "a skipped song doesn't open a hora that's put off" {
 }
 
 test "a moment whose last song is skipped is over, even if it's put off" {
-  var mixer = small_party_with_hora(0)
+  var mixer = hora_at(0, build_up: 900)
   expect heard(edit mixer, 0) == "h1" and heard(edit mixer, 200) == "h2"
   skip_around(edit mixer, "h2", :move_hora)
   expect heard(edit mixer, 205, transition: :cut) == "a" and mixer.next_moment() is none
@@ -34,7 +34,7 @@ test "a moment whose last song is skipped is over, even if it's put off" {
 }
 
 test "a skipped song plays for a newly planned moment, and for nothing else" {
-  var mixer = small_party()
+  var mixer = mixer_with(songs(["a", "b", "c", "h1", "h2"]))
   expect heard(edit mixer, 0) == "a"
   skip_around(edit mixer, "a", :plan_cake)
   expect heard(edit mixer, 10, transition: :cut) == "b"
@@ -48,7 +48,7 @@ test "a skipped song plays for a newly planned moment, and for nothing else" {
 }
 
 test "a song that's skipped out of one moment can be reserved once more, before or after the tick" {
-  var mixer = small_party_with_hora(0)
+  var mixer = hora_at(0, build_up: 900)
   expect heard(edit mixer, 0) == "h1"
   mixer.skip("h1")
   if each(true, false) { expect heard(edit mixer, 10) == "h2" }
@@ -61,7 +61,7 @@ test "a song that's skipped out of one moment can be reserved once more, before 
 }
 
 test "a moment whose last song is skipped can be planned again around that song" {
-  var mixer = small_party_with_hora(0)
+  var mixer = hora_at(0, build_up: 900)
   expect heard(edit mixer, 0) == "h1" and heard(edit mixer, 200) == "h2"
   mixer.skip("h2")
   mixer.plan_moment(Plan { name: "hora", songs: ["h2"], at: 410 })
@@ -70,7 +70,7 @@ test "a moment whose last song is skipped can be planned again around that song"
 }
 
 test "a request is refused from the skip on" {
-  var mixer = small_party()
+  var mixer = mixer_with(songs(["a", "b", "c", "h1", "h2"]))
   if each(true, false) { mixer.request("bubbie", "a") }
   expect heard(edit mixer, 0) == "a"
   mixer.skip("a")
@@ -82,7 +82,7 @@ test "a request is refused from the skip on" {
 }
 
 test "a song that has just been skipped is refused as banned or reserved first" {
-  var mixer = small_party_with_hora(0)
+  var mixer = hora_at(0, build_up: 900)
   expect heard(edit mixer, 0) == "h1"
   mixer.skip("h1")
   expect mixer.request("ari", "h1") fails :reserved("h1")

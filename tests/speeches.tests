@@ -1,12 +1,12 @@
 import /mixer { Mixer, Plan, Upcoming }
 import /src/songs { Seconds }
-import ./helpers { heard, mixer_with, seconds_played, small_party_with_hora, song }
+import ./helpers { heard, hora_at, mixer_with, seconds_played, song }
 
 // A party with the hora at 1000 and the cake at 1500, where a speech began at 0.
 fn during_speech() -> Mixer {
-  ids = ["hava nagila", "birthday", "a", "b", "c"]
-  var mixer = mixer_with([song("waltz", energy: 1)] + ids.map(id => song(id, energy: 5)))
-  mixer.plan_moment(Plan { name: "hora", songs: ["hava nagila"], at: 1000, build_up: 900 })
+  lively = ["birthday", "a", "b", "c"].map(id => song(id, energy: 5))
+  catalog = [song("waltz", energy: 1)] + lively
+  var mixer = hora_at(1000, build_up: 900, hora: [song("hava nagila", energy: 5)], others: catalog)
   mixer.plan_moment(Plan { name: "cake", songs: ["birthday"], at: 1500 })
   mixer.start_speech()
   expect heard(edit mixer, 0) == "silence"
@@ -48,14 +48,8 @@ test "after a long speech the floor warms up for the hora, and the cake keeps it
 
 test "the warm-up is as long as the build-up, and four minutes at most" {
   (build_up, due) = each((1, 1001), (60, 1060), (239, 1239), (240, 1240), (241, 1240))
-  var mixer = mixer_with([song("hava nagila"), song("a", length: Seconds(due - 1000))])
-  mixer.plan_moment(Plan {
-    name: "hora",
-    songs: ["hava nagila"],
-    at: 500,
-    build_up: Seconds(build_up),
-  })
-
+  catalog = [song("a", length: Seconds(due - 1000))]
+  var mixer = hora_at(500, Seconds(build_up), hora: [song("hava nagila")], others: catalog)
   mixer.start_speech()
   expect heard(edit mixer, 0) == "silence"
   mixer.end_speech()
@@ -122,7 +116,7 @@ test "two moments that are cued during a speech both follow it, the later cue fi
 }
 
 test "a short announcement stops the music, but doesn't put the hora off" {
-  var mixer = small_party_with_hora(200)
+  var mixer = hora_at(200, build_up: 900)
   expect heard(edit mixer, 0) == "a"
   mixer.start_speech()
   expect heard(edit mixer, 195) == "silence"
@@ -131,7 +125,7 @@ test "a short announcement stops the music, but doesn't put the hora off" {
 }
 
 test "a speech earns a warm-up from its 60th second, while it's still going on" {
-  var mixer = small_party_with_hora(200)
+  var mixer = hora_at(200, build_up: 900)
   expect heard(edit mixer, 0) == "a"
   mixer.start_speech()
   expect heard(edit mixer, 150) == "silence"
@@ -144,7 +138,7 @@ test "a speech earns a warm-up from its 60th second, while it's still going on" 
 }
 
 test "a short announcement leaves an earlier speech's warm-up as it was" {
-  var mixer = small_party_with_hora(200)
+  var mixer = hora_at(200, build_up: 900)
   mixer.start_speech()
   expect heard(edit mixer, 0) == "silence"
   mixer.end_speech()
@@ -157,7 +151,7 @@ test "a short announcement leaves an earlier speech's warm-up as it was" {
 }
 
 test "two speeches are measured alone, unless no tick comes between them" {
-  var mixer = small_party_with_hora(200)
+  var mixer = hora_at(200, build_up: 900)
   mixer.start_speech()
   expect heard(edit mixer, 100) == "silence" and heard(edit mixer, 140) == "silence"
   mixer.end_speech()
@@ -172,8 +166,7 @@ test "two speeches are measured alone, unless no tick comes between them" {
 
 // A party with no ordinary songs and a hora at 300, where a speech began at 0.
 fn with_only_the_hora() -> Mixer {
-  var mixer = mixer_with([song("h")])
-  mixer.plan_moment(Plan { name: "hora", songs: ["h"], at: 300, build_up: 900 })
+  var mixer = hora_at(300, build_up: 900, hora: [song("h")], others: [])
   mixer.start_speech()
   expect heard(edit mixer, 0) == "silence"
   mixer
@@ -207,8 +200,7 @@ test "with no song left, a late moment is due at the last tick, but a held one i
 }
 
 test "a song that has played is left to warm up with only once it's asked for again" {
-  var mixer = mixer_with([song("a"), song("h")])
-  mixer.plan_moment(Plan { name: "hora", songs: ["h"], at: 4000, build_up: 900 })
+  var mixer = hora_at(4000, build_up: 900, hora: [song("h")], others: [song("a")])
   expect heard(edit mixer, 0) == "a"
   mixer.start_speech()
   expect heard(edit mixer, 200) == "silence" and heard(edit mixer, 3900) == "silence"
