@@ -1,5 +1,7 @@
+// The family's bans.
+
 import /mixer { Plan }
-import ./helpers { heard, mixer_with, song, songs }
+import ./helpers { heard, hora_at, mixer_with, song, songs }
 
 test "a banned song doesn't play, even when nothing else is left" {
   var mixer = mixer_with([song("chicken dance"), song("b")])
@@ -44,4 +46,20 @@ test "a banned id is refused as banned, before and after its song is added" {
   for id in ["x", "a", "b", "c", "h1", "h2"] { expect mixer.ban(id) }
   decks = mixer.tick(0)
   expect decks.playing is none and decks.preload is none
+}
+
+test "a ban beats the requests that came before it" {
+  var mixer = mixer_with([song("a")])
+  mixer.request("ari", "a")
+  expect mixer.ban("a")
+  expect heard(edit mixer, 0) == "silence"
+}
+
+test "a ban takes one song out of a moment" {
+  var mixer = hora_at(0)
+  expect heard(edit mixer, 0) == "h1"
+  expect mixer.ban("h1")
+  expect heard(edit mixer, 1) == "h2"
+  expect heard(edit mixer, 201) == "a"
+  expect mixer.cue_moment("hora") fails :unknown_moment("hora")
 }

@@ -116,18 +116,3 @@ test "a song's hour may end after the clock does" {
   expect heard(edit mixer, end) == "silence"
   expect mixer.request("ari", "a") fails :already_played("a")
 }
-
-test "no request brings back a skipped song, even once a new moment has played it" {
-  var mixer = asked_by(["ari"])
-  expect heard(edit mixer, 0) == "a"
-  mixer.request("bubbie", "a")
-  mixer.skip("a")
-  expect heard(edit mixer, each(10, 150, 200)) == "silence"
-  if each(true, false) {
-    mixer.plan_moment(Plan { name: "cake", songs: ["a"], at: 300 })
-    expect heard(edit mixer, 300) == "a" and heard(edit mixer, 500) == "silence"
-  }
-
-  expect heard(edit mixer, 9000) == "silence"
-  expect mixer.request("ari", "a") fails :already_played("a")
-}

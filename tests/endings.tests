@@ -1,4 +1,4 @@
-// A song that reaches its end just after a report that would have cut it.
+// Whether a song that stops has played.
 
 import /mixer { Mixer, Plan }
 import ./helpers { heard, hora_at, mixer_with, song }

@@ -1,3 +1,5 @@
+// What the tests share.
+
 import /mixer { Mixer, Plan }
 import /src/party { Reason, Transition }
 import /src/songs { Energy, Length, Seconds, Song, Tempo }

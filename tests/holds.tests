@@ -1,3 +1,5 @@
+// Holding a moment, and ending the hold.
+
 import /mixer { Decks, Held, Mixer, Plan, Upcoming }
 import /src/songs { Seconds }
 import ./helpers { heard, hora_at, song }
@@ -92,18 +94,6 @@ test "a held moment's warm-up holds no later moment up" {
   expect heard(edit mixer, 0) == "silence"
   mixer.end_speech()
   expect heard(edit mixer, 300) == "c"
-}
-
-test "a song that's skipped as its moment is held doesn't come back" {
-  var mixer = hora_at(0, build_up: 900)
-  expect heard(edit mixer, 0) == "h1"
-  mixer.skip("h1")
-  mixer.hold_moment("hora")
-  expect mixer.held_moments() == just_the_hora(0, "h1")
-  expect heard(edit mixer, 10) == "a"
-  expect mixer.held_moments() == just_the_hora(0, "h2")
-  mixer.cue_moment("hora")
-  expect heard(edit mixer, 20) == "h2"
 }
 
 test "lifting a hold lets the song that's playing finish" {

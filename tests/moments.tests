@@ -1,3 +1,5 @@
+// Planning, cueing, moving and calling off a moment.
+
 import /mixer { Plan }
 import /src/songs { Seconds }
 import ./helpers { heard, hora_at, mixer_with, seconds_played, song }
@@ -145,15 +147,6 @@ test "once a moment that was cued or begun is put off, other songs play to their
   track = mixer.tick(10).playing
   expect track?.song.id == "a"
   expect mixer.tick(11).playing == track and mixer.tick(209).playing == track
-}
-
-test "a ban or a skip takes one song out of a moment" {
-  var mixer = hora_at(0)
-  expect heard(edit mixer, 0) == "h1"
-  if each(true, false) { expect mixer.ban("h1") } else { mixer.skip("h1") }
-  expect heard(edit mixer, 1) == "h2"
-  expect heard(edit mixer, 201) == "a"
-  expect mixer.cue_moment("hora") fails :unknown_moment("hora")
 }
 
 test "a second hora can reuse the first one's name and song, and waits for its own time" {

@@ -1,3 +1,5 @@
+// The catalog and the clock.
+
 import ./helpers { heard, mixer_with, song }
 
 test "each song plays once, to its end, in the catalog's order" {
@@ -25,14 +27,4 @@ test "the clock can't go back" {
   expect heard(edit mixer, 10) == "a"
   expect mixer.tick(9) fails :clock_went_back
   expect heard(edit mixer, 10) == "a"
-}
-
-test "a skipped song doesn't come back, and a second skip doesn't end the next one" {
-  var mixer = mixer_with([song("a"), song("b")])
-  expect heard(edit mixer, 0) == "a"
-  mixer.skip("a")
-  expect heard(edit mixer, 5) == "b"
-  expect mixer.skip("a") fails :not_playing("a")
-  expect heard(edit mixer, 6) == "b"
-  expect heard(edit mixer, 205) == "silence"
 }

@@ -1,3 +1,5 @@
+// The track that's loaded to play next.
+
 import /src/songs { Seconds }
 import ./helpers { heard, hora_at, mixer_with, seconds_played, song }
 

@@ -1,3 +1,5 @@
+// Requests, and how the groups take turns.
+
 import /mixer { Mixer }
 import /src/songs { Seconds }
 import ./helpers { heard, mixer_with, seconds_played, song }
@@ -69,13 +71,6 @@ test "requests keep their order when one is used up" {
   var mixer = mixer_with(ids.map(id => song(id)))
   for id in ids { mixer.request("ari", id) }
   for at, id in ids { expect heard(edit mixer, Seconds(200 * at)) == id }
-}
-
-test "a ban beats the requests that came before it" {
-  var mixer = mixer_with([song("a")])
-  mixer.request("ari", "a")
-  expect mixer.ban("a")
-  expect heard(edit mixer, 0) == "silence"
 }
 
 test "a request that can't be met says why" {

@@ -61,3 +61,11 @@ test "with no filler, the first group in line goes, however calm its song is" {
   mixer.request("bubbie", "dirge")
   expect heard(edit mixer, 0, reason: :request("grandparents")) == "dirge"
 }
+
+test "a song that doesn't suit the build-up is better than silence" {
+  catalog = [song("waltz", energy: 1)]
+  hora = [song("hava nagila", 140, energy: 5)]
+  var mixer = hora_at(600, build_up: 600, hora: hora, others: catalog)
+  mixer.request("bubbie", "waltz")
+  expect heard(edit mixer, 400) == "waltz"
+}

@@ -1,7 +1,26 @@
-// A skip that meets other reports before the next tick.
+// The DJ's skips, alone and among other reports.
 
-import /mixer { Mixer, Plan }
-import ./helpers { heard, hora_at, mixer_with, songs }
+import /mixer { Held, Mixer, Plan }
+import ./helpers { heard, hora_at, mixer_with, song, songs }
+
+test "a skipped song doesn't come back, and a second skip doesn't end the next one" {
+  var mixer = mixer_with([song("a"), song("b")])
+  expect heard(edit mixer, 0) == "a"
+  mixer.skip("a")
+  expect heard(edit mixer, 5) == "b"
+  expect mixer.skip("a") fails :not_playing("a")
+  expect heard(edit mixer, 6) == "b"
+  expect heard(edit mixer, 205) == "silence"
+}
+
+test "a skip takes one song out of a moment" {
+  var mixer = hora_at(0)
+  expect heard(edit mixer, 0) == "h1"
+  mixer.skip("h1")
+  expect heard(edit mixer, 1) == "h2"
+  expect heard(edit mixer, 201) == "a"
+  expect mixer.cue_moment("hora") fails :unknown_moment("hora")
+}
 
 type Report = move_hora | plan_cake
 
@@ -69,6 +88,18 @@ test "a moment whose last song is skipped can be planned again around that song"
   expect heard(edit mixer, 410) == "h2"
 }
 
+test "a song that's skipped as its moment is held doesn't come back" {
+  var mixer = hora_at(0, build_up: 900)
+  expect heard(edit mixer, 0) == "h1"
+  mixer.skip("h1")
+  mixer.hold_moment("hora")
+  expect mixer.held_moments() == [Held { name: "hora", due: 0, song: song("h1") }]
+  expect heard(edit mixer, 10) == "a"
+  expect mixer.held_moments() == [Held { name: "hora", due: 0, song: song("h2") }]
+  mixer.cue_moment("hora")
+  expect heard(edit mixer, 20) == "h2"
+}
+
 test "a request is refused from the skip on" {
   var mixer = mixer_with(songs(["a", "b", "c", "h1", "h2"]))
   if each(true, false) { mixer.request("bubbie", "a") }
@@ -92,4 +123,20 @@ test "a song that has just been skipped is refused as banned or reserved first" 
   expect mixer.request("ari", "h1") fails :already_played("h1")
   expect mixer.ban("h1")
   expect mixer.request("ari", "h1") fails :banned("h1")
+}
+
+test "no request brings back a skipped song, even once a new moment has played it" {
+  var mixer = mixer_with([song("a")])
+  mixer.request("ari", "a")
+  expect heard(edit mixer, 0) == "a"
+  mixer.request("bubbie", "a")
+  mixer.skip("a")
+  expect heard(edit mixer, each(10, 150, 200)) == "silence"
+  if each(true, false) {
+    mixer.plan_moment(Plan { name: "cake", songs: ["a"], at: 300 })
+    expect heard(edit mixer, 300) == "a" and heard(edit mixer, 500) == "silence"
+  }
+
+  expect heard(edit mixer, 9000) == "silence"
+  expect mixer.request("ari", "a") fails :already_played("a")
 }

@@ -1,3 +1,5 @@
+// Speeches, and the warm-up that follows a long one.
+
 import /mixer { Mixer, Plan, Upcoming }
 import /src/songs { Seconds }
 import ./helpers { heard, hora_at, mixer_with, seconds_played, song }

@@ -1,3 +1,5 @@
+// Following the last song's tempo, and what that may cost a group.
+
 import /mixer { Mixer }
 import /src/party { Crowding }
 import /src/songs { Song }
