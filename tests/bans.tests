@@ -1,7 +1,7 @@
 // The family's bans.
 
 import /mixer { Plan }
-import ./helpers { heard, hora_at, mixer_with, song, songs }
+import ./helpers { heard, hora_at, mixer_with, plain_songs, song }
 
 test "a banned song doesn't play, even when nothing else is left" {
   var mixer = mixer_with([song("chicken dance"), song("b")])
@@ -33,7 +33,7 @@ test "a song that was banned before it was added doesn't play" {
 }
 
 test "a banned id is refused as banned, before and after its song is added" {
-  var mixer = mixer_with(songs(["a", "b", "c", "h1", "h2"]))
+  var mixer = mixer_with(plain_songs(["a", "b", "c", "h1", "h2"]))
   cake = Plan { name: "cake", songs: ["x"], at: 0 }
   expect not mixer.ban("x")
   expect mixer.request("stranger", "x") fails :unknown_guest("stranger")

@@ -1,6 +1,7 @@
 // Whether a song that stops has played.
 
 import /mixer { Mixer, Plan }
+import /src/songs { Seconds }
 import ./helpers { heard, hora_at, mixer_with, song }
 
 fn held_songs(mixer: Mixer) -> List<Text> { mixer.held_moments().map(held => held.song.id) }
@@ -60,4 +61,20 @@ test "a moment that's planned afresh in its song's last second keeps that song" 
   expect heard(edit mixer, 200, transition: :cut) == "h1"
     and mixer.tick(200).playing?.starts_at == 200
   expect heard(edit mixer, 400) == "h2"
+}
+
+test "a short speech ends the hora if half of its last song was heard, and else starts that again" {
+  var mixer = hora_at(0, hora: [song("h")], others: [song("a")])
+  expect heard(edit mixer, 0) == "h"
+  stopped_at: Seconds = each(99, 100)
+  mixer.start_speech()
+  expect heard(edit mixer, stopped_at) == "silence"
+  mixer.end_speech()
+  if stopped_at == 100 {
+    expect heard(edit mixer, 105) == "a" and mixer.next_moment() is none
+    expect mixer.cue_moment("hora") fails :unknown_moment("hora")
+  } else {
+    expect heard(edit mixer, 105, reason: :moment("hora")) == "h"
+    expect mixer.tick(105).playing?.starts_at == 105
+  }
 }

@@ -1,6 +1,6 @@
 // What the tests share.
 
-import /mixer { Mixer, Plan }
+import /mixer { Held, Mixer, Plan }
 import /src/party { Reason, Transition }
 import /src/songs { Energy, Length, Seconds, Song, Tempo }
 
@@ -18,15 +18,15 @@ pub fn mixer_with(catalog: [Song]) -> Mixer {
   mixer
 }
 
-pub fn songs(ids: [Text]) -> List<Song> { ids.map(id => song(id)) }
+pub fn plain_songs(ids: [Text]) -> List<Song> { ids.map(id => song(id)) }
 
 // A party whose hora is planned. The hora's songs head the catalog, last one first, so that going
 // by the catalog's order would play them too early, or the wrong way round.
 pub fn hora_at(
   at: Seconds,
   build_up: Seconds = 0,
-  hora: [Song] = songs(["h1", "h2"]),
-  others: [Song] = songs(["a", "b", "c"]),
+  hora: [Song] = plain_songs(["h1", "h2"]),
+  others: [Song] = plain_songs(["a", "b", "c"]),
 ) -> Mixer {
   var mixer = mixer_with(hora.reversed() + others)
   mixer.plan_moment(Plan { name: "hora", songs: hora.map(entry => entry.id), at, build_up })
@@ -50,4 +50,9 @@ pub fn heard(
 // The seconds that the grandparents, the parents and the classmates have had.
 pub fn seconds_played(mixer: Mixer) -> List<Seconds> {
   mixer.shares().map(share => share.seconds_played)
+}
+
+// The list of held moments when only the hora is held.
+pub fn just_the_hora(due: Int, id: Str) -> List<Held> {
+  [Held { name: "hora", due, song: song(id) }]
 }

@@ -2,7 +2,7 @@
 
 import /mixer { Decks, Held, Mixer, Plan, Upcoming }
 import /src/songs { Seconds }
-import ./helpers { heard, hora_at, song }
+import ./helpers { heard, hora_at, just_the_hora, mixer_with, plain_songs, song }
 
 // A party whose hora is planned for 200, and held.
 fn held_hora() -> Mixer {
@@ -10,9 +10,6 @@ fn held_hora() -> Mixer {
   mixer.hold_moment("hora")
   mixer
 }
-
-// A list in which only the hora is held.
-fn just_the_hora(due: Int, id: Str) -> List<Held> { [Held { name: "hora", due, song: song(id) }] }
 
 test "a held moment waits for its cue, and stops no song" {
   var mixer = held_hora()
@@ -96,6 +93,21 @@ test "a held moment's warm-up holds no later moment up" {
   expect heard(edit mixer, 300) == "c"
 }
 
+test "holding a moment lets one that was overdue behind it stop the song" {
+  var mixer = hora_at(100, build_up: 900, hora: [song("h")])
+  mixer.plan_moment(Plan { name: "cake", songs: ["c"], at: 150 })
+  mixer.start_speech()
+  expect heard(edit mixer, 0) == "silence"
+  mixer.end_speech()
+  expect heard(edit mixer, 300) == "a"
+  decks = mixer.tick(430)
+  expect decks.playing?.song.id == "a"
+  expect decks.preload?.song.id == "b" and decks.preload?.starts_at == 500
+  mixer.hold_moment("hora")
+  expect heard(edit mixer, 430, reason: :moment("cake")) == "c"
+  expect mixer.held_moments() == just_the_hora(540, "h")
+}
+
 test "lifting a hold lets the song that's playing finish" {
   var mixer = held_hora()
   expect heard(edit mixer, 0) == "a" and heard(edit mixer, 200) == "b"
@@ -117,6 +129,26 @@ test "after a lift, a long song gets 2 minutes from the last tick or the moment'
   mixer.lift_hold("hora")
   expect heard(edit mixer, Seconds(stops_at - 1)) == "long"
   expect heard(edit mixer, Seconds(stops_at)) == "h1"
+}
+
+test "late moments that are lifted together go as they were planned, and else as they were lifted" {
+  var mixer = mixer_with(plain_songs(["a", "b", "c", "h"]))
+  mixer.plan_moment(Plan { name: "cake", songs: ["c"], at: 200 })
+  mixer.plan_moment(Plan { name: "hora", songs: ["h"], at: 100 })
+  for name in ["cake", "hora"] { mixer.hold_moment(name) }
+  expect heard(edit mixer, 0) == "a" and heard(edit mixer, 200) == "b"
+  expect heard(edit mixer, 300) == "b"
+  mixer.lift_hold("hora")
+  if each(true, false) {
+    mixer.lift_hold("cake")
+    expect mixer.next_moment() == Upcoming { name: "cake", due: 300 }
+    expect heard(edit mixer, 400) == "c" and heard(edit mixer, 600) == "h"
+  } else {
+    expect heard(edit mixer, 301) == "b"
+    mixer.lift_hold("cake")
+    expect mixer.next_moment() == Upcoming { name: "hora", due: 300 }
+    expect heard(edit mixer, 400) == "h"
+  }
 }
 
 test "a hold that ends before the next tick leaves the moment's song playing" {

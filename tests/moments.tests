@@ -2,7 +2,7 @@
 
 import /mixer { Plan }
 import /src/songs { Seconds }
-import ./helpers { heard, hora_at, mixer_with, seconds_played, song }
+import ./helpers { heard, hora_at, mixer_with, plain_songs, seconds_played, song }
 
 test "a moment's songs play in order, at the first change of song from its time on" {
   var mixer = hora_at(each(100, 200))
@@ -52,6 +52,17 @@ test "the songs of a moment that's called off become ordinary ones" {
   var mixer = hora_at(5000)
   mixer.cancel_moment("hora")
   expect heard(edit mixer, 0, reason: :filler) == "h2"
+}
+
+test "a moment that's called off frees its songs, even if its replacement is refused" {
+  var mixer = mixer_with(plain_songs(["a", "h1", "h2"]))
+  hora = Plan { name: "hora", songs: ["h1"], at: 3600 }
+  mixer.plan_moment(hora)
+  expect heard(edit mixer, 0) == "a"
+  mixer.cancel_moment("hora")
+  expect mixer.plan_moment(Plan { ..hora, songs: ["h1", "hh2"] }) fails :unknown_song("hh2")
+  expect mixer.next_moment() is none
+  expect heard(edit mixer, 200, reason: :filler) == "h1"
 }
 
 test "a song whose moment is called off plays on, but can't hold up the next moment" {

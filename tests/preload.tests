@@ -51,3 +51,17 @@ test "nothing is preloaded after the last song, or past the end of the clock" {
   decks = mixer.tick(u32.max_value())
   expect decks.playing?.song.id == "b" and decks.preload is none
 }
+
+test "a tick that's a second late starts a moment that has come due, and not the preload" {
+  var mixer = hora_at(200, hora: [song("h")], others: [song("a", length: 199), song("b")])
+  expect heard(edit mixer, 0) == "a"
+  preload = mixer.tick(198).preload
+  expect preload?.song.id == "b" and preload?.starts_at == 199
+  if each(true, false) {
+    decks = mixer.tick(199)
+    expect decks.playing?.song.id == "b"
+    expect decks.preload?.song.id == "h" and decks.preload?.starts_at == 320
+  } else {
+    expect heard(edit mixer, 200, transition: :blend) == "h"
+  }
+}

@@ -2,7 +2,7 @@
 
 import /mixer { Mixer }
 import /src/songs { Seconds }
-import ./helpers { heard, mixer_with, seconds_played, song }
+import ./helpers { heard, mixer_with, plain_songs, seconds_played, song }
 
 test "a request goes before the rest of the catalog" {
   var mixer = mixer_with([song("a"), song("b")])
@@ -34,6 +34,16 @@ test "turns go by seconds, and not by songs" {
   expect heard(edit mixer, 500) == "a"
   expect heard(edit mixer, 700) == "b"
   expect heard(edit mixer, 900) == "sway"
+}
+
+test "a group that starts asking late goes first until it has caught up" {
+  var mixer = mixer_with(plain_songs(["g1", "g2", "g3", "k1", "k2", "k3"]))
+  for id in ["g1", "g2", "g3"] { mixer.request("bubbie", id) }
+  expect heard(edit mixer, 0) == "g1" and heard(edit mixer, 200) == "g2"
+  for id in ["k1", "k2", "k3"] { mixer.request("ari", id) }
+  expect heard(edit mixer, 400) == "k1" and heard(edit mixer, 600) == "k2"
+  expect heard(edit mixer, 800) == "g3" and heard(edit mixer, 1000) == "k3"
+  expect heard(edit mixer, 1200) == "silence" and seconds_played(mixer) == [600, 0, 600]
 }
 
 test "a group is charged only for what was heard" {

@@ -1,7 +1,7 @@
 // The DJ's skips, alone and among other reports.
 
-import /mixer { Held, Mixer, Plan }
-import ./helpers { heard, hora_at, mixer_with, song, songs }
+import /mixer { Mixer, Plan }
+import ./helpers { heard, hora_at, just_the_hora, mixer_with, plain_songs, song }
 
 test "a skipped song doesn't come back, and a second skip doesn't end the next one" {
   var mixer = mixer_with([song("a"), song("b")])
@@ -53,7 +53,7 @@ test "a moment whose last song is skipped is over, even if it's put off" {
 }
 
 test "a skipped song plays for a newly planned moment, and for nothing else" {
-  var mixer = mixer_with(songs(["a", "b", "c", "h1", "h2"]))
+  var mixer = mixer_with(plain_songs(["a", "b", "c", "h1", "h2"]))
   expect heard(edit mixer, 0) == "a"
   skip_around(edit mixer, "a", :plan_cake)
   expect heard(edit mixer, 10, transition: :cut) == "b"
@@ -93,15 +93,30 @@ test "a song that's skipped as its moment is held doesn't come back" {
   expect heard(edit mixer, 0) == "h1"
   mixer.skip("h1")
   mixer.hold_moment("hora")
-  expect mixer.held_moments() == [Held { name: "hora", due: 0, song: song("h1") }]
+  expect mixer.held_moments() == just_the_hora(0, "h1")
   expect heard(edit mixer, 10) == "a"
-  expect mixer.held_moments() == [Held { name: "hora", due: 0, song: song("h2") }]
+  expect mixer.held_moments() == just_the_hora(0, "h2")
   mixer.cue_moment("hora")
   expect heard(edit mixer, 20) == "h2"
 }
 
+test "a plan that names a skipped song takes it out of a held moment at once" {
+  var mixer = hora_at(0, others: [song("a")])
+  expect heard(edit mixer, 0) == "h1"
+  mixer.hold_moment("hora")
+  mixer.skip("h1")
+  expect mixer.held_moments() == just_the_hora(0, "h1")
+  mixer.plan_moment(Plan { name: "finale", songs: ["h1"], at: 900 })
+  expect mixer.held_moments() == just_the_hora(0, "h2")
+  expect heard(edit mixer, 10, transition: :cut) == "a"
+  expect mixer.tick(10).preload is some(next)
+    and next.song.id == "h1"
+    and next.reason == :moment("finale")
+    and next.starts_at == 900
+}
+
 test "a request is refused from the skip on" {
-  var mixer = mixer_with(songs(["a", "b", "c", "h1", "h2"]))
+  var mixer = mixer_with(plain_songs(["a", "b", "c", "h1", "h2"]))
   if each(true, false) { mixer.request("bubbie", "a") }
   expect heard(edit mixer, 0) == "a"
   mixer.skip("a")

@@ -96,3 +96,16 @@ test "a banned song is cut off, and not blended into the next" {
   expect mixer.ban("opener")
   expect mixer.tick(10).playing?.transition == :cut
 }
+
+test "there's no tempo to follow after a speech, however short" {
+  var mixer = mixer_with([song("a"), song("far", 90), song("near")])
+  expect heard(edit mixer, 0) == "a"
+  if each(true, false) {
+    mixer.start_speech()
+    expect heard(edit mixer, 150) == "silence"
+    mixer.end_speech()
+    expect heard(edit mixer, 155, transition: :cut) == "far"
+  } else {
+    expect heard(edit mixer, 200, transition: :blend) == "near"
+  }
+}
