@@ -229,7 +229,7 @@ The proofs say whose turn it is, and stop short of which song fits best. These a
 - That a party in which nobody asks for a song that has played goes just as it would if they couldn't.
 - The Rust caller.
 
-Besides the examples, tests/referee.tests runs generated parties, short and long, with and without holds,
+Besides the examples, tests/generated/referee.tests runs generated parties, short and long, with and without holds,
 past a plain model that shares no code with the mixer, and expects the same track at every tick.
 
 A number from Rust that's out of range, such as a tempo of 0, is checked and refused at run time.

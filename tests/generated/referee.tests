@@ -1,184 +1,13 @@
-// Runs generated parties past a referee. It keeps its own record of what was reported and heard,
-// and judges each tick by the rules in NOTES.md and README.md, with none of the mixer's code.
+// A plain model of the mixer. It keeps its own record of what was reported and heard, and judges
+// each tick by the rules in NOTES.md and README.md, with none of the mixer's code.
 
-import sim
-import /mixer { Decks, Held, Mixer, Plan, Upcoming }
+import /mixer { Decks, Held, Upcoming }
 import /src/party { Crowding, Reason, Track }
-import /src/songs { Seconds, Song }
-import ./helpers { mixer_with, seconds_played, song }
-
-// Few songs and moments, so that reports often concern the same one.
-table Tune | tempo: u16 | length: u32 | energy: Int {
-  pop      | 120        | 200         | 4
-  rock     | 126        | 150         | 5
-  disco    | 114        | 240         | 3
-  ballad   | 62         | 180         | 1
-  waltz    | 87         | 170         | 2
-  swing    | 170        | 90          | 4
-  medley   | 140        | 600         | 5
-  jingle   | 100        | 1           | 3
-  funk     | 108        | 120         | 4
-  polka    | 130        | 121         | 3
-  tango    | 66         | 200         | 2
-  techno   | 135        | 300         | 5
-  lullaby  | 94         | 60          | 1
-  twist    | 120        | 200         | 4
-}
-
-table Guest | group: Str {
-  bubbie    | "grandparents"
-  zaidy     | "grandparents"
-  mom       | "parents"
-  ari       | "classmates"
-  noa       | "classmates"
-}
-
-type Occasion = hora | cake | candles
-
-type Report =
-  | add(Tune)
-  | request(Guest, Tune)
-  | ban(Tune)
-  | skip
-  | floor(Crowding)
-  | speech(Bool)
-  | plan(Occasion, List<Tune>, Seconds, Seconds)
-  | cue(Occasion)
-  | move(Occasion, Seconds)
-  | cancel(Occasion)
-  | hold(Occasion)
-  | lift(Occasion)
-
-// Random lists of reports seldom build a busy party, so these are weighted by hand.
-fn draw_report(now: Seconds) -> Report {
-  tune = Tune.all[Sim.below(Tune.all.size)]
-  other_tune = Tune.all[Sim.below(Tune.all.size)]
-  occasion = Occasion.all[Sim.below(Occasion.all.size)]
-  build_up = Seconds(sim.one_of([0, 1, 60, 239, 241, 600, Sim.below(900)]))
-
-  // Round times are often tied.
-  time = max(Int(now) + Sim.below(900) - 100, 0)
-  at = Seconds(sim.one_of([time, time / 300 * 300]))
-
-  match Sim.below(37) {
-    0 => :ban(tune)
-    1 => :skip
-    2 | 3 => :floor(Crowding.all[Sim.below(3)])
-    4 => :speech(true)
-    5..=7 => :speech(false)
-    8 | 9 => :plan(occasion, [tune], at, build_up)
-    10 | 11 => :plan(occasion, [tune, other_tune], at, build_up)
-    12 | 13 => :cue(occasion)
-    14 | 15 => :move(occasion, at)
-    16 => :cancel(occasion)
-    17..=19 => :add(tune)
-    else => :request(Guest.all[Sim.below(Guest.all.size)], tune)
-  }
-}
-
-// The family calls off the moment that's playing, and plans another around the same song.
-fn draw_second_thoughts(now: Seconds, track: Track) -> List<Report> {
-  :moment(name) = track.reason else return []
-  occasion = Occasion.from_name(name) else panic("not an occasion")
-  var tunes = [tune_of(track), sim.one_of(Tune.all)]
-  if Sim.below(2) == 0 { tunes.reverse() }
-  [:cancel(occasion), :plan(sim.one_of(Occasion.all), tunes, now, 0)]
-}
-
-// The DJ skips the song that's playing, among other reports about it or its moment.
-fn draw_busy_skip(now: Seconds, track: Track) -> List<Report> {
-  tune = tune_of(track)
-  other = sim.one_of(Occasion.all)
-  own = if track.reason is :moment(name) { Occasion.from_name(name) else other } else { other }
-  at = now + Seconds(sim.one_of([0, Sim.below(400)]))
-  choices: List<Report> = [
-    :request(sim.one_of(Guest.all), tune),
-    :ban(tune),
-    :speech(true),
-    :move(own, at),
-    :cue(own),
-    :cancel(own),
-    :cancel(other),
-    :plan(own, [tune], at, 0),
-    :plan(other, [tune], at, 0),
-  ]
-
-  var reports = List.filled_by(Sim.below(4), _ => sim.one_of(choices))
-  reports.insert(Sim.below(reports.size + 1), :skip)
-  reports
-}
-
-// The family holds a moment or lifts its hold, among other reports about it. It's often the one
-// that's playing.
-fn draw_hold(now: Seconds, playing: Track?) -> List<Report> {
-  other = sim.one_of(Occasion.all)
-  own = if playing?.reason is some(:moment(name)) {
-    Occasion.from_name(name) else other
-  } else {
-    other
-  }
-
-  occasion = sim.one_of([own, other])
-
-  // Round times are often tied.
-  at = (now + Seconds(Sim.below(600))) / 300 * 300
-  plan: Report = :plan(
-    occasion,
-    List.filled_by(1 + Sim.below(2), _ => sim.one_of(Tune.all)),
-    at,
-    sim.one_of([0, 300, 900]),
-  )
-  choices: List<Report> = [
-    plan,
-    plan,
-    plan,
-    :skip,
-    :cue(occasion),
-    :move(occasion, at),
-    :lift(occasion),
-  ]
-  var reports = List.filled_by(Sim.below(3), _ => sim.one_of(choices))
-  reports.push(if Sim.below(4) == 0 { :lift(occasion) } else { :hold(occasion) })
-  if Sim.below(3) == 0 { reports.push(sim.one_of(choices)) }
-  reports
-}
-
-// Guests ask for tunes that have played, whether or not they may yet.
-fn draw_encores(played: [(Tune, Int)]) -> List<Report> {
-  if played.is_empty() { return [] }
-  List.filled_by(Sim.below(4), _ => :request(sim.one_of(Guest.all), sim.one_of(played).0))
-}
-
-// Passes a report on, and returns whether it was accepted.
-fn send(edit mixer: Mixer, report: Report, referee: Referee) -> Bool {
-  {
-    match report {
-      :add(tune) => mixer.add_song(song_of(tune))
-      :request(guest, tune) => mixer.request(guest.name, tune.name)
-      :ban(tune) => expect mixer.ban(tune.name) == referee.catalog.has(tune)
-      :skip => mixer.skip(referee.playing?.song.id else "")
-      :floor(crowding) => mixer.report_floor(crowding)
-      :speech(true) => mixer.start_speech()
-      :speech(false) => mixer.end_speech()
-      :plan(occasion, tunes, at, build_up) => {
-        songs = tunes.map(tune => "{tune.name}")
-        mixer.plan_moment(Plan { name: occasion.name, songs, at, build_up })
-      }
-      :cue(occasion) => mixer.cue_moment(occasion.name)
-      :move(occasion, at) => mixer.move_moment(occasion.name, at)
-      :cancel(occasion) => mixer.cancel_moment(occasion.name)
-      :hold(occasion) => mixer.hold_moment(occasion.name)
-      :lift(occasion) => mixer.lift_hold(occasion.name)
-    }
-  } catch _ {
-    return false
-  }
-
-  true
-}
+import /src/songs { Seconds }
+import ./reports { Guest, Occasion, Report, Tune, song_of, tune_of }
 
 // A moment, with the tunes that it has yet to finish.
-data Booking {
+pub data Booking {
   occasion: Occasion,
   tunes: List<Tune>,
   at: Int,
@@ -190,7 +19,7 @@ data Booking {
   is_held: Bool = false,
 }
 
-type Referee {
+pub data Referee {
   catalog: List<Tune>,
   now: Seconds = 0,
   playing: Track? = none,
@@ -215,7 +44,7 @@ type Referee {
   passed_over: Set<Text> = Set(),
 }
 
-fn Referee.accepts(self, report: Report) -> Bool {
+pub fn Referee.accepts(self, report: Report) -> Bool {
   match report {
     :add(tune) => not @catalog.has(tune)
     :request(_, tune) => {
@@ -237,7 +66,7 @@ fn Referee.accepts(self, report: Report) -> Bool {
   }
 }
 
-fn Referee.note(edit self, report: Report) {
+pub fn Referee.note(edit self, report: Report) {
   match report {
     :add(tune) => @catalog.push(tune)
     :request(guest, tune) => @requests.push((guest, tune))
@@ -302,20 +131,20 @@ fn Referee.booking_of(self, tune: Tune) -> Booking? {
   @bookings.first_where(booking => booking.tunes.has(tune))
 }
 
-fn Referee.next_booking(self) -> Booking? {
+pub fn Referee.next_booking(self) -> Booking? {
   @bookings
     .filter(booking => not booking.is_held)
     .sorted_by(booking => (-booking.urgency, booking.at))
     .first()
 }
 
-fn Referee.due(self, booking: Booking) -> Int {
+pub fn Referee.due(self, booking: Booking) -> Int {
   (_, speech_end) = @speeches.last_where(((start, end)) => end - start >= 60) else return booking.at
   if booking.urgency > 0 { return booking.at }
   max(booking.at, min(speech_end + 4 * 60, speech_end + booking.build_up))
 }
 
-fn Referee.upcoming(self) -> Upcoming? {
+pub fn Referee.upcoming(self) -> Upcoming? {
   next = try @next_booking()
   var due = @due(next)
   if Tune.all.all(tune => not @is_free(tune) or @playing?.song.id == tune.name) {
@@ -326,16 +155,10 @@ fn Referee.upcoming(self) -> Upcoming? {
   Upcoming { name: next.occasion.name, due }
 }
 
-fn Referee.held(self) -> List<Held> {
+pub fn Referee.held(self) -> List<Held> {
   @bookings.sorted_by(booking => booking.at).filter(booking => booking.is_held).map(booking => {
     Held { name: booking.occasion.name, due: @due(booking), song: song_of(booking.tunes[0]) }
   })
-}
-
-fn song_of(tune: Tune) -> Song { song(tune.name, tune.tempo, tune.length, tune.energy) }
-
-fn tune_of(track: Track) -> Tune {
-  Tune.from_name(track.song.id) else panic("not in the catalog")
 }
 
 fn Referee.is_ordinary(self, tune: Tune) -> Bool {
@@ -392,7 +215,7 @@ fn Referee.pass_time(edit self, now: Seconds) {
   }
 }
 
-fn Referee.judge(edit self, now: Seconds, decks: Decks) {
+pub fn Referee.judge(edit self, now: Seconds, decks: Decks) {
   @pass_time(now)
   if decks.preload is some(next) {
     expect not @is_forbidden(next, next.starts_at)
@@ -562,118 +385,9 @@ fn Referee.judge_choice(edit self, track: Track) {
       expect not @passed_over.has(group)
     }
 
-    is_held_back = @suitable(group).is_empty() and not @ready(group).is_empty()
-    if seconds <= winning_seconds and is_held_back { @passed_over.add(group) }
+    has_lost_to_tempo = @suitable(group).is_empty() and not @ready(group).is_empty()
+    if seconds <= winning_seconds and has_lost_to_tempo { @passed_over.add(group) }
   }
 
   if track.reason is :request(name) { @passed_over.swap_remove(name) }
-}
-
-// A time for the next tick. It's often within a second of one at which some rule changes its
-// answer.
-fn Referee.draw_time(self) -> Seconds {
-  var edges: List<Int> = [@now]
-  if @playing is some(track) {
-    edges.extend([2, 1].map(parts => Int(track.starts_at) + track.song.length / parts))
-  }
-
-  if @next_booking() is some(next) {
-    deadline = @due(next) + 2 * 60
-    edges.extend([deadline, deadline - sim.one_of(Tune.all).length])
-  }
-
-  for booking in @bookings {
-    edges.extend([0, 1, 2, 3].map(thirds => @due(booking) - thirds * booking.build_up / 3))
-    if booking.is_held { edges.push(@due(booking) + 10 * 60) }
-  }
-
-  if @was_speech and @speeches.last() is some((start, _)) { edges.push(start + 60) }
-
-  time = sim.one_of([sim.one_of(edges) + Sim.below(3) - 1, Int(@now) + Sim.below(150)])
-  Seconds(max(time, @now))
-}
-
-// A time within a second of the end of some tune's hour, if that's still to come.
-fn Referee.draw_end_of_hour(self) -> Seconds {
-  if @played.is_empty() { return @now }
-  Seconds(max(sim.one_of(@played).1 + 60 * 60 + Sim.below(3) - 1, @now))
-}
-
-// When the preload starts, or the silence before it does.
-fn Referee.next_change(self, preload: Track) -> Seconds {
-  track = @playing else return preload.starts_at
-  min(track.starts_at + track.song.length, preload.starts_at)
-}
-
-fn judge_parties(has_holds: Bool, is_long: Bool = false) {
-  for _ in 0..if is_long { 4 } else { 10 } {
-    // Half the parties begin without some of their songs.
-    is_whole = Sim.below(2) == 0
-    catalog = Tune.all.filter(_ => is_whole or Sim.below(2) == 0)
-
-    // The second mixer also hears every request again after each report.
-    var mixer = mixer_with(catalog.map(song_of)), nagged = copy mixer
-    var referee = Referee { catalog }
-    var preload: Track? = none
-    for _ in 0..if is_long { 60 } else { 25 } {
-      report_count = Sim.below(if referee.now == 0 { 12 } else { 3 })
-      var reports = List.filled_by(report_count, _ => draw_report(referee.now))
-      if referee.playing is some(track) and Sim.below(10) == 0 {
-        reports.append(draw_second_thoughts(referee.now, track))
-      }
-
-      if referee.playing is some(track) and Sim.below(10) == 0 {
-        reports.append(draw_busy_skip(referee.now, track))
-      }
-
-      if has_holds and Sim.below(4) == 0 { reports.append(draw_hold(referee.now, referee.playing)) }
-      if is_long { reports.append(draw_encores(referee.played)) }
-
-      for report in reports {
-        is_accepted = send(edit mixer, report, referee)
-        expect send(edit nagged, report, referee) == is_accepted
-        expect is_accepted == referee.accepts(report)
-        if is_accepted { referee.note(report) }
-        expect mixer.next_moment() == referee.upcoming()
-        expect mixer.held_moments() == referee.held()
-        for (guest, tune) in referee.requests {
-          _ = send(edit nagged, :request(guest, tune), referee)
-        }
-      }
-
-      is_on_time = Sim.below(2) == 0 and not referee.is_speech
-      now = if is_on_time and preload is some(next) {
-        referee.next_change(next)
-      } else if is_long and Sim.below(4) == 0 {
-        referee.draw_end_of_hour()
-      } else {
-        referee.draw_time()
-      }
-
-      decks = mixer.tick(now)
-      expect nagged.tick(now) == decks
-      if reports.is_empty() and not referee.is_speech and preload is some(next) {
-        if now < next.starts_at { expect decks.preload == next }
-        if is_on_time and now == next.starts_at { expect decks.playing == next }
-      }
-
-      preload = decks.preload
-      if preload is some(next) and mixer.next_moment() is some(upcoming) {
-        expect next.reason != :moment(upcoming.name) or upcoming.due <= next.starts_at
-      }
-
-      referee.judge(now, decks)
-      expect mixer.next_moment() == referee.upcoming()
-      expect mixer.held_moments() == referee.held()
-      expect seconds_played(mixer).map(seconds => Int(seconds)) == referee.seconds.values()
-    }
-  }
-}
-
-test "a generated party keeps every rule" (_seed: u32) { judge_parties(has_holds: false) }
-
-test "a generated party with holds keeps every rule" (_seed: u32) { judge_parties(has_holds: true) }
-
-test "a generated party of many hours keeps every rule" (_seed: u32) {
-  judge_parties(has_holds: true, is_long: true)
 }
