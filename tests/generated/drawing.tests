@@ -6,8 +6,28 @@ import /src/songs { Seconds }
 import ./referee { Referee }
 import ./reports { Guest, Occasion, Report, Tune, tune_of }
 
+// Half the parties begin without some of their songs.
+pub fn draw_catalog() -> List<Tune> {
+  is_whole = Sim.below(2) == 0
+  Tune.all.filter(_ => is_whole or Sim.below(2) == 0)
+}
+
+// All that's reported before the next tick.
+pub fn draw_reports(referee: Referee, has_holds: Bool, is_long: Bool) -> List<Report> {
+  count = Sim.below(if referee.now == 0 { 12 } else { 3 })
+  var reports = List.filled_by(count, _ => draw_report(referee.now))
+  if referee.playing is some(track) {
+    if Sim.below(10) == 0 { reports.append(draw_second_thoughts(referee.now, track)) }
+    if Sim.below(10) == 0 { reports.append(draw_busy_skip(referee.now, track)) }
+  }
+
+  if has_holds and Sim.below(4) == 0 { reports.append(draw_hold(referee.now, referee.playing)) }
+  if is_long { reports.append(draw_encores(referee.played)) }
+  reports
+}
+
 // Random lists of reports seldom build a busy party, so these are weighted by hand.
-pub fn draw_report(now: Seconds) -> Report {
+fn draw_report(now: Seconds) -> Report {
   tune = Tune.all[Sim.below(Tune.all.size)]
   other_tune = Tune.all[Sim.below(Tune.all.size)]
   occasion = Occasion.all[Sim.below(Occasion.all.size)]
@@ -34,7 +54,7 @@ pub fn draw_report(now: Seconds) -> Report {
 }
 
 // The family calls off the moment that's playing, and plans another around the same song.
-pub fn draw_second_thoughts(now: Seconds, track: Track) -> List<Report> {
+fn draw_second_thoughts(now: Seconds, track: Track) -> List<Report> {
   :moment(name) = track.reason else return []
   occasion = Occasion.from_name(name) else panic("not an occasion")
   var tunes = [tune_of(track), sim.one_of(Tune.all)]
@@ -43,7 +63,7 @@ pub fn draw_second_thoughts(now: Seconds, track: Track) -> List<Report> {
 }
 
 // The DJ skips the song that's playing, among other reports about it or its moment.
-pub fn draw_busy_skip(now: Seconds, track: Track) -> List<Report> {
+fn draw_busy_skip(now: Seconds, track: Track) -> List<Report> {
   tune = tune_of(track)
   other = sim.one_of(Occasion.all)
   own = if track.reason is :moment(name) { Occasion.from_name(name) else other } else { other }
@@ -67,7 +87,7 @@ pub fn draw_busy_skip(now: Seconds, track: Track) -> List<Report> {
 
 // The family holds a moment or lifts its hold, among other reports about it. It's often the one
 // that's playing.
-pub fn draw_hold(now: Seconds, playing: Track?) -> List<Report> {
+fn draw_hold(now: Seconds, playing: Track?) -> List<Report> {
   other = sim.one_of(Occasion.all)
   own = if playing?.reason is some(:moment(name)) {
     Occasion.from_name(name) else other
@@ -101,14 +121,20 @@ pub fn draw_hold(now: Seconds, playing: Track?) -> List<Report> {
 }
 
 // Guests ask for tunes that have played, whether or not they may yet.
-pub fn draw_encores(played: [(Tune, Int)]) -> List<Report> {
+fn draw_encores(played: [(Tune, Int)]) -> List<Report> {
   if played.is_empty() { return [] }
   List.filled_by(Sim.below(4), _ => :request(sim.one_of(Guest.all), sim.one_of(played).0))
 }
 
-// A time for the next tick. It's often within a second of one at which some rule changes its
-// answer.
-pub fn draw_time(referee: Referee) -> Seconds {
+// A time for the next tick. Half of them are just when the last tick's preload called for one.
+pub fn draw_time(referee: Referee, preload: Track?, is_long: Bool) -> Seconds {
+  is_on_time = Sim.below(2) == 0 and not referee.is_speech
+  if is_on_time and preload is some(next) { return referee.next_change(next) }
+  if is_long and Sim.below(4) == 0 { draw_end_of_hour(referee) } else { draw_near_edge(referee) }
+}
+
+// A time that's often within a second of one at which some rule changes its answer.
+fn draw_near_edge(referee: Referee) -> Seconds {
   var edges: List<Int> = [referee.now]
   if referee.playing is some(track) {
     edges.extend([2, 1].map(parts => Int(track.starts_at) + track.song.length / parts))
@@ -131,7 +157,7 @@ pub fn draw_time(referee: Referee) -> Seconds {
 }
 
 // A time within a second of the end of some tune's hour, if that's still to come.
-pub fn draw_end_of_hour(referee: Referee) -> Seconds {
+fn draw_end_of_hour(referee: Referee) -> Seconds {
   if referee.played.is_empty() { return referee.now }
   Seconds(max(sim.one_of(referee.played).1 + 60 * 60 + Sim.below(3) - 1, referee.now))
 }

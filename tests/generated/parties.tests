@@ -1,16 +1,88 @@
 // Runs generated parties past the referee.
 
-import sim
-import /mixer { Mixer, Plan }
+import /mixer { Decks, Mixer, Plan }
 import /src/party { Track }
 import /src/songs { Seconds }
 import ../helpers { mixer_with, seconds_played }
-import ./drawing {
-  draw_busy_skip, draw_encores, draw_end_of_hour, draw_hold, draw_report, draw_second_thoughts,
-  draw_time,
-}
+import ./drawing { draw_catalog, draw_reports, draw_time }
 import ./referee { Referee }
 import ./reports { Report, Tune, song_of }
+
+test "a generated party keeps every rule" (_seed: u32) { judge_parties(has_holds: false) }
+
+test "a generated party with holds keeps every rule" (_seed: u32) { judge_parties(has_holds: true) }
+
+test "a generated party of many hours keeps every rule" (_seed: u32) {
+  judge_parties(has_holds: true, is_long: true)
+}
+
+fn judge_parties(has_holds: Bool, is_long: Bool = false) {
+  (party_count, tick_count) = if is_long { (4, 60) } else { (10, 25) }
+  for _ in 0..party_count {
+    var trial = Trial.new(draw_catalog())
+    for _ in 0..tick_count {
+      for report in draw_reports(trial.referee, has_holds, is_long) { trial.report(report) }
+      trial.tick(draw_time(trial.referee, trial.preload, is_long))
+    }
+  }
+}
+
+// One party, as it's judged.
+type Trial {
+  mixer: Mixer,
+  // This mixer also hears every request again after each report, and has to give the same answers.
+  nagged: Mixer,
+  referee: Referee,
+  // The last tick's preload, and whether anything has been reported since.
+  preload: Track? = none,
+  has_news: Bool = false,
+}
+
+fn Trial.new(catalog: [Tune]) -> Trial {
+  mixer = mixer_with(catalog.map(song_of))
+  Trial { mixer, nagged: mixer, referee: Referee { catalog } }
+}
+
+fn Trial.report(edit self, report: Report) {
+  is_accepted = send(edit @mixer, report, @referee)
+  expect send(edit @nagged, report, @referee) == is_accepted
+  expect is_accepted == @referee.accepts(report)
+  if is_accepted { @referee.note(report) }
+  @has_news = true
+  @judge_moments()
+
+  for (guest, tune) in @referee.requests { _ = send(edit @nagged, :request(guest, tune), @referee) }
+}
+
+fn Trial.tick(edit self, now: Seconds) {
+  decks = @mixer.tick(now)
+  expect @nagged.tick(now) == decks
+  @judge_preload(now, decks)
+  @preload = decks.preload
+  @has_news = false
+
+  @referee.judge(now, decks)
+  @judge_moments()
+  expect seconds_played(@mixer).map(seconds => Int(seconds)) == @referee.seconds.values()
+}
+
+fn Trial.judge_moments(self) {
+  expect @mixer.next_moment() == @referee.upcoming()
+  expect @mixer.held_moments() == @referee.held()
+}
+
+fn Trial.judge_preload(self, now: Seconds, decks: Decks) {
+  // With no news, the last one stands until its time, and plays if no change of song was missed.
+  if not @has_news and not @referee.is_speech and @preload is some(next) {
+    if now < next.starts_at { expect decks.preload == next }
+    if now == next.starts_at and now == @referee.next_change(next) { expect decks.playing == next }
+  }
+
+  // The next moment is reported as due by the time that its preload starts.
+  if decks.preload is some(next) and @mixer.next_moment() is some(upcoming) {
+    expect next.reason != :moment(upcoming.name) or upcoming.due <= next.starts_at
+  }
+}
 
 // Passes a report on, and returns whether it was accepted.
 fn send(edit mixer: Mixer, report: Report, referee: Referee) -> Bool {
@@ -38,83 +110,4 @@ fn send(edit mixer: Mixer, report: Report, referee: Referee) -> Bool {
   }
 
   true
-}
-
-// When the preload starts, or the silence before it does.
-fn next_change(referee: Referee, preload: Track) -> Seconds {
-  track = referee.playing else return preload.starts_at
-  min(track.starts_at + track.song.length, preload.starts_at)
-}
-
-fn judge_parties(has_holds: Bool, is_long: Bool = false) {
-  for _ in 0..if is_long { 4 } else { 10 } {
-    // Half the parties begin without some of their songs.
-    is_whole = Sim.below(2) == 0
-    catalog = Tune.all.filter(_ => is_whole or Sim.below(2) == 0)
-
-    // The second mixer also hears every request again after each report.
-    var mixer = mixer_with(catalog.map(song_of)), nagged = copy mixer
-    var referee = Referee { catalog }
-    var preload: Track? = none
-    for _ in 0..if is_long { 60 } else { 25 } {
-      report_count = Sim.below(if referee.now == 0 { 12 } else { 3 })
-      var reports = List.filled_by(report_count, _ => draw_report(referee.now))
-      if referee.playing is some(track) and Sim.below(10) == 0 {
-        reports.append(draw_second_thoughts(referee.now, track))
-      }
-
-      if referee.playing is some(track) and Sim.below(10) == 0 {
-        reports.append(draw_busy_skip(referee.now, track))
-      }
-
-      if has_holds and Sim.below(4) == 0 { reports.append(draw_hold(referee.now, referee.playing)) }
-      if is_long { reports.append(draw_encores(referee.played)) }
-
-      for report in reports {
-        is_accepted = send(edit mixer, report, referee)
-        expect send(edit nagged, report, referee) == is_accepted
-        expect is_accepted == referee.accepts(report)
-        if is_accepted { referee.note(report) }
-        expect mixer.next_moment() == referee.upcoming()
-        expect mixer.held_moments() == referee.held()
-        for (guest, tune) in referee.requests {
-          _ = send(edit nagged, :request(guest, tune), referee)
-        }
-      }
-
-      is_on_time = Sim.below(2) == 0 and not referee.is_speech
-      now = if is_on_time and preload is some(next) {
-        next_change(referee, next)
-      } else if is_long and Sim.below(4) == 0 {
-        draw_end_of_hour(referee)
-      } else {
-        draw_time(referee)
-      }
-
-      decks = mixer.tick(now)
-      expect nagged.tick(now) == decks
-      if reports.is_empty() and not referee.is_speech and preload is some(next) {
-        if now < next.starts_at { expect decks.preload == next }
-        if is_on_time and now == next.starts_at { expect decks.playing == next }
-      }
-
-      preload = decks.preload
-      if preload is some(next) and mixer.next_moment() is some(upcoming) {
-        expect next.reason != :moment(upcoming.name) or upcoming.due <= next.starts_at
-      }
-
-      referee.judge(now, decks)
-      expect mixer.next_moment() == referee.upcoming()
-      expect mixer.held_moments() == referee.held()
-      expect seconds_played(mixer).map(seconds => Int(seconds)) == referee.seconds.values()
-    }
-  }
-}
-
-test "a generated party keeps every rule" (_seed: u32) { judge_parties(has_holds: false) }
-
-test "a generated party with holds keeps every rule" (_seed: u32) { judge_parties(has_holds: true) }
-
-test "a generated party of many hours keeps every rule" (_seed: u32) {
-  judge_parties(has_holds: true, is_long: true)
 }

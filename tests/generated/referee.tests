@@ -144,6 +144,12 @@ pub fn Referee.due(self, booking: Booking) -> Int {
   max(booking.at, min(speech_end + 4 * 60, speech_end + booking.build_up))
 }
 
+// When the preload starts, or the silence before it does.
+pub fn Referee.next_change(self, preload: Track) -> Seconds {
+  track = @playing else return preload.starts_at
+  min(track.starts_at + track.song.length, preload.starts_at)
+}
+
 pub fn Referee.upcoming(self) -> Upcoming? {
   next = try @next_booking()
   var due = @due(next)
