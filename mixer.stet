@@ -61,9 +61,7 @@ pub type Mixer { catalog: Map<Text, Song>, group_of_guest: Map<Text, Text>, part
   }
   // Nor is a skip ever forgotten.
   claim every method {
-    every id: Text {
-      if (old @party).was_skipped(id) { @party.was_skipped(id) }
-    }
+    every id in old @party.ever_skipped { @party.ever_skipped.has(id) }
   }
   // Only the family brings a reserved song forward or ends its hold, and only they, a skip or
   // its own end release it.
@@ -89,14 +87,14 @@ pub type Mixer { catalog: Map<Text, Song>, group_of_guest: Map<Text, Text>, part
     @party.playing == old @party.playing
       and @party.now == old @party.now
       and identical(@party.played, old @party.played)
-      and identical(@party.skipped, old @party.skipped)
       and @party.speech_start == old @party.speech_start
       and @party.schedule.last_speech == old @party.schedule.last_speech
   }
   // What a tick goes by changes only when it's reported.
   claim every method except [start_speech, end_speech] { @party.is_speech == old @party.is_speech }
   claim every method except [report_floor] { @party.crowding == old @party.crowding }
-  claim every method except [skip, tick] { @party.is_skipped == old @party.is_skipped }
+  claim every method except [skip, tick] { @party.is_skip_pending == old @party.is_skip_pending }
+  claim every method except [skip] { identical(@party.ever_skipped, old @party.ever_skipped) }
   claim every method except [plan_moment, tick] {
     @party.is_newly_reserved == old @party.is_newly_reserved
   }
@@ -175,7 +173,7 @@ export fn Mixer.new(groups: [Text]) -> Mixer fails Problem {
       and start.schedule.last_speech is none
       and start.banned.is_empty()
       and start.played.is_empty()
-      and start.skipped.is_empty()
+      and start.ever_skipped.is_empty()
       and start.schedule.reservations.is_empty()
       and every _, group in start.groups { group.wishes.is_empty() and not group.was_passed_over }
   }
@@ -220,8 +218,8 @@ export fn Mixer.request(edit self, guest: Str, song: Str) fails Problem {
     == (@group_of_guest.has(guest)
       and @catalog.has(song)
       and @party.is_available(song)
-      and @party.may_ask_for(song)
-      and not @party.was_skipped(song))
+      and @party.has_rested(song)
+      and not @party.ever_skipped.has(song))
   claim if succeeds { @has_asked(guest, song) }
   claim if fails or (old self).has_asked(guest, song) { identical(self, old self) }
 
@@ -254,7 +252,7 @@ export fn Mixer.request(edit self, guest: Str, song: Str) fails Problem {
   if @party.banned.has(song) { fail :banned(song) }
   wanted = @catalog.get(song) else fail :unknown_song(song)
   if @party.schedule.reservations.has(song) { fail :reserved(song) }
-  if @party.is_resting(song) { fail :already_played(song) }
+  if @party.ever_skipped.has(song) or @party.is_resting(song) { fail :already_played(song) }
   @party.groups[group].request(guest, wanted)
 }
 
@@ -277,10 +275,12 @@ export fn Mixer.ban(edit self, song: Str) -> Bool {
 // end the song after it.
 export fn Mixer.skip(edit self, song: Str) fails Problem {
   claim succeeds == (@party.playing?.song.id == song)
-  claim if succeeds { @party.is_skipped and @party.was_skipped(song) }
+  claim if succeeds { @party.is_skip_pending and @party.ever_skipped.has(song) }
+  claim every id in @party.ever_skipped { id == song or (old @party.ever_skipped).has(id) }
 
   if not (@party.playing is some(track) and track.song.id == song) { fail :not_playing(song) }
-  @party.is_skipped = true
+  @party.is_skip_pending = true
+  @party.ever_skipped.add(song)
 }
 
 // Reports how full the floor is. That holds until it's next reported.
@@ -335,7 +335,7 @@ export fn Mixer.plan_moment(edit self, plan: Plan) fails Problem {
 
   // If the plan names a song that was just skipped, that leaves its moment now, and not at the
   // tick.
-  freed: Text? = if @party.skipped_song() is some(id) and plan.songs.has(id) { id } else { none }
+  freed: Text? = if @party.leaving_song() is some(id) and plan.songs.has(id) { id } else { none }
   if @party.schedule.reservations.any((id, kept) => kept.moment == plan.name and freed != id) {
     fail :duplicate_moment(plan.name)
   }
@@ -594,7 +594,7 @@ export fn Mixer.tick(edit self, now: Seconds) -> Decks fails Problem {
   }
 
   // A skip always counts the song as played.
-  claim if succeeds and old @party.is_skipped and (old @party.playing) is some(was) {
+  claim if succeeds and old @party.is_skip_pending and (old @party.playing) is some(was) {
     @party.played.has(was.song.id)
   }
 
@@ -622,7 +622,7 @@ export fn Mixer.tick(edit self, now: Seconds) -> Decks fails Problem {
       track.reason is :request(name)
         and @party.groups[name].wishes.has(track.song.id)
         and now >= stopped + 60 * 60
-        and not @party.skipped.has(track.song.id)
+        and not @party.ever_skipped.has(track.song.id)
     }
   }
 

@@ -243,7 +243,7 @@ pub fn at_time(take party: Party, catalog: Map<Text, Song>, now: Seconds) -> Par
 pub fn forecast(party: Party, catalog: Map<Text, Song>) -> Track? {
   proved require party.is_sound() and is_catalog_of(catalog, party)
   proved require if party.playing is some(track) {
-    not party.is_speech and not party.is_skipped and party.now < party.end_of(track)
+    not party.is_speech and not party.is_skip_pending and party.now < party.end_of(track)
   }
 
   // A long speech has been counted up to now, so ending it makes no moment due later.

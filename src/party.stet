@@ -36,8 +36,9 @@ pub data Track { song: Song, reason: Reason, transition: Transition, starts_at: 
 pub data Party {
   now: Seconds = 0,
   playing: Track? = none,
-  // Whether the song that's playing has been skipped, or reserved, since the last tick.
-  is_skipped: Bool = false,
+  // Whether the next tick has to stop the song that's playing for a skip.
+  is_skip_pending: Bool = false,
+  // Whether a plan has reserved the song that's playing since the last tick.
   is_newly_reserved: Bool = false,
   // The tempo of the song that has just ended, if the next one may be mixed into it.
   last_tempo: Tempo? = none,
@@ -48,8 +49,8 @@ pub data Party {
   crowding: Crowding = :dancing,
   // For each song that has played, the time of the tick that last found it over.
   played: Map<Text, Seconds> = Map(),
-  // Those of them that the DJ has ever skipped, which no request brings back.
-  skipped: Set<Text> = Set(),
+  // The songs that the DJ has ever skipped, even since the last tick. No request brings one back.
+  ever_skipped: Set<Text> = Set(),
   banned: Set<Text> = Set(),
   // By name, in the order that settles a tie.
   groups: Map<Text, Group> = Map(),
@@ -60,27 +61,28 @@ pub data Party {
 pub spec fn Party.is_sound(self) -> Bool {
   @schedule.is_sound()
     and (@speech_start is none or @playing is none)
-    and (not (@is_skipped or @is_newly_reserved) or @playing is not none)
+    and (not (@is_skip_pending or @is_newly_reserved) or @playing is not none)
     and (if @playing is some(track) and track.reason is :request(name) { @groups.has(name) })
     and (every id, kept in @schedule.reservations {
       not @banned.has(id) and if @schedule.under_way.has(kept.moment) { kept.at <= @now }
     })
     and (every _, group in @groups { group.is_sound() and group.seconds_played <= @now })
-    and (every id in @skipped { @played.has(id) })
+    and (if @is_skip_pending and @playing is some(track) { @ever_skipped.has(track.song.id) })
+    and (every id in @ever_skipped { @played.has(id) or @is_skipping(id) })
     and every _, group in @groups {
-      every id, _ in group.wishes { @may_ask_for(id) }
+      every id, _ in group.wishes {
+        @has_rested(id) and (not @ever_skipped.has(id) or @is_skipping(id))
+      }
     }
 }
 
-// Whether a song was never skipped, and either hasn't played or stopped an hour ago or more.
-pub spec fn Party.may_ask_for(self, id: Str) -> Bool {
-  not @skipped.has(id) and if @played.get(id) is some(stopped) { @now >= stopped + 60 * 60 }
+// Whether a song hasn't played, or stopped an hour ago or more.
+pub spec fn Party.has_rested(self, id: Str) -> Bool {
+  if @played.get(id) is some(stopped) { @now >= stopped + 60 * 60 }
 }
 
-// Whether the DJ has ever skipped a song, even since the last tick.
-pub spec fn Party.was_skipped(self, id: Str) -> Bool {
-  @skipped.has(id) or (@is_skipped and @playing?.song.id == id)
-}
+// Whether the next tick will stop this song for a skip.
+spec fn Party.is_skipping(self, id: Str) -> Bool { @is_skip_pending and @playing?.song.id == id }
 
 // The family's two rules: the song isn't banned, and if it's reserved, its moment has come and
 // isn't held.
@@ -96,7 +98,7 @@ pub spec fn Party.allows(self, track: Track, time: Int) -> Bool {
 pub spec fn Party.is_done_with(self, id: Str) -> Bool {
   is_reserved = @schedule.reservations.has(id)
   if @playing?.song.id == id {
-    @is_skipped and not (is_reserved and @is_newly_reserved)
+    @is_skip_pending and not (is_reserved and @is_newly_reserved)
   } else {
     @is_spent(id) and not is_reserved
   }
@@ -133,7 +135,7 @@ pub spec fn Party.plays_on(self, time: Int) -> Bool {
 // Whether a track is over, skipped, spoken over or forbidden.
 pub spec fn Party.ends_anyway(self, track: Track, time: Int) -> Bool {
   time >= track.starts_at + track.song.length
-    or @is_skipped
+    or @is_skip_pending
     or @is_speech
     or @is_forbidden(track, time)
 }
@@ -170,7 +172,7 @@ pub spec fn Party.is_heard_out(self, id: Str, time: Int) -> Bool {
 spec fn Party.uses_up(self, id: Str, time: Int) -> Bool {
   @playing is some(track)
     and track.song.id == id
-    and (@is_skipped
+    and (@is_skip_pending
       or @is_heard_out(id, time)
       or (@ending(time) is not none and 2 * (time - track.starts_at) >= track.song.length))
 }
@@ -186,12 +188,12 @@ pub spec fn Party.records_time_since(self, earlier: Party) -> Bool {
   @schedule.last_speech == (if @now - start >= 60 { @now } else { earlier.schedule.last_speech })
     and @speech_start == (if earlier.is_speech { start } else { none })
     and @last_tempo == earlier.ending(@now)?.song.tempo
-    and not (@is_skipped or @is_newly_reserved)
+    and not (@is_skip_pending or @is_newly_reserved)
+    and identical(@ever_skipped, earlier.ever_skipped)
     and every id: Text {
       is_used_up = earlier.uses_up(id, @now)
       is_released = is_used_up and not earlier.is_newly_reserved
       @played.get(id) == (if is_used_up { @now } else { earlier.played.get(id) })
-        and @skipped.has(id) == (earlier.skipped.has(id) or (is_used_up and earlier.is_skipped))
         and @schedule.reservations.get(id)
           == if is_released { none } else { earlier.schedule.reservations.get(id) }
     }
@@ -202,19 +204,18 @@ pub fn Party.is_available(self, id: Str) -> Bool {
   not @banned.has(id) and not @schedule.reservations.has(id)
 }
 
-// Whether a song can't be asked for, because it played too recently or it was skipped.
+// Whether a song has played too recently to be asked for.
 pub fn Party.is_resting(self, id: Str) -> Bool {
-  if @skipped_song() == id { return true }
   stopped = @played.get(id) else return false
-  @skipped.has(id) or Int(@now) - stopped < rest
+  Int(@now) - stopped < rest
 }
 
 pub fn Party.is_requested(self, id: Str) -> Bool { @groups.any((_, group) => group.wishes.has(id)) }
 
-// The song that has been skipped since the last tick, unless a new moment has reserved it.
-pub fn Party.skipped_song(self) -> Text? {
-  is_rebooked = @is_newly_reserved and @moment_of(try @playing) is not none
-  if @is_skipped and not is_rebooked { @playing?.song.id } else { none }
+// The song that a skip will take out of its moment at the next tick. That's never a moment that has
+// been planned since the last one.
+pub fn Party.leaving_song(self) -> Text? {
+  if @is_skip_pending and not @is_newly_reserved { @playing?.song.id } else { none }
 }
 
 fn Track.natural_end(self) -> Int { Int(@starts_at) + @song.length }
@@ -285,7 +286,7 @@ pub fn Party.advance(edit self, now: Seconds) {
 
   is_forbidden = @forbids(track)
   stops = is_forbidden or @has_to_stop(track)
-  was_skipped = replace(edit @is_skipped, false)
+  was_skipped = replace(edit @is_skip_pending, false)
   was_newly_reserved = replace(edit @is_newly_reserved, false)
   if not stops { return }
   @playing = none
@@ -298,7 +299,6 @@ pub fn Party.advance(edit self, now: Seconds) {
   is_half_heard = 2 * (Int(now) - track.starts_at) >= track.song.length
   if was_skipped or now >= track.natural_end() or (is_half_heard and not is_forbidden) {
     @played[track.song.id] = now
-    if was_skipped { @skipped.add(track.song.id) }
     groups.use_up(edit @groups, track.song.id)
 
     // It leaves the moment that it was playing for, but not one that has been planned since.
@@ -318,7 +318,7 @@ pub fn Party.advance(edit self, now: Seconds) {
 
 // Whether a track that isn't forbidden has a reason to stop.
 fn Party.has_to_stop(self, track: Track) -> Bool {
-  @is_skipped or @is_speech or @now >= @end_of(track) or @is_cued_over(track)
+  @is_skip_pending or @is_speech or @now >= @end_of(track) or @is_cued_over(track)
 }
 
 // Whether the family has banned a song since it started, or kept it for later.
