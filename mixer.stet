@@ -584,7 +584,7 @@ export fn Mixer.tick(edit self, now: Seconds) -> Decks fails Problem {
   // Playing a song uses up every group's requests for it. The others keep their guests and places.
   claim if succeeds {
     every name, was in old @party.groups {
-      @party.groups[name].has_wishes_of(was, besides: (old @party).used_up(now))
+      @party.groups[name].has_wishes_of(was, besides: (old @party).newly_played(now))
     }
   }
 

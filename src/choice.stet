@@ -226,7 +226,7 @@ pub fn at_time(take party: Party, catalog: Map<Text, Song>, now: Seconds) -> Par
   claim every name, was in old party.groups {
     result.groups.get(name) is some(group)
       and group.seconds_played == was.seconds_played + (old party).seconds_heard(name, now)
-      and group.has_wishes_of(was, besides: (old party).used_up(now))
+      and group.has_wishes_of(was, besides: (old party).newly_played(now))
   }
 
   party.advance(now)

@@ -34,7 +34,7 @@ pub fn Group.request(edit self, guest: Str, song: Song) {
 }
 
 // Forgets every group's requests for a song that has played. The others keep their places.
-pub fn use_up(edit groups: Map<Text, Group>, song: Str) {
+pub fn forget_requests(edit groups: Map<Text, Group>, song: Str) {
   claim groups.keys() == (old groups).keys()
   claim every name, was in old groups {
     groups.get(name) is some(group)

@@ -167,19 +167,17 @@ pub spec fn Party.is_heard_out(self, id: Str, time: Int) -> Bool {
   @playing is some(track) and track.song.id == id and time >= track.starts_at + track.song.length
 }
 
-// Whether a song stops at `time` and counts as played: it was skipped or heard to its end, or at
+// The song that stops at `time` and counts as played: it was skipped or heard to its end, or at
 // least half was heard and it isn't forbidden.
-spec fn Party.uses_up(self, id: Str, time: Int) -> Bool {
-  @playing is some(track)
-    and track.song.id == id
-    and (@is_skip_pending
-      or @is_heard_out(id, time)
-      or (@ending(time) is not none and 2 * (time - track.starts_at) >= track.song.length))
-}
-
-// That song, if there is one.
-pub spec fn Party.used_up(self, time: Int) -> Text? {
-  if @playing is some(track) and @uses_up(track.song.id, time) { track.song.id } else { none }
+pub spec fn Party.newly_played(self, time: Int) -> Text? {
+  if @playing is some(track)
+      and (@is_skip_pending
+        or @is_heard_out(track.song.id, time)
+        or (@ending(time) is not none and 2 * (time - track.starts_at) >= track.song.length)) {
+    track.song.id
+  } else {
+    none
+  }
 }
 
 // Whether the party has an exact record of what happened since the tick before.
@@ -191,9 +189,9 @@ pub spec fn Party.records_time_since(self, earlier: Party) -> Bool {
     and not (@is_skip_pending or @is_newly_reserved)
     and identical(@ever_skipped, earlier.ever_skipped)
     and every id: Text {
-      is_used_up = earlier.uses_up(id, @now)
-      is_released = is_used_up and not earlier.is_newly_reserved
-      @played.get(id) == (if is_used_up { @now } else { earlier.played.get(id) })
+      has_played = earlier.newly_played(@now) == id
+      is_released = has_played and not earlier.is_newly_reserved
+      @played.get(id) == (if has_played { @now } else { earlier.played.get(id) })
         and @schedule.reservations.get(id)
           == if is_released { none } else { earlier.schedule.reservations.get(id) }
     }
@@ -255,7 +253,7 @@ pub fn Party.advance(edit self, now: Seconds) {
   claim every name, was in old @groups {
     @groups.get(name) is some(group)
       and group.seconds_played == was.seconds_played + (old self).seconds_heard(name, now)
-      and group.has_wishes_of(was, besides: (old self).used_up(now))
+      and group.has_wishes_of(was, besides: (old self).newly_played(now))
       and group.was_passed_over == was.was_passed_over
   }
 
@@ -269,56 +267,80 @@ pub fn Party.advance(edit self, now: Seconds) {
     @schedule.reservations.has(id) or @played.has(id)
   }
 
-  before = @now
+  @charge_turn(until: now)
   @now = now
+  @measure_speech()
+
+  spec before = @schedule
   @last_tempo = none
-  if @speech_start is some(start) and Int(now) - start >= long_speech {
-    @schedule.last_speech = now
+  if @playing is some(track) and @has_to_stop(track) { @stop(track) }
+  @is_skip_pending = false
+  @is_newly_reserved = false
+
+  // No request is new, or for a song that has just played. Saying so keeps the proof quick.
+  prove every name, group in @groups {
+    every id, _ in group.wishes {
+      (old @groups)[name].wishes.has(id) and (old self).newly_played(now) != id
+    }
   }
 
-  @speech_start = if @is_speech { @speech_start else now } else { none }
-  track = @playing else return
-
-  if track.reason is :request(name) {
-    end = track.natural_end()
-    @groups[name].seconds_played += Seconds(min(Int(now), end) - min(Int(before), end))
-  }
-
-  is_forbidden = @forbids(track)
-  stops = is_forbidden or @has_to_stop(track)
-  was_skipped = replace(edit @is_skip_pending, false)
-  was_newly_reserved = replace(edit @is_newly_reserved, false)
-  if not stops { return }
-  @playing = none
-
-  // A blend would keep a forbidden song going under the next one.
-  if not is_forbidden { @last_tempo = track.song.tempo }
-
-  // A song that's forbidden or had hardly begun keeps its requests or its reservation, unless it
-  // was skipped or has reached its end.
-  is_half_heard = 2 * (Int(now) - track.starts_at) >= track.song.length
-  if was_skipped or now >= track.natural_end() or (is_half_heard and not is_forbidden) {
-    @played[track.song.id] = now
-    groups.use_up(edit @groups, track.song.id)
-
-    // It leaves the moment that it was playing for, but not one that has been planned since.
-    spec booked = @schedule
-    if not was_newly_reserved { @schedule.release(track.song.id) }
-
-    // If it made way for a moment, that moment is still next.
-    prove if not (old self).ends_anyway(track, now) {
-      booked.next() is some(next) and next.song.id != track.song.id and booked.due(next) <= now
-    }
-
-    prove if not (old self).ends_anyway(track, now) { @schedule.next() == booked.next() } by {
-      if booked.next() is some(next) { stays_next(booked, @schedule, next) }
-    }
+  // If the track made way for a moment, that moment is still next.
+  prove before.is_sound()
+  spec stopped = if @playing is none { old @playing } else { none }
+  prove if stopped is some(track) and not (old self).ends_anyway(track, now) {
+    @schedule.next() == before.next()
+  } by {
+    if before.next() is some(next) { stays_next(before, @schedule, next) }
   }
 }
 
-// Whether a track that isn't forbidden has a reason to stop.
+// Charges the group whose turn it is for what's heard of its song from the last tick on.
+fn Party.charge_turn(edit self, until: Seconds) {
+  track = @playing else return
+  :request(name) = track.reason else return
+  end = track.natural_end()
+  @groups[name].seconds_played += Seconds(min(Int(until), end) - min(Int(@now), end))
+}
+
+// Notes when a speech began, and how late a long one has gone on.
+fn Party.measure_speech(edit self) {
+  if @speech_start is some(start) and Int(@now) - start >= long_speech {
+    @schedule.last_speech = @now
+  }
+
+  @speech_start = if @is_speech { @speech_start else @now } else { none }
+}
+
 fn Party.has_to_stop(self, track: Track) -> Bool {
-  @is_skip_pending or @is_speech or @now >= @end_of(track) or @is_cued_over(track)
+  @forbids(track)
+    or @is_skip_pending
+    or @is_speech
+    or @now >= @end_of(track)
+    or @is_cued_over(track)
+}
+
+// Takes off the track that's playing. Unless it counts as played, its song keeps its requests or
+// its reservation.
+fn Party.stop(edit self, track: Track) {
+  // A blend would keep a forbidden song going under the next one.
+  if not @forbids(track) { @last_tempo = track.song.tempo }
+  if @counts_as_played(track) { @record_played(track.song.id) }
+  @playing = none
+}
+
+// Whether a track that stops now has had its turn.
+fn Party.counts_as_played(self, track: Track) -> Bool {
+  is_half_heard = 2 * (Int(@now) - track.starts_at) >= track.song.length
+  @is_skip_pending or @now >= track.natural_end() or (is_half_heard and not @forbids(track))
+}
+
+// Begins a song's hour of rest, and uses up the requests for it.
+fn Party.record_played(edit self, id: Str) {
+  @played[id] = @now
+  groups.forget_requests(edit @groups, id)
+
+  // It leaves the moment that it was playing for, but not one that has been planned since.
+  if not @is_newly_reserved { @schedule.release(id) }
 }
 
 // Whether the family has banned a song since it started, or kept it for later.
@@ -331,6 +353,7 @@ fn Party.forbids(self, track: Track) -> Bool {
   @is_newly_reserved or track.reason != :moment(reservation.moment) or @now < reservation.at
 }
 
+// Whether a moment other than the track's own is under way, and has the floor.
 fn Party.is_cued_over(self, track: Track) -> Bool {
   next = @schedule.next() else return false
   @schedule.under_way.has(next.moment) and @moment_of(track) != next.moment
