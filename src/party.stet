@@ -57,146 +57,6 @@ pub data Party {
   schedule: Schedule = Schedule {},
 }
 
-// What's true of a party between any two calls.
-pub spec fn Party.is_sound(self) -> Bool {
-  @schedule.is_sound()
-    and (@speech_start is none or @playing is none)
-    and (not (@is_skip_pending or @is_newly_reserved) or @playing is not none)
-    and (if @playing is some(track) and track.reason is :request(name) { @groups.has(name) })
-    and (every id, kept in @schedule.reservations {
-      not @banned.has(id) and if @schedule.under_way.has(kept.moment) { kept.at <= @now }
-    })
-    and (every _, group in @groups { group.is_sound() and group.seconds_played <= @now })
-    and (if @is_skip_pending and @playing is some(track) { @ever_skipped.has(track.song.id) })
-    and (every id in @ever_skipped { @played.has(id) or @is_skipping(id) })
-    and every _, group in @groups {
-      every id, _ in group.wishes {
-        @has_rested(id) and (not @ever_skipped.has(id) or @is_skipping(id))
-      }
-    }
-}
-
-// Whether a song hasn't played, or stopped an hour ago or more.
-pub spec fn Party.has_rested(self, id: Str) -> Bool {
-  if @played.get(id) is some(stopped) { @now >= stopped + 60 * 60 }
-}
-
-// Whether the next tick will stop this song for a skip.
-spec fn Party.is_skipping(self, id: Str) -> Bool { @is_skip_pending and @playing?.song.id == id }
-
-// The family's two rules: the song isn't banned, and if it's reserved, its moment has come and
-// isn't held.
-pub spec fn Party.allows(self, track: Track, time: Int) -> Bool {
-  not @banned.has(track.song.id)
-    and if @schedule.reservations.get(track.song.id) is some(kept) {
-      track.reason == :moment(kept.moment) and kept.at <= time and not kept.is_held
-    }
-}
-
-// Whether a song has had its turn: it has played or been skipped, and no new moment has it and no
-// guest has asked for it since.
-pub spec fn Party.is_done_with(self, id: Str) -> Bool {
-  is_reserved = @schedule.reservations.has(id)
-  if @playing?.song.id == id {
-    @is_skip_pending and not (is_reserved and @is_newly_reserved)
-  } else {
-    @is_spent(id) and not is_reserved
-  }
-}
-
-// Whether a song has played, and nobody has asked for it since.
-pub spec fn Party.is_spent(self, id: Str) -> Bool { @played.has(id) and not @is_requested(id) }
-
-// Whether every ban still stands, and every reservation that's held or whose time hasn't come,
-// other than the one that a song was playing for when it was skipped or reached its end.
-pub spec fn Party.keeps_promises_of(self, earlier: Party) -> Bool {
-  identical(@banned, earlier.banned) and every id, kept in earlier.schedule.reservations {
-    has_ended = earlier.is_heard_out(id, @now) and not earlier.is_newly_reserved
-    if (kept.is_held or @now < kept.at) and not earlier.is_done_with(id) and not has_ended {
-      @schedule.reservations.get(id) == kept
-    }
-  }
-}
-
-// How long a group's turn plays for, between the last tick and `time`.
-pub spec fn Party.seconds_heard(self, group: Str, time: Int) -> Int {
-  if @playing is some(track) and track.reason is :request(name) and name == group {
-    max(min(time, track.starts_at + track.song.length) - @now, 0)
-  } else {
-    0
-  }
-}
-
-// Whether the track that's playing has no reason to stop by `time`.
-pub spec fn Party.plays_on(self, time: Int) -> Bool {
-  @playing is some(track) and not @ends_anyway(track, time) and not @yields_to_moment(track, time)
-}
-
-// Whether a track is over, skipped, spoken over or forbidden.
-pub spec fn Party.ends_anyway(self, track: Track, time: Int) -> Bool {
-  time >= track.starts_at + track.song.length
-    or @is_skip_pending
-    or @is_speech
-    or @is_forbidden(track, time)
-}
-
-// Whether the track that's playing has been banned, reserved or put off.
-spec fn Party.is_forbidden(self, track: Track, time: Int) -> Bool {
-  not @allows(track, time) or (@is_newly_reserved and @schedule.reservations.has(track.song.id))
-}
-
-// A cue stops any other song, and the clock stops an ordinary one that's two minutes over.
-spec fn Party.yields_to_moment(self, track: Track, time: Int) -> Bool {
-  next = @schedule.next() else return false
-  kept = @schedule.reservations.get(track.song.id)
-  if @schedule.under_way.has(next.moment) { return kept?.moment != next.moment }
-  kept is none and time >= @schedule.due(next) + 2 * 60
-}
-
-// The track that stops at `time`, unless that's because it's forbidden.
-spec fn Party.ending(self, time: Int) -> Track? {
-  if @playing is some(track) and not @plays_on(time) and not @is_forbidden(track, time) {
-    track
-  } else {
-    none
-  }
-}
-
-// Whether a song is the one that's playing, and has reached its end by `time`.
-pub spec fn Party.is_heard_out(self, id: Str, time: Int) -> Bool {
-  @playing is some(track) and track.song.id == id and time >= track.starts_at + track.song.length
-}
-
-// The song that stops at `time` and counts as played: it was skipped or heard to its end, or at
-// least half was heard and it isn't forbidden.
-pub spec fn Party.newly_played(self, time: Int) -> Text? {
-  if @playing is some(track)
-      and (@is_skip_pending
-        or @is_heard_out(track.song.id, time)
-        or (@ending(time) is not none and 2 * (time - track.starts_at) >= track.song.length)) {
-    track.song.id
-  } else {
-    none
-  }
-}
-
-// Whether the party has an exact record of what happened since the tick before.
-pub spec fn Party.records_time_since(self, earlier: Party) -> Bool {
-  start = earlier.speech_start else @now
-  @schedule.last_speech == (if @now - start >= 60 { @now } else { earlier.schedule.last_speech })
-    and @speech_start == (if earlier.is_speech { start } else { none })
-    and @last_tempo == earlier.ending(@now)?.song.tempo
-    and not (@is_skip_pending or @is_newly_reserved)
-    and identical(@ever_skipped, earlier.ever_skipped)
-    and every id: Text {
-      has_played = earlier.newly_played(@now) == id
-      is_released = has_played and not earlier.is_newly_reserved
-      @played.get(id) == (if has_played { @now } else { earlier.played.get(id) })
-        and @schedule.reservations.get(id)
-          == if is_released { none } else { earlier.schedule.reservations.get(id) }
-    }
-}
-
 // Whether the family leaves the mixer free to choose this song.
 pub fn Party.is_available(self, id: Str) -> Bool {
   not @banned.has(id) and not @schedule.reservations.has(id)
@@ -357,4 +217,147 @@ fn Party.forbids(self, track: Track) -> Bool {
 fn Party.is_cued_over(self, track: Track) -> Bool {
   next = @schedule.next() else return false
   @schedule.under_way.has(next.moment) and @moment_of(track) != next.moment
+}
+
+// The rest of this file defines the terms that claims use. They restate the rules in order to check
+// the code above, so don't merge them with it.
+
+// What's true of a party between any two calls.
+pub spec fn Party.is_sound(self) -> Bool {
+  @schedule.is_sound()
+    and (@speech_start is none or @playing is none)
+    and (not (@is_skip_pending or @is_newly_reserved) or @playing is not none)
+    and (if @playing is some(track) and track.reason is :request(name) { @groups.has(name) })
+    and (every id, kept in @schedule.reservations {
+      not @banned.has(id) and if @schedule.under_way.has(kept.moment) { kept.at <= @now }
+    })
+    and (every _, group in @groups { group.is_sound() and group.seconds_played <= @now })
+    and (if @is_skip_pending and @playing is some(track) { @ever_skipped.has(track.song.id) })
+    and (every id in @ever_skipped { @played.has(id) or @is_skipping(id) })
+    and every _, group in @groups {
+      every id, _ in group.wishes {
+        @has_rested(id) and (not @ever_skipped.has(id) or @is_skipping(id))
+      }
+    }
+}
+
+// Whether a song hasn't played, or stopped an hour ago or more.
+pub spec fn Party.has_rested(self, id: Str) -> Bool {
+  if @played.get(id) is some(stopped) { @now >= stopped + 60 * 60 }
+}
+
+// Whether the next tick will stop this song for a skip.
+spec fn Party.is_skipping(self, id: Str) -> Bool { @is_skip_pending and @playing?.song.id == id }
+
+// The family's two rules: the song isn't banned, and if it's reserved, its moment has come and
+// isn't held.
+pub spec fn Party.allows(self, track: Track, time: Int) -> Bool {
+  not @banned.has(track.song.id)
+    and if @schedule.reservations.get(track.song.id) is some(kept) {
+      track.reason == :moment(kept.moment) and kept.at <= time and not kept.is_held
+    }
+}
+
+// Whether a song has had its turn: it has played or been skipped, and no new moment has it and no
+// guest has asked for it since.
+pub spec fn Party.is_done_with(self, id: Str) -> Bool {
+  is_reserved = @schedule.reservations.has(id)
+  if @playing?.song.id == id {
+    @is_skip_pending and not (is_reserved and @is_newly_reserved)
+  } else {
+    @is_spent(id) and not is_reserved
+  }
+}
+
+// Whether a song has played, and nobody has asked for it since.
+pub spec fn Party.is_spent(self, id: Str) -> Bool { @played.has(id) and not @is_requested(id) }
+
+// Whether every ban still stands, and every reservation that's held or whose time hasn't come,
+// other than the one that a song was playing for when it was skipped or reached its end.
+pub spec fn Party.keeps_promises_of(self, earlier: Party) -> Bool {
+  identical(@banned, earlier.banned) and every id, kept in earlier.schedule.reservations {
+    has_ended = earlier.is_heard_out(id, @now) and not earlier.is_newly_reserved
+    if (kept.is_held or @now < kept.at) and not earlier.is_done_with(id) and not has_ended {
+      @schedule.reservations.get(id) == kept
+    }
+  }
+}
+
+// How long a group's turn plays for, between the last tick and `time`.
+pub spec fn Party.seconds_heard(self, group: Str, time: Int) -> Int {
+  if @playing is some(track) and track.reason is :request(name) and name == group {
+    max(min(time, track.starts_at + track.song.length) - @now, 0)
+  } else {
+    0
+  }
+}
+
+// Whether the track that's playing has no reason to stop by `time`.
+pub spec fn Party.plays_on(self, time: Int) -> Bool {
+  @playing is some(track) and not @ends_anyway(track, time) and not @yields_to_moment(track, time)
+}
+
+// Whether a track is over, skipped, spoken over or forbidden.
+pub spec fn Party.ends_anyway(self, track: Track, time: Int) -> Bool {
+  time >= track.starts_at + track.song.length
+    or @is_skip_pending
+    or @is_speech
+    or @is_forbidden(track, time)
+}
+
+// Whether the track that's playing has been banned, reserved or put off.
+spec fn Party.is_forbidden(self, track: Track, time: Int) -> Bool {
+  not @allows(track, time) or (@is_newly_reserved and @schedule.reservations.has(track.song.id))
+}
+
+// A cue stops any other song, and the clock stops an ordinary one that's two minutes over.
+spec fn Party.yields_to_moment(self, track: Track, time: Int) -> Bool {
+  next = @schedule.next() else return false
+  kept = @schedule.reservations.get(track.song.id)
+  if @schedule.under_way.has(next.moment) { return kept?.moment != next.moment }
+  kept is none and time >= @schedule.due(next) + 2 * 60
+}
+
+// The track that stops at `time`, unless that's because it's forbidden.
+spec fn Party.ending(self, time: Int) -> Track? {
+  if @playing is some(track) and not @plays_on(time) and not @is_forbidden(track, time) {
+    track
+  } else {
+    none
+  }
+}
+
+// Whether a song is the one that's playing, and has reached its end by `time`.
+pub spec fn Party.is_heard_out(self, id: Str, time: Int) -> Bool {
+  @playing is some(track) and track.song.id == id and time >= track.starts_at + track.song.length
+}
+
+// The song that stops at `time` and counts as played: it was skipped or heard to its end, or at
+// least half was heard and it isn't forbidden.
+pub spec fn Party.newly_played(self, time: Int) -> Text? {
+  if @playing is some(track)
+      and (@is_skip_pending
+        or @is_heard_out(track.song.id, time)
+        or (@ending(time) is not none and 2 * (time - track.starts_at) >= track.song.length)) {
+    track.song.id
+  } else {
+    none
+  }
+}
+
+// Whether the party has an exact record of what happened since the tick before.
+pub spec fn Party.records_time_since(self, earlier: Party) -> Bool {
+  start = earlier.speech_start else @now
+  @schedule.last_speech == (if @now - start >= 60 { @now } else { earlier.schedule.last_speech })
+    and @speech_start == (if earlier.is_speech { start } else { none })
+    and @last_tempo == earlier.ending(@now)?.song.tempo
+    and not (@is_skip_pending or @is_newly_reserved)
+    and identical(@ever_skipped, earlier.ever_skipped)
+    and every id: Text {
+      has_played = earlier.newly_played(@now) == id
+      is_released = has_played and not earlier.is_newly_reserved
+      @played.get(id) == (if has_played { @now } else { earlier.played.get(id) })
+        and @schedule.reservations.get(id)
+          == if is_released { none } else { earlier.schedule.reservations.get(id) }
+    }
 }
