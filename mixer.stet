@@ -5,11 +5,13 @@
 must not panic
 
 import ./src/choice
+import ./src/forecast
 import ./src/groups { Group }
 import ./src/party { Crowding, Party, Track }
 import ./src/problems { Problem }
 import ./src/schedule { Reservation }
 import ./src/songs { Seconds, Song }
+import ./src/timeline
 import ./src/turns
 
 // What the DJ's program should be doing.
@@ -529,13 +531,13 @@ export fn Mixer.tick(edit self, now: Seconds) -> Decks fails Problem {
 
   // A tick does just what the forecast does to its copy, which is why a preload comes true.
   claim if succeeds {
-    identical(@party, choice.at_time(old @party, old @catalog, now))
+    identical(@party, timeline.at_time(old @party, old @catalog, now))
       and identical(@catalog, old @catalog)
-      and result.preload == choice.forecast(@party, @catalog)
+      and result.preload == forecast.next_track(@party, @catalog)
   }
 
   // There's a preload unless no song is left to follow, or the clock runs out first.
-  claim if succeeds and result.preload is none { choice.has_no_sequel(@party, @catalog) }
+  claim if succeeds and result.preload is none { forecast.has_no_sequel(@party, @catalog) }
 
   // Moments start on time and in order.
   claim if succeeds {
@@ -666,8 +668,8 @@ export fn Mixer.tick(edit self, now: Seconds) -> Decks fails Problem {
 
   if now < @party.now { fail :clock_went_back }
 
-  @party = choice.at_time(@party, @catalog, now)
-  Decks { playing: @party.playing, preload: choice.forecast(@party, @catalog) }
+  @party = timeline.at_time(@party, @catalog, now)
+  Decks { playing: @party.playing, preload: forecast.next_track(@party, @catalog) }
 }
 
 // Returns each group's share of the floor, up to the last tick.
@@ -688,7 +690,7 @@ export fn Mixer.next_moment(self) -> Upcoming? {
   }
 
   reservation = try @party.schedule.next()
-  Upcoming { name: reservation.moment, due: choice.expected_due(@party, @catalog, reservation) }
+  Upcoming { name: reservation.moment, due: forecast.expected_due(@party, @catalog, reservation) }
 }
 
 // Returns the held moments, by their times and then in the order that they were planned. A cue

@@ -1,10 +1,11 @@
 // Rules about several calls of the mixer. Nothing runs this code, which is here to be proved.
 
 import ./mixer { Mixer }
-import ./src/choice
+import ./src/forecast
 import ./src/party { Party }
 import ./src/schedule { Schedule, stays_next }
 import ./src/songs { Seconds }
+import ./src/timeline
 
 // If nothing is reported but the end of any speech, the preload is what plays at its time.
 pub fn plays_its_preload(take mixer: Mixer, now: Seconds) -> Bool {
@@ -14,7 +15,7 @@ pub fn plays_its_preload(take mixer: Mixer, now: Seconds) -> Bool {
   preload = decks.preload else return true
   spec ticked = mixer.state()
   spec catalog = mixer.songs()
-  prove choice.forecast(ticked, catalog) == preload
+  prove forecast.next_track(ticked, catalog) == preload
   mixer.end_speech()
 
   // The mixer is now just what the forecast began from.
@@ -33,7 +34,7 @@ pub fn plays_its_preload(take mixer: Mixer, now: Seconds) -> Bool {
   }
 
   prove mixer.state().now <= preload.starts_at
-  prove choice.at_time(mixer.state(), catalog, preload.starts_at).playing == preload
+  prove timeline.at_time(mixer.state(), catalog, preload.starts_at).playing == preload
   later = mixer.tick(preload.starts_at) catch _ { return false }
   later.playing == preload
 }

@@ -1,4 +1,4 @@
-// Chooses the track to start.
+// Chooses the track to start at a change of song, and notes whom the choice passed over.
 
 import ./groups { Group }
 import ./mood { Mood }
@@ -7,6 +7,7 @@ import ./schedule { Reservation, Schedule }
 import ./songs { Seconds, Song }
 import ./tempo
 import ./turns
+import ./timeline
 
 // What a song has to meet, from the strictest down.
 type Standard =
@@ -18,84 +19,6 @@ type Standard =
   | available
 
 data Pick { song: Song, reason: Reason }
-
-spec fn may_start(party: Party, song: Song, reason: Reason) -> Bool {
-  if reason is :moment(name) {
-    party.schedule.reservations.get(song.id) is some(kept)
-      and kept.moment == name
-      and kept.at <= party.now
-      and not kept.is_held
-  } else {
-    party.is_available(song.id) and is_called_for(party, song, reason)
-  }
-}
-
-// Whether a request is one that its group has waiting, and a filler hasn't played.
-spec fn is_called_for(party: Party, song: Song, reason: Reason) -> Bool {
-  if reason is :request(name) {
-    party.groups.get(name) is some(group) and group.wishes.has(song.id)
-  } else {
-    not party.played.has(song.id)
-  }
-}
-
-// Whether each song is under its own id, and every request is for one of them.
-spec fn is_catalog_of(catalog: Map<Text, Song>, party: Party) -> Bool {
-  (every id, song in catalog { song.id == id }) and every _, group in party.groups {
-    every id, wish in group.wishes { catalog.get(id) == wish.song }
-  }
-}
-
-spec fn has_song_left(party: Party, catalog: Map<Text, Song>) -> Bool {
-  any id, _ in catalog {
-    not (party.banned.has(id) or party.is_spent(id) or party.schedule.reservations.has(id))
-  }
-}
-
-// Whether nothing could follow the track that's playing, now or at any moment that's planned
-// and isn't held.
-pub spec fn has_no_sequel(party: Party, catalog: Map<Text, Song>) -> Bool {
-  if party.playing is some(track) and track.starts_at + track.song.length > Seconds.max_value() {
-    return true
-  }
-
-  every id, _ in catalog {
-    party.playing?.song.id == id
-      or party.banned.has(id)
-      or if party.schedule.reservations.get(id) is some(kept) {
-        kept.is_held
-      } else {
-        party.is_spent(id)
-      }
-  }
-}
-
-// Whether a change of song started the next moment's song if that was due, and no moment's if not.
-// What was due depends on the moments that were under way before the change, and there's no warm-up
-// without a song for it.
-pub spec fn keeps_schedule(
-  party: Party,
-  catalog: Map<Text, Song>,
-  was_under_way: List<Text>,
-) -> Bool {
-  schedule = Schedule { ..party.schedule, under_way: was_under_way }
-  if schedule.next() is some(next)
-      and (schedule.due(next) <= party.now
-        or (next.at <= party.now and not has_song_left(party, catalog))) {
-    party.playing is some(track)
-      and track.song == next.song
-      and track.reason == :moment(next.moment)
-      and party.schedule.under_way
-        == if was_under_way.has(next.moment) {
-          was_under_way
-        } else {
-          was_under_way + [next.moment]
-        }
-  } else {
-    party.schedule.under_way == was_under_way
-      and if party.playing is some(track) { track.reason is not :moment(_) }
-  }
-}
 
 // Starts the next track, if any song may play.
 pub fn start_next(edit party: Party, catalog: Map<Text, Song>) {
@@ -169,165 +92,6 @@ pub fn start_next(edit party: Party, catalog: Map<Text, Song>) {
   blends = party.last_tempo is some(last) and tempo.blends(last, song.tempo)
   transition: Transition = if blends { :blend } else { :cut }
   party.playing = Track { song, reason, transition, starts_at: party.now }
-}
-
-// The party once its clock has moved on, and a track has started if one is needed.
-pub fn at_time(take party: Party, catalog: Map<Text, Song>, now: Seconds) -> Party {
-  proved require party.is_sound() and is_catalog_of(catalog, party) and now >= party.now
-  claim result.is_sound() and is_catalog_of(catalog, result) and result.now == now
-  claim if result.playing is some(track) { (old party).allows(track, now) }
-  claim if result.playing is some(track) { not (old party).is_done_with(track.song.id) }
-  claim every id: Text {
-    if (old party).is_done_with(id) { result.is_done_with(id) }
-  }
-
-  claim every name, group in result.groups {
-    every id, wish in group.wishes { (old party.groups)[name].wishes.get(id)?.song == wish.song }
-  }
-
-  // These spare the proof of the tick from looking inside this function, which takes too long.
-  claim if result.playing is some(track) and not (old party).plays_on(now) {
-    track.reason is :moment(_) or turns.is_fair(result, old party, track.song, track.reason)
-  }
-
-  claim if result.playing is some(track) and not (old party).plays_on(now) {
-    track.starts_at == now and may_start(result, track.song, track.reason)
-  }
-
-  claim if result.playing is some(track) { now < result.end_of(track) }
-  claim if result.playing is some(track) and not result.schedule.reservations.has(track.song.id) {
-    every _, kept in result.schedule.reservations {
-      kept.is_held or now < result.schedule.latest_due(kept) + 2 * 60
-    }
-  }
-
-  claim identical(result.banned, old party.banned)
-  claim result.records_time_since(old party)
-  claim if not old party.is_speech and not (old party).plays_on(now) {
-    keeps_schedule(result, catalog, old party.schedule.under_way)
-  }
-
-  claim if result.playing is none and not old party.is_speech {
-    not has_song_left(result, catalog)
-      and every _, kept in result.schedule.reservations { kept.is_held or now < kept.at }
-  }
-
-  claim if result.playing is some(track) and not (old party).plays_on(now) {
-    turns.breaks_tempo_fairly(result, track.song, track.reason)
-      and turns.settles_fairly(result, track.song, track.reason)
-      and turns.shuts_nobody_out(result, old party, track.reason)
-      and turns.waives_tempo_rightly(result, old party, track.reason)
-  } else {
-    every name, group in result.groups {
-      group.was_passed_over == turns.is_passed_over(old party, name)
-    }
-  }
-
-  claim every name, was in old party.groups {
-    result.groups.get(name) is some(group)
-      and group.seconds_played == was.seconds_played + (old party).seconds_heard(name, now)
-      and group.has_wishes_of(was, besides: (old party).newly_played(now))
-  }
-
-  party.advance(now)
-  prove every name: Text {
-    turns.is_passed_over(party, name) == turns.is_passed_over(old party, name)
-  }
-
-  if party.playing is none and not party.is_speech { start_next(edit party, catalog) }
-  party
-}
-
-// The track that will start next if nothing more is reported. It runs a copy of the party forward,
-// so that the forecast can't disagree with the real choice.
-pub fn forecast(party: Party, catalog: Map<Text, Song>) -> Track? {
-  proved require party.is_sound() and is_catalog_of(catalog, party)
-  proved require if party.playing is some(track) {
-    not party.is_speech and not party.is_skip_pending and party.now < party.end_of(track)
-  }
-
-  // A long speech has been counted up to now, so ending it makes no moment due later.
-  proved require if party.speech_start is some(start) and party.now - start >= 60 {
-    party.schedule.last_speech == party.now
-  }
-
-  claim if result is some(track) { party.allows(track, track.starts_at) }
-  claim if result is some(track) { not party.is_done_with(track.song.id) }
-  claim if result is none { has_no_sequel(party, catalog) }
-
-  // The next moment's song starts no sooner than it's expected to.
-  claim if result is some(track) and party.schedule.next() is some(next) {
-    track.reason != :moment(next.moment) or expected_due(party, catalog, next) <= track.starts_at
-  }
-
-  // It's what starts at the next change, or else what ends the silence that begins then.
-  claim if result is some(next) {
-    end = if party.playing is some(track) { track.starts_at + track.song.length } else { party.now }
-    change = if party.playing is some(track) { party.end_of(track) } else { party.now }
-    party.now <= change <= next.starts_at and {
-      later = at_time(Party { ..party, is_speech: false }, catalog, Seconds(change))
-      if end < next.starts_at {
-        change == end and at_time(later, catalog, next.starts_at).playing == next
-      } else {
-        change == next.starts_at and later.playing == next
-      }
-    }
-  }
-
-  // During a speech, it's the track that would start if the speech ended now.
-  change = if party.playing is some(track) {
-    try Seconds.of(party.end_of(track))
-  } else {
-    party.now
-  }
-
-  later = at_time(Party { ..party, is_speech: false }, catalog, change)
-
-  // The change uses up no song but the last one, so any other is still there to warm up with.
-  prove not Party { ..party, is_speech: false }.plays_on(change)
-  prove every id: Text {
-    if party.playing?.song.id != id and party.is_requested(id) { later.is_requested(id) }
-  }
-
-  prove if has_other_song(party, catalog) { has_song_left(later, catalog) }
-  prove keeps_schedule(later, catalog, party.schedule.under_way)
-
-  if later.playing is not none { return later.playing }
-
-  // What the silence leaves as it was. Saying so keeps the proof quick.
-  prove identical(later.banned, party.banned)
-  prove every id, kept in later.schedule.reservations {
-    party.schedule.reservations.get(id) == kept
-  }
-
-  prove every id: Text {
-    if later.is_spent(id) { party.is_spent(id) or party.playing?.song.id == id }
-  }
-
-  prove every id, _ in party.schedule.reservations {
-    later.schedule.reservations.has(id) or party.playing?.song.id == id
-  }
-
-  // The songs have run out, so the silence lasts until the next moment.
-  next = try later.schedule.next()
-  at_time(later, catalog, next.at).playing
-}
-
-// When the next moment is due, given that its warm-up ends early if the songs run out.
-pub fn expected_due(party: Party, catalog: Map<Text, Song>, next: Reservation) -> Int {
-  due = party.schedule.due(next)
-  change = if party.playing is some(track) { party.end_of(track) } else { Int(party.now) }
-  soonest = max(Int(next.at), change)
-  if soonest < due and not has_other_song(party, catalog) { soonest } else { due }
-}
-
-// Whether an ordinary song may start, besides the one that's playing.
-fn has_other_song(party: Party, catalog: Map<Text, Song>) -> Bool {
-  catalog.any((id, _) => {
-    party.is_available(id)
-      and party.playing?.song.id != id
-      and (not party.played.has(id) or party.is_requested(id))
-  })
 }
 
 fn due_moment(party: Party, warms_up: Bool) -> Pick? {
@@ -549,5 +313,70 @@ fn note_passed_over(edit party: Party, mood: Mood, reason: Reason) {
   prove every name, group in party.groups {
     turns.is_held_back(party, group, reason)
       == turns.is_held_back(before, before.groups[name], reason)
+  }
+}
+
+// The rest of this file defines the terms that claims use. They restate the rules in order to check
+// the code above, so don't merge them with it.
+
+// Whether a song may start now, for this reason.
+pub spec fn may_start(party: Party, song: Song, reason: Reason) -> Bool {
+  if reason is :moment(name) {
+    party.schedule.reservations.get(song.id) is some(kept)
+      and kept.moment == name
+      and kept.at <= party.now
+      and not kept.is_held
+  } else {
+    party.is_available(song.id) and is_called_for(party, song, reason)
+  }
+}
+
+// Whether a request is one that its group has waiting, and a filler hasn't played.
+spec fn is_called_for(party: Party, song: Song, reason: Reason) -> Bool {
+  if reason is :request(name) {
+    party.groups.get(name) is some(group) and group.wishes.has(song.id)
+  } else {
+    not party.played.has(song.id)
+  }
+}
+
+// Whether each song is under its own id, and every request is for one of them.
+pub spec fn is_catalog_of(catalog: Map<Text, Song>, party: Party) -> Bool {
+  (every id, song in catalog { song.id == id }) and every _, group in party.groups {
+    every id, wish in group.wishes { catalog.get(id) == wish.song }
+  }
+}
+
+// Whether any ordinary song may start.
+pub spec fn has_song_left(party: Party, catalog: Map<Text, Song>) -> Bool {
+  any id, _ in catalog {
+    not (party.banned.has(id) or party.is_spent(id) or party.schedule.reservations.has(id))
+  }
+}
+
+// Whether a change of song started the next moment's song if that was due, and no moment's if not.
+// What was due depends on the moments that were under way before the change, and there's no warm-up
+// without a song for it.
+pub spec fn keeps_schedule(
+  party: Party,
+  catalog: Map<Text, Song>,
+  was_under_way: List<Text>,
+) -> Bool {
+  schedule = Schedule { ..party.schedule, under_way: was_under_way }
+  if schedule.next() is some(next)
+      and (schedule.due(next) <= party.now
+        or (next.at <= party.now and not has_song_left(party, catalog))) {
+    party.playing is some(track)
+      and track.song == next.song
+      and track.reason == :moment(next.moment)
+      and party.schedule.under_way
+        == if was_under_way.has(next.moment) {
+          was_under_way
+        } else {
+          was_under_way + [next.moment]
+        }
+  } else {
+    party.schedule.under_way == was_under_way
+      and if party.playing is some(track) { track.reason is not :moment(_) }
   }
 }
