@@ -4,17 +4,18 @@ import ./groups { Group }
 import ./mood { Mood }
 import ./party { Party, Reason, Track, Transition }
 import ./schedule { Reservation, Schedule }
-import ./songs { Seconds, Song }
+import ./songs { Energy, Seconds, Song }
 import ./tempo
 import ./turns
-import ./timeline
 
-// What a song has to meet, from the strictest down.
+// What a song has to meet, from the strictest down. The first two words are README.md's.
 type Standard =
-  // It's timely, and follows the tempo.
+  // It's ready, and follows the tempo.
   | suitable
-  // It's available, and won't hold up the next moment or spoil a build-up.
-  | timely
+  // It's available, short enough for the next moment, and lively enough for any build-up.
+  | ready
+  // It's available, short enough for the next moment, and has more energy than this.
+  | livelier_than(Energy)
   // It isn't banned or reserved.
   | available
 
@@ -72,9 +73,9 @@ pub fn start_next(edit party: Party, catalog: Map<Text, Song>) {
 
   // A moment waits for its warm-up only while there's a song to warm the floor up with.
   mood = Mood.of(party)
-  pick = due_moment(party, warms_up: true)
+  pick = pick_moment(party, warms_up: true)
     else choose(party, catalog, mood)
-    else due_moment(party, warms_up: false)
+    else pick_moment(party, warms_up: false)
   Pick { song, reason } = pick else return
 
   match reason {
@@ -94,7 +95,8 @@ pub fn start_next(edit party: Party, catalog: Map<Text, Song>) {
   party.playing = Track { song, reason, transition, starts_at: party.now }
 }
 
-fn due_moment(party: Party, warms_up: Bool) -> Pick? {
+// The next moment's song, if that's due.
+fn pick_moment(party: Party, warms_up: Bool) -> Pick? {
   proved require party.is_sound()
   claim if result is some(pick) {
     pick.reason is :moment(_) and may_start(party, pick.song, pick.reason)
@@ -113,6 +115,7 @@ fn due_moment(party: Party, warms_up: Bool) -> Pick? {
   Pick { song: reservation.song, reason: :moment(reservation.moment) }
 }
 
+// The ordinary song to start, which is a request or a filler.
 fn choose(party: Party, catalog: Map<Text, Song>, mood: Mood) -> Pick? {
   proved require mood.is_true_to(party)
   claim if result is some(pick) {
@@ -137,41 +140,44 @@ fn choose(party: Party, catalog: Map<Text, Song>, mood: Mood) -> Pick? {
 
   // If the group that's owed the turn can't follow this tempo, the song that plays in its place
   // leads toward the one that it wants.
-  owed = request(party, mood, :timely)
+  owed = pick_request(party, mood, :ready)
   bridge = Mood { ..mood, aim: owed?.song.tempo else mood.aim }
 
   if whose_turn(party, mood, :suitable) is some(name) {
-    if owed?.reason == :request(name) { return pick_for(party, name, mood, :suitable) }
+    if owed?.reason == :request(name) { return pick_for_group(party, name, mood, :suitable) }
 
     // A group that was passed over may break the tempo, and then nobody need wait for its sake.
-    stand_in = try pick_for(party, name, bridge, :suitable)
+    stand_in = try pick_for_group(party, name, bridge, :suitable)
     return if mood.keeps_beat(stand_in.song) { stand_in } else { owed }
   }
 
-  filler(party, catalog, bridge, :suitable)
+  pick_filler(party, catalog, bridge, :suitable)
     else owed
-    else filler(party, catalog, mood, :timely)
+    else pick_filler(party, catalog, mood, :ready)
     else last_resort(party, catalog, mood)
 }
 
-// What plays when no song is timely.
+// What plays when no song is ready.
 fn last_resort(party: Party, catalog: Map<Text, Song>, mood: Mood) -> Pick? {
   proved require mood.is_true_to(party)
   claim if result is some(pick) { turns.settles_fairly(party, pick.song, pick.reason) }
 
   // A song that's too long will be cut short, so a filler takes that risk before a request does.
-  fallback = filler(party, catalog, mood, :available) else return request(party, mood, :available)
+  fallback =
+    pick_filler(party, catalog, mood, :available) else return pick_request(party, mood, :available)
 
   // A request that's short enough runs no such risk, and goes first if it's livelier.
-  livelier = Mood { ..mood, min_energy: fallback.song.energy + 1 }
-  request(party, livelier, :timely) else fallback
+  pick_request(party, mood, :livelier_than(fallback.song.energy)) else fallback
 }
 
 // Whether a song meets a standard. For a group that has been passed over, any tempo will do.
 fn meets(party: Party, mood: Mood, standard: Standard, song: Song, any_tempo: Bool) -> Bool {
   suits = match standard {
-    :suitable => mood.is_timely(song) and (any_tempo or mood.keeps_beat(song))
-    :timely => mood.is_timely(song)
+    :suitable => mood.is_short_enough(song)
+      and mood.is_lively_enough(song)
+      and (any_tempo or mood.keeps_beat(song))
+    :ready => mood.is_short_enough(song) and mood.is_lively_enough(song)
+    :livelier_than(energy) => mood.is_short_enough(song) and song.energy > energy
     :available => true
   }
 
@@ -211,13 +217,14 @@ fn whose_turn(party: Party, mood: Mood, standard: Standard) -> Text? {
   turn
 }
 
-fn request(party: Party, mood: Mood, standard: Standard) -> Pick? {
-  pick_for(party, try whose_turn(party, mood, standard), mood, standard)
+// The best request of the group whose turn it is.
+fn pick_request(party: Party, mood: Mood, standard: Standard) -> Pick? {
+  pick_for_group(party, try whose_turn(party, mood, standard), mood, standard)
 }
 
 // The group's song that best fits the mood. A tie goes to the one that more of its guests asked
 // for, and then to the one that has waited longest.
-fn pick_for(party: Party, name: Str, mood: Mood, standard: Standard) -> Pick? {
+fn pick_for_group(party: Party, name: Str, mood: Mood, standard: Standard) -> Pick? {
   proved require party.groups.has(name)
   claim if result is some(pick) {
     pick.reason == :request(name) and party.is_available(pick.song.id)
@@ -238,7 +245,7 @@ fn pick_for(party: Party, name: Str, mood: Mood, standard: Standard) -> Pick? {
 
 // The catalog's song that best fits the mood. It's never one that has played, or one that was asked
 // for, since that would give a group time that isn't counted.
-fn filler(party: Party, catalog: Map<Text, Song>, mood: Mood, standard: Standard) -> Pick? {
+fn pick_filler(party: Party, catalog: Map<Text, Song>, mood: Mood, standard: Standard) -> Pick? {
   claim if result is some(pick) { pick.reason is :filler and party.is_available(pick.song.id) }
   claim if result is some(pick) { not party.played.has(pick.song.id) }
   claim if result is some(pick) {
@@ -280,7 +287,7 @@ fn note_passed_over(edit party: Party, mood: Mood, reason: Reason) {
   winning_seconds = winner.map(name => party.groups[name].seconds_played) else Seconds.max_value()
   owed = party.groups.filter((_, group) => {
     group.seconds_played <= winning_seconds
-      and has_waiting(party, mood, :timely, group)
+      and has_waiting(party, mood, :ready, group)
       and not has_waiting(party, mood, :suitable, group)
   })
 
@@ -288,20 +295,20 @@ fn note_passed_over(edit party: Party, mood: Mood, reason: Reason) {
 
   // What the code tests of a group is what the rules do. Saying so keeps the next step quick.
   prove every _, was in before.groups {
-    has_waiting(before, mood, :timely, was) == turns.has_song_ready(before, was)
+    has_waiting(before, mood, :ready, was) == turns.has_song_ready(before, was)
       and has_waiting(before, mood, :suitable, was)
         == any _, wish in was.wishes { turns.is_suitable(before, wish.song, was.was_passed_over) }
   }
 
   prove every name, was in before.groups {
-    was.was_passed_over or owed.has(name) == turns.is_held_back(before, was, reason)
+    was.was_passed_over or owed.has(name) == turns.loses_turn_to_tempo(before, was, reason)
   }
 
   for name, edit group in party.groups {
     group.was_passed_over = winner != name and (group.was_passed_over or owed.has(name))
   }
 
-  // The loop changes nothing but the marks, so the same groups are still held back.
+  // The loop changes nothing but the marks, so the same groups have still lost this turn.
   prove every name, _ in party.groups { before.groups.has(name) }
   prove every name, was in before.groups {
     party.groups.get(name) is some(group)
@@ -311,8 +318,8 @@ fn note_passed_over(edit party: Party, mood: Mood, reason: Reason) {
   }
 
   prove every name, group in party.groups {
-    turns.is_held_back(party, group, reason)
-      == turns.is_held_back(before, before.groups[name], reason)
+    turns.loses_turn_to_tempo(party, group, reason)
+      == turns.loses_turn_to_tempo(before, before.groups[name], reason)
   }
 }
 

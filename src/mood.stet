@@ -22,7 +22,7 @@ pub data Mood {
 // Whether a mood lets through just the songs that the rules on turns do.
 pub spec fn Mood.is_true_to(self, party: Party) -> Bool {
   every song: Song {
-    @is_timely(song) == turns.is_timely(party, song)
+    @is_lively_enough(song) == turns.is_lively_enough(party, song)
       and @is_short_enough(song) == turns.is_short_enough(party, song)
       and @keeps_beat(song) == turns.follows_tempo(party, song)
   }
@@ -50,12 +50,9 @@ pub fn Mood.of(party: Party) -> Mood {
   Mood { ..mood, aim: goal.song.tempo, low: energy, high: energy, min_energy: energy - 1 }
 }
 
-// Whether a song can play now without holding up the next moment or spoiling a build-up.
-pub fn Mood.is_timely(self, song: Song) -> Bool {
-  @is_short_enough(song) and song.energy >= @min_energy
-}
+pub fn Mood.is_lively_enough(self, song: Song) -> Bool { song.energy >= @min_energy }
 
-fn Mood.is_short_enough(self, song: Song) -> Bool {
+pub fn Mood.is_short_enough(self, song: Song) -> Bool {
   max_length = @max_length else return true
   song.length <= max_length
 }

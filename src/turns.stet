@@ -15,10 +15,8 @@ pub spec fn is_short_enough(party: Party, song: Song) -> Bool {
   party.now + song.length <= party.schedule.due(next) + 2 * 60
 }
 
-// Whether a song is short enough, and no more than a step too calm for the build-up that counts.
-pub spec fn is_timely(party: Party, song: Song) -> Bool {
-  if not is_short_enough(party, song) { return false }
-
+// Whether a song is no more than a step too calm for the build-up that counts.
+pub spec fn is_lively_enough(party: Party, song: Song) -> Bool {
   goal = party.schedule.goal(party.now) else return true
 
   // A second that straddles two thirds of the build-up belongs to the later one.
@@ -35,7 +33,8 @@ pub spec fn follows_tempo(party: Party, song: Song) -> Bool {
 spec fn is_ready(party: Party, song: Song) -> Bool {
   not party.banned.has(song.id)
     and not party.schedule.reservations.has(song.id)
-    and is_timely(party, song)
+    and is_short_enough(party, song)
+    and is_lively_enough(party, song)
 }
 
 pub spec fn has_song_ready(party: Party, group: Group) -> Bool {
@@ -102,16 +101,17 @@ spec fn has_livelier(party: Party, group: Group, song: Song) -> Bool {
   }
 }
 
-// Whether no group with a livelier request lost the turn to a song that isn't timely, other than
-// the song of a group that has had no more seconds.
+// Whether no group with a livelier request lost the turn to a song that's too long or too calm,
+// other than the song of a group that has had no more seconds.
 pub spec fn settles_fairly(party: Party, song: Song, reason: Reason) -> Bool {
-  is_timely(party, song) or every _, group in party.groups {
-    not (has_livelier(party, group, song) and went_past(party, reason, group.seconds_played + 1))
-  }
+  (is_short_enough(party, song) and is_lively_enough(party, song))
+    or every _, group in party.groups {
+      not (has_livelier(party, group, song) and went_past(party, reason, group.seconds_played + 1))
+    }
 }
 
 // Whether the tempo kept a group from a turn that it was owed, or tied for.
-pub spec fn is_held_back(party: Party, group: Group, reason: Reason) -> Bool {
+pub spec fn loses_turn_to_tempo(party: Party, group: Group, reason: Reason) -> Bool {
   has_song_ready(party, group)
     and (every _, wish in group.wishes { not is_suitable(party, wish.song, false) })
     and went_past(party, reason, group.seconds_played)
@@ -120,7 +120,7 @@ pub spec fn is_held_back(party: Party, group: Group, reason: Reason) -> Bool {
 // Whether the tempo is now waived for just those groups that it has cost a turn since their last.
 pub spec fn waives_tempo_rightly(party: Party, earlier: Party, reason: Reason) -> Bool {
   every name, group in party.groups {
-    has_lost_turn = is_passed_over(earlier, name) or is_held_back(party, group, reason)
+    has_lost_turn = is_passed_over(earlier, name) or loses_turn_to_tempo(party, group, reason)
     group.was_passed_over == (has_lost_turn and reason != :request(name))
   }
 }
