@@ -156,6 +156,8 @@ pub fn Party.advance(edit self, now: Seconds) {
 
 // Charges the group whose turn it is for what's heard of its song from the last tick on.
 fn Party.charge_turn(edit self, until: Seconds) {
+  proved require @is_sound() and until >= @now
+
   track = @playing else return
   :request(name) = track.reason else return
   end = track.natural_end()
