@@ -278,43 +278,36 @@ pub fn Schedule.plan(edit self, moment: Str, songs: [Song], at: Seconds, build_u
   }
 
   // An earlier moment may have had the same name.
-  @under_way.retain(name => name != moment)
+  @drop_from_under_way(moment)
 }
 
 pub fn Schedule.move(edit self, moment: Str, at: Seconds) {
-  for _, edit reservation in @reservations {
-    if reservation.moment == moment { reservation.at = at }
-  }
-
-  @under_way.retain(name => name != moment)
+  @edit_songs_of(moment, kept => kept.at = at)
+  @drop_from_under_way(moment)
 }
 
 pub fn Schedule.cue(edit self, moment: Str, now: Seconds) {
-  @move(moment, now)
-  for _, edit reservation in @reservations {
-    if reservation.moment == moment { reservation.is_held = false }
-  }
+  @edit_songs_of(moment, kept => {
+    kept.at = now
+    kept.is_held = false
+  })
 
+  @drop_from_under_way(moment)
   @under_way.insert(0, moment)
 }
 
 pub fn Schedule.hold(edit self, moment: Str) {
-  for _, edit reservation in @reservations {
-    if reservation.moment == moment { reservation.is_held = true }
-  }
-
-  @under_way.retain(name => name != moment)
+  @edit_songs_of(moment, kept => kept.is_held = true)
+  @drop_from_under_way(moment)
 }
 
 // Ends a moment's hold, if it has one. Its wait for a song to end is counted from `now` at the
 // earliest.
 pub fn Schedule.lift(edit self, moment: Str, now: Seconds) {
-  for _, edit reservation in @reservations {
-    if reservation.moment == moment and reservation.is_held {
-      reservation.is_held = false
-      reservation.at = max(reservation.at, now)
-    }
-  }
+  @edit_songs_of(moment, kept => {
+    if kept.is_held { kept.at = max(kept.at, now) }
+    kept.is_held = false
+  })
 }
 
 pub fn Schedule.cancel(edit self, moment: Str) {
@@ -328,4 +321,16 @@ pub fn Schedule.release(edit self, song: Str) {
   }
 
   @reservations.retain((id, _) => id != song)
+}
+
+// Makes the same change to each of a moment's reservations.
+fn Schedule.edit_songs_of(edit self, moment: Str, change: fn(edit Reservation)) {
+  for _, edit kept in @reservations {
+    if kept.moment == moment { change(edit kept) }
+  }
+}
+
+// Has a moment count as neither cued nor begun.
+fn Schedule.drop_from_under_way(edit self, moment: Str) {
+  @under_way.retain(name => name != moment)
 }
