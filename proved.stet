@@ -1,4 +1,5 @@
-// Rules about several calls of the mixer. Nothing runs this code, which is here to be proved.
+// Rules for users that no one call can claim, since each is about several calls or compares two
+// schedules. Nothing runs this code, which is here to be proved.
 
 import ./mixer { Mixer }
 import ./src/forecast
@@ -83,4 +84,15 @@ pub fn starts_its_listed_song(take mixer: Mixer, now: Seconds, place: Int, later
   prove after.keeps_order_of(cued.schedule)
   proof stays_next(cued.schedule, after, cued.schedule.reservations[held.song.id])
   decks.playing is some(track) and track.song == held.song and track.starts_at == later
+}
+
+// A moment with no build-up never takes another's out of force. Whatever is done to it, the music
+// builds toward the same time, or toward none.
+pub proof fn spares_build_ups(before: Schedule, after: Schedule, moment: Str, now: Seconds) {
+  require every _, kept in before.reservations { kept.moment != moment or kept.build_up == 0 }
+  require every _, kept in after.reservations { kept.moment != moment or kept.build_up == 0 }
+  require after.changes_only(moment, before) and before.changes_only(moment, after)
+  require after.under_way_besides(moment) == before.under_way_besides(moment)
+  require after.last_speech == before.last_speech
+  claim after.goal(now)?.at == before.goal(now)?.at
 }

@@ -1,5 +1,7 @@
 // The special moments that are still to come, such as the hora.
 
+part schedule_lemmas
+
 import ./songs { Seconds, Song }
 
 // How long a moment waits for an ordinary song to end, before that song is stopped.
@@ -32,72 +34,100 @@ pub data Schedule {
   last_speech: Seconds? = none,
 }
 
-pub spec fn Schedule.is_sound(self) -> Bool {
-  every id, kept in @reservations {
-    kept.song.id == id
-      and not (kept.is_held and @under_way.has(kept.moment))
-      and every _, other in @reservations {
-        if other.moment == kept.moment {
-          other.at == kept.at and other.build_up == kept.build_up and other.is_held == kept.is_held
-        }
-      }
+// Reserves a new moment's songs, after all that are reserved already.
+pub fn Schedule.plan(edit self, moment: Str, songs: [Song], at: Seconds, build_up: Seconds) {
+  proved require @is_sound() and not @has_moment(moment)
+  proved require every index, song in songs {
+    not @reservations.has(song.id) and every other in songs[..index] { other.id != song.id }
+  }
+
+  claim @reservations.keys() == (old @reservations).keys() + songs.map(song => song.id)
+  claim @is_sound() and @last_speech == old @last_speech
+  claim @under_way == (old self).under_way_besides(moment)
+  claim every song in songs {
+    @reservations.get(song.id) is some(kept)
+      and songs.has(kept.song)
+      and kept.moment == moment
+      and kept.at == at
+      and kept.build_up == build_up
+      and not kept.is_held
+  }
+
+  claim every id: Text {
+    songs.any(song => song.id == id) or @reservations.get(id) == (old @reservations).get(id)
+  }
+
+  for index, song in songs {
+    invariant @reservations.keys()
+      == (old @reservations).keys() + songs[..index].map(done => done.id)
+    invariant @is_sound() and every _, kept in @reservations {
+      kept.moment != moment or (kept.at == at and kept.build_up == build_up and not kept.is_held)
+    }
+
+    @reservations[song.id] = Reservation { song, moment, at, build_up }
+  }
+
+  // An earlier moment may have had the same name.
+  @drop_from_under_way(moment)
+}
+
+// Gives a moment another time. It keeps any hold.
+pub fn Schedule.move(edit self, moment: Str, at: Seconds) {
+  @edit_songs_of(moment, kept => kept.at = at)
+  @drop_from_under_way(moment)
+}
+
+// Makes a moment due now, and puts it before any other.
+pub fn Schedule.cue(edit self, moment: Str, now: Seconds) {
+  @edit_songs_of(moment, kept => {
+    kept.at = now
+    kept.is_held = false
+  })
+
+  @drop_from_under_way(moment)
+  @under_way.insert(0, moment)
+}
+
+// Keeps a moment from starting. It keeps its time.
+pub fn Schedule.hold(edit self, moment: Str) {
+  @edit_songs_of(moment, kept => kept.is_held = true)
+  @drop_from_under_way(moment)
+}
+
+// Ends a moment's hold, if it has one. Its wait for a song to end is counted from `now` at the
+// earliest.
+pub fn Schedule.lift(edit self, moment: Str, now: Seconds) {
+  @edit_songs_of(moment, kept => {
+    if kept.is_held { kept.at = max(kept.at, now) }
+    kept.is_held = false
+  })
+}
+
+// Releases all of a moment's songs.
+pub fn Schedule.cancel(edit self, moment: Str) {
+  @reservations.retain((_, reservation) => reservation.moment != moment)
+}
+
+// Takes one song out of its moment, if it has one.
+pub fn Schedule.release(edit self, song: Str) {
+  claim @reservations.keys() == (old @reservations).keys().filter(id => id != song)
+  claim every id: Text {
+    @reservations.get(id) == if id == song { none } else { (old @reservations).get(id) }
+  }
+
+  @reservations.retain((id, _) => id != song)
+}
+
+// Makes the same change to each of a moment's reservations.
+fn Schedule.edit_songs_of(edit self, moment: Str, change: fn(edit Reservation)) {
+  for _, edit kept in @reservations {
+    if kept.moment == moment { change(edit kept) }
   }
 }
 
-// Whether one reserved song has a better right to the floor than another. Moments that are under
-// way go first, the latest cue first, and the rest go by their times. A held one has no right to
-// it.
-spec fn Schedule.outranks(self, one: Reservation, other: Reservation) -> Bool {
-  if one.is_held or other.is_held { return not one.is_held }
-  place = @under_way.find(one.moment)
-  other_place = @under_way.find(other.moment)
-  if place == other_place { return one.at < other.at }
-  place is some(at) and if other_place is some(other_at) { at < other_at }
-}
-
-// A time by which a reserved song is due, whatever the build-ups and cues have been. It still waits
-// for the songs that outrank it.
-pub spec fn Schedule.latest_due(self, kept: Reservation) -> Int {
-  if @last_speech is some(speech) { max(kept.at, speech + 4 * 60) } else { kept.at }
-}
-
-// Whether the build-up to a reserved song is in force. It ends when that's due, or 10 minutes later
-// if it's held.
-spec fn Schedule.is_building(self, kept: Reservation, time: Int) -> Bool {
-  due = @due(kept)
-  kept.build_up > 0
-    and time >= due - kept.build_up
-    and if kept.is_held { time < due + 10 * 60 } else { time < due }
-}
-
-// The other moments that are under way, in their order.
-pub spec fn Schedule.under_way_besides(self, moment: Str) -> [Text] {
-  @under_way.filter(name => name != moment)
-}
-
-// Whether the songs of every other moment are reserved as they were.
-pub spec fn Schedule.changes_only(self, moment: Str, earlier: Schedule) -> Bool {
-  every id, kept in earlier.reservations { kept.moment == moment or @reservations.get(id) == kept }
-}
-
-pub spec fn Schedule.keeps_order_of(self, earlier: Schedule) -> Bool {
-  @reservations.keys() == earlier.reservations.keys().filter(id => @reservations.has(id))
-}
-
-// Whether a moment has the songs that it had, and they're all kept until `at`.
-pub spec fn Schedule.has_moved(self, moment: Str, at: Seconds, earlier: Schedule) -> Bool {
-  every id, kept in earlier.reservations {
-    @reservations.get(id) == if kept.moment == moment { Reservation { ..kept, at } } else { kept }
-  }
-}
-
-// Whether a reserved song is the first that's left of its moment.
-pub spec fn Schedule.opens(self, kept: Reservation) -> Bool {
-  @reservations.values().first_where(other => other.moment == kept.moment) == kept
-}
-
-pub spec fn Schedule.is_holding(self, moment: Str) -> Bool {
-  any _, kept in @reservations { kept.moment == moment and kept.is_held }
+// Has a moment count as neither cued nor begun.
+fn Schedule.drop_from_under_way(edit self, moment: Str) {
+  @under_way.retain(name => name != moment)
 }
 
 pub fn Schedule.has_moment(self, name: Str) -> Bool {
@@ -121,39 +151,8 @@ pub fn Schedule.next(self) -> Reservation? {
   if first.is_held { none } else { first }
 }
 
-// The song that's next stays next when others are released.
-pub proof fn stays_next(before: Schedule, after: Schedule, next: Reservation) {
-  require before.is_sound() and before.next() == next and after.reservations.has(next.song.id)
-  require after.under_way == before.under_way and after.keeps_order_of(before)
-  require every id, kept in after.reservations { before.reservations.get(id) == kept }
-  claim after.next() == next
-
-  ids = before.reservations.keys()
-  at = ids.find(next.song.id) else 0
-  prove ids[at] == next.song.id
-  prove every id in ids[..at] { before.outranks(next, before.reservations[id]) }
-  prove ids == ids[..at] + ids[at..]
-  filter_join(ids[..at], ids[at..], id => after.reservations.has(id))
-  earlier = ids[..at].filter(id => after.reservations.has(id))
-  prove ids[at..] == [next.song.id] + ids[at + 1..]
-  filter_join([next.song.id], ids[at + 1..], id => after.reservations.has(id))
-  prove after.reservations.keys()[..earlier.size] == earlier
-  prove after.reservations.keys()[earlier.size] == next.song.id
-  all = after.reservations.values()
-  left = after.reservations.keys()
-  prove before.reservations.get(next.song.id) == next
-  prove after.reservations.get(next.song.id) == next
-  prove every place, id in left { after.reservations.get(id) == all[place] }
-  prove all[earlier.size] == next
-  prove every id in earlier { before.outranks(next, before.reservations[id]) }
-  prove every place in 0..earlier.size {
-    left[place] == earlier[place] and before.reservations.get(earlier[place]) == all[place]
-  }
-
-  prove every place in 0..earlier.size { after.outranks(next, all[place]) }
-  prove every _, other in before.reservations { not before.outranks(other, next) }
-  prove every other in all { not after.outranks(other, next) }
-}
+// A moment's place among those that are under way. Any other comes after them all.
+fn Schedule.rank(self, moment: Text) -> Int { @under_way.find(moment) else @under_way.size }
 
 // The first song of each held moment, by time and then in the order that they were planned.
 pub fn Schedule.held(self) -> List<Reservation> {
@@ -179,8 +178,6 @@ pub fn Schedule.held(self) -> List<Reservation> {
 
   openers.values().sorted_by(kept => kept.at)
 }
-
-fn Schedule.rank(self, moment: Text) -> Int { @under_way.find(moment) else @under_way.size }
 
 // When a reserved song is due. A long speech puts it off for long enough to warm the floor
 // up again, but doesn't change the plan, so later moments keep their times.
@@ -231,106 +228,78 @@ pub fn Schedule.goal(self, now: Seconds) -> Reservation? {
   goal
 }
 
-// A moment with no build-up never takes another's out of force. Whatever is done to it, the music
-// builds toward the same time, or toward none.
-pub proof fn spares_build_ups(before: Schedule, after: Schedule, moment: Str, now: Seconds) {
-  require every _, kept in before.reservations { kept.moment != moment or kept.build_up == 0 }
-  require every _, kept in after.reservations { kept.moment != moment or kept.build_up == 0 }
-  require after.changes_only(moment, before) and before.changes_only(moment, after)
-  require after.under_way_besides(moment) == before.under_way_besides(moment)
-  require after.last_speech == before.last_speech
-  claim after.goal(now)?.at == before.goal(now)?.at
-}
-
 // The time by which an ordinary song has to end.
 pub fn Schedule.deadline(self) -> Int? { @due(try @next()) + max_lateness }
 
-pub fn Schedule.plan(edit self, moment: Str, songs: [Song], at: Seconds, build_up: Seconds) {
-  proved require @is_sound() and not @has_moment(moment)
-  proved require every index, song in songs {
-    not @reservations.has(song.id) and every other in songs[..index] { other.id != song.id }
-  }
+// The rest of this file defines the terms that claims use. They restate the rules in order to check
+// the code above, so don't merge them with it.
 
-  claim @reservations.keys() == (old @reservations).keys() + songs.map(song => song.id)
-  claim @is_sound() and @last_speech == old @last_speech
-  claim @under_way == (old self).under_way_besides(moment)
-  claim every song in songs {
-    @reservations.get(song.id) is some(kept)
-      and songs.has(kept.song)
-      and kept.moment == moment
-      and kept.at == at
-      and kept.build_up == build_up
-      and not kept.is_held
-  }
-
-  claim every id: Text {
-    songs.any(song => song.id == id) or @reservations.get(id) == (old @reservations).get(id)
-  }
-
-  for index, song in songs {
-    invariant @reservations.keys()
-      == (old @reservations).keys() + songs[..index].map(done => done.id)
-    invariant @is_sound() and every _, kept in @reservations {
-      kept.moment != moment or (kept.at == at and kept.build_up == build_up and not kept.is_held)
-    }
-
-    @reservations[song.id] = Reservation { song, moment, at, build_up }
-  }
-
-  // An earlier moment may have had the same name.
-  @drop_from_under_way(moment)
-}
-
-pub fn Schedule.move(edit self, moment: Str, at: Seconds) {
-  @edit_songs_of(moment, kept => kept.at = at)
-  @drop_from_under_way(moment)
-}
-
-pub fn Schedule.cue(edit self, moment: Str, now: Seconds) {
-  @edit_songs_of(moment, kept => {
-    kept.at = now
-    kept.is_held = false
-  })
-
-  @drop_from_under_way(moment)
-  @under_way.insert(0, moment)
-}
-
-pub fn Schedule.hold(edit self, moment: Str) {
-  @edit_songs_of(moment, kept => kept.is_held = true)
-  @drop_from_under_way(moment)
-}
-
-// Ends a moment's hold, if it has one. Its wait for a song to end is counted from `now` at the
-// earliest.
-pub fn Schedule.lift(edit self, moment: Str, now: Seconds) {
-  @edit_songs_of(moment, kept => {
-    if kept.is_held { kept.at = max(kept.at, now) }
-    kept.is_held = false
-  })
-}
-
-pub fn Schedule.cancel(edit self, moment: Str) {
-  @reservations.retain((_, reservation) => reservation.moment != moment)
-}
-
-pub fn Schedule.release(edit self, song: Str) {
-  claim @reservations.keys() == (old @reservations).keys().filter(id => id != song)
-  claim every id: Text {
-    @reservations.get(id) == if id == song { none } else { (old @reservations).get(id) }
-  }
-
-  @reservations.retain((id, _) => id != song)
-}
-
-// Makes the same change to each of a moment's reservations.
-fn Schedule.edit_songs_of(edit self, moment: Str, change: fn(edit Reservation)) {
-  for _, edit kept in @reservations {
-    if kept.moment == moment { change(edit kept) }
+// Whether each moment's songs agree on its time, build-up and hold, and no held one is under way.
+pub spec fn Schedule.is_sound(self) -> Bool {
+  every id, kept in @reservations {
+    kept.song.id == id
+      and not (kept.is_held and @under_way.has(kept.moment))
+      and every _, other in @reservations {
+        if other.moment == kept.moment {
+          other.at == kept.at and other.build_up == kept.build_up and other.is_held == kept.is_held
+        }
+      }
   }
 }
 
-// Has a moment count as neither cued nor begun.
-fn Schedule.drop_from_under_way(edit self, moment: Str) {
-  @under_way.retain(name => name != moment)
+// Whether one reserved song has a better right to the floor than another. Moments that are under
+// way go first, the latest cue first, and the rest go by their times. A held one has no right to
+// it.
+spec fn Schedule.outranks(self, one: Reservation, other: Reservation) -> Bool {
+  if one.is_held or other.is_held { return not one.is_held }
+  place = @under_way.find(one.moment)
+  other_place = @under_way.find(other.moment)
+  if place == other_place { return one.at < other.at }
+  place is some(at) and if other_place is some(other_at) { at < other_at }
+}
+
+// A time by which a reserved song is due, whatever the build-ups and cues have been. It still waits
+// for the songs that outrank it.
+pub spec fn Schedule.latest_due(self, kept: Reservation) -> Int {
+  if @last_speech is some(speech) { max(kept.at, speech + 4 * 60) } else { kept.at }
+}
+
+// Whether the build-up to a reserved song is in force. It ends when that's due, or 10 minutes later
+// if it's held.
+spec fn Schedule.is_building(self, kept: Reservation, time: Int) -> Bool {
+  due = @due(kept)
+  kept.build_up > 0
+    and time >= due - kept.build_up
+    and if kept.is_held { time < due + 10 * 60 } else { time < due }
+}
+
+// The other moments that are under way, in their order.
+pub spec fn Schedule.under_way_besides(self, moment: Str) -> [Text] {
+  @under_way.filter(name => name != moment)
+}
+
+// Whether the songs of every other moment are reserved as they were.
+pub spec fn Schedule.changes_only(self, moment: Str, earlier: Schedule) -> Bool {
+  every id, kept in earlier.reservations { kept.moment == moment or @reservations.get(id) == kept }
+}
+
+// Whether the songs that are still reserved are in the order that they were.
+pub spec fn Schedule.keeps_order_of(self, earlier: Schedule) -> Bool {
+  @reservations.keys() == earlier.reservations.keys().filter(id => @reservations.has(id))
+}
+
+// Whether a moment has the songs that it had, and they're all kept until `at`.
+pub spec fn Schedule.has_moved(self, moment: Str, at: Seconds, earlier: Schedule) -> Bool {
+  every id, kept in earlier.reservations {
+    @reservations.get(id) == if kept.moment == moment { Reservation { ..kept, at } } else { kept }
+  }
+}
+
+// Whether a reserved song is the first that's left of its moment.
+pub spec fn Schedule.opens(self, kept: Reservation) -> Bool {
+  @reservations.values().first_where(other => other.moment == kept.moment) == kept
+}
+
+pub spec fn Schedule.is_holding(self, moment: Str) -> Bool {
+  any _, kept in @reservations { kept.moment == moment and kept.is_held }
 }

@@ -1,4 +1,4 @@
-// What the mixer knows about a song, and the DJ's catalog of them.
+// What the mixer knows about a song, and the units that it's measured in.
 
 // A length, or a time that's counted from the start of the party.
 pub type Seconds = u32
