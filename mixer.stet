@@ -628,33 +628,12 @@ export fn Mixer.tick(edit self, now: Seconds) -> Decks fails Problem {
     }
   }
 
-  // Outside a moment, the turn goes to a group with the fewest seconds of those with a suitable
-  // song.
-  claim if succeeds and is_change_of_song and result.playing is some(track) {
-    track.reason is :moment(_) or turns.is_fair(@party, old @party, track.song, track.reason)
-  }
-
-  // A group never waits for the sake of a tempo that's then broken anyway.
-  claim if succeeds and is_change_of_song and result.playing is some(track) {
-    turns.breaks_tempo_fairly(@party, track.song, track.reason)
-  }
-
-  // A livelier request never waits behind a filler that isn't ready either, or behind such a song
-  // of a group that has had more seconds.
-  claim if succeeds and is_change_of_song and result.playing is some(track) {
-    turns.settles_fairly(@party, track.song, track.reason)
-  }
-
-  // A group that loses a turn doesn't lose another before it has had one, however far off its tempo
-  // is. Nothing else lets a group ignore the tempo.
+  // Each change of song keeps the rules on turns, and nothing else changes who was passed over.
   claim if succeeds {
     if is_change_of_song and result.playing is some(track) {
-      turns.shuts_nobody_out(@party, old @party, track.reason)
-        and turns.waives_tempo_rightly(@party, old @party, track.reason)
+      turns.are_kept(@party, old @party, track)
     } else {
-      every name, group in @party.groups {
-        group.was_passed_over == turns.is_passed_over(old @party, name)
-      }
+      turns.waives_tempo_as_before(@party, old @party)
     }
   }
 

@@ -26,6 +26,8 @@ pub fn start_next(edit party: Party, catalog: Map<Text, Song>) {
   proved require is_catalog_of(catalog, party)
   proved require party.is_sound() and party.playing is none and party.speech_start is none
   claim party.is_sound()
+
+  // It changes only the track, the moments that are under way, and who has been passed over.
   claim identical(party, Party {
     ..old party,
     playing: party.playing,
@@ -33,6 +35,14 @@ pub fn start_next(edit party: Party, catalog: Map<Text, Song>) {
     schedule: Schedule { ..old party.schedule, under_way: party.schedule.under_way },
   })
 
+  claim every name, _ in party.groups { (old party.groups).has(name) }
+  claim every name, was in old party.groups {
+    party.groups.get(name) is some(group)
+      and group.seconds_played == was.seconds_played
+      and identical(group.wishes, was.wishes)
+  }
+
+  // The track is one that may start, and is blended only into a song that has just ended.
   claim if party.playing is some(track) {
     track.starts_at == party.now
       and party.now < party.end_of(track)
@@ -40,29 +50,10 @@ pub fn start_next(edit party: Party, catalog: Map<Text, Song>) {
   }
 
   claim if party.playing?.transition == :blend { party.last_tempo is not none }
+
+  // It keeps the rules on moments and on turns.
   claim keeps_schedule(party, catalog, old party.schedule.under_way)
-  claim if party.playing is some(track) and track.reason is not :moment(_) {
-    turns.is_fair(party, old party, track.song, track.reason)
-  }
-
-  claim if party.playing is some(track) {
-    turns.breaks_tempo_fairly(party, track.song, track.reason)
-  }
-
-  claim if party.playing is some(track) { turns.settles_fairly(party, track.song, track.reason) }
-
-  claim every name, was in old party.groups {
-    party.groups.get(name) is some(group)
-      and group.seconds_played == was.seconds_played
-      and identical(group.wishes, was.wishes)
-  }
-
-  claim every name, _ in party.groups { (old party.groups).has(name) }
-  claim if party.playing is some(track) {
-    turns.waives_tempo_rightly(party, old party, track.reason)
-  }
-
-  claim if party.playing is some(track) { turns.shuts_nobody_out(party, old party, track.reason) }
+  claim if party.playing is some(track) { turns.are_kept(party, old party, track) }
 
   // The music only stops when nothing may play.
   claim if party.playing is none {

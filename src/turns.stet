@@ -5,9 +5,31 @@
 // is the party at any time from the last tick up to the choice.
 
 import ./groups { Group }
-import ./party { Party, Reason }
+import ./party { Party, Reason, Track }
 import ./songs { Song }
 import ./tempo
+
+// Whether the track that has just started keeps every rule on turns.
+pub spec fn are_kept(party: Party, earlier: Party, track: Track) -> Bool {
+  // Outside a moment, the turn goes to a group with the fewest seconds of those with a suitable
+  // song.
+  (track.reason is :moment(_) or is_fair(party, earlier, track.song, track.reason))
+    // A group never waits for the sake of a tempo that's then broken anyway.
+    and breaks_tempo_fairly(party, track.song, track.reason)
+    // A livelier request never waits behind a filler that isn't ready either, or behind such a song
+    // of a group that has had more seconds.
+    and settles_fairly(party, track.song, track.reason)
+    // A group that loses a turn doesn't lose another before it has had one, however far off its
+    // tempo is.
+    and shuts_nobody_out(party, earlier, track.reason)
+    // Nothing else lets a group ignore the tempo.
+    and waives_tempo_rightly(party, earlier, track.reason)
+}
+
+// Whether the tempo is waived for the same groups as before, as it has to be if no track started.
+pub spec fn waives_tempo_as_before(party: Party, earlier: Party) -> Bool {
+  every name, group in party.groups { group.was_passed_over == is_passed_over(earlier, name) }
+}
 
 // Whether a song would hold the next moment up for two minutes at most.
 pub spec fn is_short_enough(party: Party, song: Song) -> Bool {
@@ -127,7 +149,7 @@ pub spec fn waives_tempo_rightly(party: Party, earlier: Party, reason: Reason) -
 
 // Whether each group that had a song ready, and saw the turn go to a filler or to a group that has
 // had more, was losing its first turn that way, and is now known to have lost it.
-pub spec fn shuts_nobody_out(party: Party, earlier: Party, reason: Reason) -> Bool {
+spec fn shuts_nobody_out(party: Party, earlier: Party, reason: Reason) -> Bool {
   every name, group in party.groups {
     if has_song_ready(party, group) and went_past(party, reason, group.seconds_played + 1) {
       not is_passed_over(earlier, name) and group.was_passed_over
