@@ -294,6 +294,7 @@ export fn Mixer.report_floor(edit self, crowding: Crowding) {
 
 // Plans a moment, and reserves its songs until then.
 export fn Mixer.plan_moment(edit self, plan: Plan) fails Problem {
+  // Its songs are reserved as it says, in its order, and it's neither held nor under way.
   claim if succeeds {
     every id in plan.songs {
       @party.schedule.reservations.get(id) is some(kept)
@@ -335,9 +336,18 @@ export fn Mixer.plan_moment(edit self, plan: Plan) fails Problem {
     @party.is_newly_reserved == old @party.is_newly_reserved
   }
 
-  // If the plan names a song that was just skipped, that leaves its moment now, and not at the
-  // tick.
-  freed: Text? = if @party.leaving_song() is some(id) and plan.songs.has(id) { id } else { none }
+  songs = @check_plan(plan)
+  @party.free_skipped(plan.songs)
+  @party.schedule.plan(plan.name, songs, plan.at, plan.build_up)
+  if @party.playing is some(track) and plan.songs.has(track.song.id) {
+    @party.is_newly_reserved = true
+  }
+}
+
+// Returns a plan's songs, or fails with the first reason to refuse it. A skipped song that the plan
+// would free is treated as if it had left its moment already.
+fn Mixer.check_plan(self, plan: Plan) -> List<Song> fails Problem {
+  freed = @party.song_freed_by(plan.songs)
   if @party.schedule.reservations.any((id, kept) => kept.moment == plan.name and freed != id) {
     fail :duplicate_moment(plan.name)
   }
@@ -366,29 +376,7 @@ export fn Mixer.plan_moment(edit self, plan: Plan) fails Problem {
     songs.push(song)
   }
 
-  if freed is some(id) { @party.schedule.release(id) }
-
-  prove every id: Text {
-    plan.songs.has(id)
-      or @party.schedule.reservations.get(id) == (old @party.schedule.reservations).get(id)
-  }
-
-  prove @party.is_sound()
-
-  // The songs that are left are just those that the plan doesn't name.
-  spec before = (old @party.schedule.reservations).keys()
-  prove @party.schedule.reservations.keys() == before.filter(id => not plan.songs.has(id)) by {
-    if freed is some(song) {
-      filter_same(before, id => not plan.songs.has(id), id => id != song)
-    } else {
-      filter_all(before, id => not plan.songs.has(id))
-    }
-  }
-
-  @party.schedule.plan(plan.name, songs, plan.at, plan.build_up)
-  if @party.playing is some(track) and plan.songs.has(track.song.id) {
-    @party.is_newly_reserved = true
-  }
+  songs
 }
 
 // Reports that the family wants a moment now, which ends any hold on it. The next tick stops any

@@ -70,10 +70,36 @@ pub fn Party.is_resting(self, id: Str) -> Bool {
 
 pub fn Party.is_requested(self, id: Str) -> Bool { @groups.any((_, group) => group.wishes.has(id)) }
 
-// The song that a skip will take out of its moment at the next tick. That's never a moment that has
-// been planned since the last one.
-pub fn Party.leaving_song(self) -> Text? {
-  if @is_skip_pending and not @is_newly_reserved { @playing?.song.id } else { none }
+// The song that a new plan would take from another moment. A song that's skipped leaves the
+// moment that it was playing for at the next tick, but a plan that names it needn't wait for that.
+pub fn Party.song_freed_by(self, planned: [Text]) -> Text? {
+  id = try @playing?.song.id
+  if @is_skip_pending and not @is_newly_reserved and planned.has(id) { id } else { none }
+}
+
+// Releases that song, if there is one, so that none of the planned songs is reserved.
+pub fn Party.free_skipped(edit self, planned: [Text]) {
+  proved require @is_sound()
+  proved require every id in planned {
+    not @schedule.reservations.has(id) or @song_freed_by(planned) == id
+  }
+
+  claim @is_sound()
+  claim every id: Text {
+    @schedule.reservations.get(id)
+      == if planned.has(id) { none } else { (old @schedule.reservations).get(id) }
+  }
+
+  spec ids = (old @schedule.reservations).keys()
+  claim @schedule.reservations.keys() == ids.filter(id => not planned.has(id)) by {
+    if (old self).song_freed_by(planned) is some(song) {
+      filter_same(ids, id => not planned.has(id), id => id != song)
+    } else {
+      filter_all(ids, id => not planned.has(id))
+    }
+  }
+
+  if @song_freed_by(planned) is some(id) { @schedule.release(id) }
 }
 
 fn Track.natural_end(self) -> Int { Int(@starts_at) + @song.length }
