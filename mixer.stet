@@ -1,6 +1,9 @@
 // Chooses the music for a party. The DJ's program reports what happens, calls `tick`, and plays
 // what that returns.
 
+// The claims of `Mixer` and of `Mixer.tick` are grouped under the headings of "What's proved" in
+// README.md.
+
 // A panic would cost the DJ the whole party's state.
 must not panic
 
@@ -45,35 +48,34 @@ pub data Share { group: Text, seconds_played: Seconds }
 
 // One party, from its first song to its last.
 pub type Mixer { catalog: Map<Text, Song>, group_of_guest: Map<Text, Text>, party: Party }
-  claim @party.is_sound()
-  claim every id, song in @catalog { song.id == id }
-  claim every _, name in @group_of_guest { @party.groups.has(name) }
-  // What's requested or reserved is the catalog's song, with its real tempo, length and energy.
-  claim every _, group in @party.groups {
-    every id, wish in group.wishes { @catalog.get(id) == wish.song }
-  }
-  claim every id, kept in @party.schedule.reservations { @catalog.get(id) == kept.song }
-  // A call that's refused changes nothing.
-  claim every method {
-    if fails { identical(self, old self) }
-  }
+  // -- Bans and reservations --
   // A ban is never lifted.
   claim every method {
     every id in old @party.banned { @party.banned.has(id) }
-  }
-  // Nor is a skip ever forgotten.
-  claim every method {
-    every id in old @party.ever_skipped { @party.ever_skipped.has(id) }
   }
   // Only the family brings a reserved song forward or ends its hold, and only they, a skip or
   // its own end release it.
   claim every method except [ban, cue_moment, move_moment, hold_moment, lift_hold, cancel_moment] {
     @party.keeps_promises_of(old @party)
   }
-  // Only a new plan or a new request brings back a song that has played.
-  claim every method except [plan_moment, request] {
-    every id: Text {
-      if (old @party).is_done_with(id) { @party.is_done_with(id) }
+  // Only a plan reserves a song.
+  claim every method except [plan_moment] {
+    every id, _ in @party.schedule.reservations { (old @party.schedule.reservations).has(id) }
+  }
+
+  // -- Turns --
+  // Every guest is in one of the groups.
+  claim every _, name in @group_of_guest { @party.groups.has(name) }
+  // A guest never changes groups.
+  claim every method except [add_guest] { identical(@group_of_guest, old @group_of_guest) }
+  // Only a guest makes a request, and only a tick uses one up.
+  claim every method except [request, tick] {
+    every name, was in old @party.groups { identical(@party.groups[name].wishes, was.wishes) }
+  }
+  // No report makes a request be forgotten, so it can't be made afresh while it waits.
+  claim every method except [tick] {
+    every guest: Text, song: Text {
+      if (old self).has_asked(guest, song) { @has_asked(guest, song) }
     }
   }
   // No report changes who is owed a turn.
@@ -84,6 +86,24 @@ pub type Mixer { catalog: Map<Text, Song>, group_of_guest: Map<Text, Text>, part
         and group.was_passed_over == was.was_passed_over
     }
   }
+
+  // -- Moments --
+  // Reserved songs stay in the order that they were planned.
+  claim every method except [plan_moment] { @party.schedule.keeps_order_of(old @party.schedule) }
+  // Only these calls change which moments count as cued or begun.
+  claim every method except [plan_moment, cue_moment, move_moment, hold_moment, tick] {
+    @party.schedule.under_way == old @party.schedule.under_way
+  }
+
+  // -- Holds --
+  // Nothing is held unless the family asks.
+  claim every method except [hold_moment] {
+    every id, kept in @party.schedule.reservations {
+      if kept.is_held { (old @party.schedule.reservations).get(id)?.is_held == true }
+    }
+  }
+
+  // -- Stopping --
   // No report changes what's heard, or the record of it.
   claim every method except [tick] {
     @party.playing == old @party.playing
@@ -92,18 +112,31 @@ pub type Mixer { catalog: Map<Text, Song>, group_of_guest: Map<Text, Text>, part
       and @party.speech_start == old @party.speech_start
       and @party.schedule.last_speech == old @party.schedule.last_speech
   }
-  // What a tick goes by changes only when it's reported.
+
+  // -- Asking again --
+  // Only a new plan or a new request brings back a song that has played.
+  claim every method except [plan_moment, request] {
+    every id: Text {
+      if (old @party).is_done_with(id) { @party.is_done_with(id) }
+    }
+  }
+  // A skip is never forgotten.
+  claim every method {
+    every id in old @party.ever_skipped { @party.ever_skipped.has(id) }
+  }
+
+  // -- Every call --
+  // A call that's refused changes nothing.
+  claim every method {
+    if fails { identical(self, old self) }
+  }
+  // The speech, the floor, the skips and the bans that a tick goes by are the ones reported.
   claim every method except [start_speech, end_speech] { @party.is_speech == old @party.is_speech }
   claim every method except [report_floor] { @party.crowding == old @party.crowding }
   claim every method except [skip, tick] { @party.is_skip_pending == old @party.is_skip_pending }
   claim every method except [skip] { identical(@party.ever_skipped, old @party.ever_skipped) }
-  claim every method except [plan_moment, tick] {
-    @party.is_newly_reserved == old @party.is_newly_reserved
-  }
   claim every method except [ban] { identical(@party.banned, old @party.banned) }
-  claim every method except [plan_moment, cue_moment, move_moment, hold_moment, tick] {
-    @party.schedule.under_way == old @party.schedule.under_way
-  }
+  // So are the moments, and whether one has just reserved the song that's playing.
   claim every method except [
     plan_moment,
     cue_moment,
@@ -116,34 +149,24 @@ pub type Mixer { catalog: Map<Text, Song>, group_of_guest: Map<Text, Text>, part
   ] {
     identical(@party.schedule.reservations, old @party.schedule.reservations)
   }
-  // Nothing is held unless the family asks.
-  claim every method except [hold_moment] {
-    every id, kept in @party.schedule.reservations {
-      if kept.is_held { (old @party.schedule.reservations).get(id)?.is_held == true }
-    }
+  claim every method except [plan_moment, tick] {
+    @party.is_newly_reserved == old @party.is_newly_reserved
   }
-  claim every method except [plan_moment] {
-    every id, _ in @party.schedule.reservations { (old @party.schedule.reservations).has(id) }
-  }
-  // Reserved songs stay in the order that they were planned.
-  claim every method except [plan_moment] { @party.schedule.keeps_order_of(old @party.schedule) }
-  // A guest never changes groups.
-  claim every method except [add_guest] { identical(@group_of_guest, old @group_of_guest) }
-  // Only a guest makes a request, only a tick uses one up, and the catalog's songs never change.
-  claim every method except [request, tick] {
-    every name, was in old @party.groups { identical(@party.groups[name].wishes, was.wishes) }
-  }
+  // The catalog has each song under its own id. Only `add_song` changes it, and never a song in it.
+  claim every id, song in @catalog { song.id == id }
+  claim every method except [add_song] { identical(@catalog, old @catalog) }
   claim every method {
     every id, song in old @catalog { @catalog.get(id) == song }
   }
-  claim every method except [add_song] { identical(@catalog, old @catalog) }
-  // No report makes a request be forgotten, so it can't be made afresh while it waits.
-  claim every method except [tick] {
-    every guest: Text, song: Text {
-      if (old self).has_asked(guest, song) { @has_asked(guest, song) }
-    }
+  // What's requested or reserved is the catalog's song, with its real tempo, length and energy.
+  claim every _, group in @party.groups {
+    every id, wish in group.wishes { @catalog.get(id) == wish.song }
   }
+  claim every id, kept in @party.schedule.reservations { @catalog.get(id) == kept.song }
+  // The party's own records agree with each other.
+  claim @party.is_sound()
 
+// Whether a guest's request for a song is still waiting.
 spec fn Mixer.has_asked(self, guest: Str, song: Str) -> Bool {
   @group_of_guest.get(guest) is some(name)
     and @party.groups.get(name) is some(group)
@@ -216,6 +239,7 @@ export fn Mixer.add_song(edit self, song: Song) fails Problem {
 // Reports that a guest asked for a song. If their request for it is still waiting, nothing changes.
 // A song that has played can be asked for again an hour after it stopped, unless it was skipped.
 export fn Mixer.request(edit self, guest: Str, song: Str) fails Problem {
+  // It's accepted unless the song is banned, reserved, skipped or played within the hour.
   claim succeeds
     == (@group_of_guest.has(guest)
       and @catalog.has(song)
@@ -223,7 +247,9 @@ export fn Mixer.request(edit self, guest: Str, song: Str) fails Problem {
       and @party.has_rested(song)
       and not @party.ever_skipped.has(song))
   claim if succeeds { @has_asked(guest, song) }
-  claim if fails or (old self).has_asked(guest, song) { identical(self, old self) }
+
+  // A repeat changes nothing at all.
+  claim if (old self).has_asked(guest, song) { identical(self, old self) }
 
   // It counts for that guest's group and that song, and for no other.
   claim every name, was in old @party.groups {
@@ -319,6 +345,7 @@ export fn Mixer.plan_moment(edit self, plan: Plan) fails Problem {
     }
   }
 
+  // Every other song is reserved as it was.
   claim every id: Text {
     plan.songs.has(id)
       or @party.schedule.reservations.get(id) == (old @party.schedule.reservations).get(id)
@@ -428,6 +455,7 @@ export fn Mixer.hold_moment(edit self, name: Str) fails Problem {
     @party.schedule.under_way == (old @party.schedule).under_way_besides(name)
   }
 
+  // Holding one that's held changes nothing.
   claim if (old @party.schedule).is_holding(name) { identical(self, old self) }
 
   // Every other moment is due when it was.
@@ -454,6 +482,7 @@ export fn Mixer.lift_hold(edit self, name: Str) fails Problem {
       == if kept.moment == name and kept.is_held { lifted } else { kept }
   }
 
+  // Lifting one that isn't held changes nothing.
   claim if not (old @party.schedule).is_holding(name) { identical(self, old self) }
 
   // However late the moment is, it stops no song for 2 minutes.
@@ -494,39 +523,35 @@ export fn Mixer.end_speech(edit self) {
 export fn Mixer.tick(edit self, now: Seconds) -> Decks fails Problem {
   spec is_change_of_song = not old @party.is_speech and not (old @party).plays_on(now)
 
-  claim fails == (now < old @party.now)
-  claim if succeeds {
-    result.playing == @party.playing and @party.now == now
-  } else {
-    identical(self, old self)
-  }
-
+  // -- Bans and reservations --
   // Nothing is played or preloaded that's banned, held, or reserved for a later time.
   claim if succeeds and result.playing is some(track) { (old @party).allows(track, now) }
   claim if succeeds and result.preload is some(track) { @party.allows(track, track.starts_at) }
 
-  // No music plays over a speech. Otherwise it only stops when nothing may play.
-  claim if succeeds and old @party.is_speech { result.playing is none }
-  claim if succeeds and result.playing is none and not old @party.is_speech {
-    every id, _ in @catalog {
-      if @party.schedule.reservations.get(id) is some(kept) {
-        kept.is_held or now < kept.at
-      } else {
-        @party.banned.has(id) or @party.is_spent(id)
-      }
+  // A blend keeps the last song going for a while, so that's never one that was cut as forbidden.
+  claim if succeeds and is_change_of_song and result.playing?.transition == :blend {
+    (old @party.playing) is some(was) and (old @party).allows(was, now)
+  }
+
+  // -- Turns --
+  // Each change of song keeps the rules on turns, and nothing else changes who was passed over.
+  claim if succeeds {
+    if is_change_of_song and result.playing is some(track) {
+      turns.are_kept(@party, old @party, track)
+    } else {
+      turns.waives_tempo_as_before(@party, old @party)
     }
   }
 
-  // A tick does just what the forecast does to its copy, which is why a preload comes true.
+  // A group is charged for each second that its turn was heard, and for nothing else.
   claim if succeeds {
-    identical(@party, timeline.at_time(old @party, old @catalog, now))
-      and identical(@catalog, old @catalog)
-      and result.preload == forecast.next_track(@party, @catalog)
+    every name, was in old @party.groups {
+      @party.groups.get(name) is some(group)
+        and group.seconds_played == was.seconds_played + (old @party).seconds_heard(name, now)
+    }
   }
 
-  // There's a preload unless no song is left to follow, or the clock runs out first.
-  claim if succeeds and result.preload is none { forecast.has_no_sequel(@party, @catalog) }
-
+  // -- Moments --
   // Moments start on time and in order.
   claim if succeeds {
     if is_change_of_song {
@@ -552,6 +577,7 @@ export fn Mixer.tick(edit self, now: Seconds) -> Decks fails Problem {
     }
   }
 
+  // -- Stopping --
   // A song plays on until it has a reason to stop, and no longer.
   claim if succeeds {
     if (old @party).plays_on(now) {
@@ -571,18 +597,6 @@ export fn Mixer.tick(edit self, now: Seconds) -> Decks fails Problem {
   // What counts as played, the tempo to follow and the end of a speech are recorded exactly.
   claim if succeeds { @party.records_time_since(old @party) }
 
-  // Playing a song uses up every group's requests for it. The others keep their guests and places.
-  claim if succeeds {
-    every name, was in old @party.groups {
-      @party.groups[name].has_wishes_of(was, besides: (old @party).newly_played(now))
-    }
-  }
-
-  // A blend keeps the last song going for a while, so that's never one that was cut as forbidden.
-  claim if succeeds and is_change_of_song and result.playing?.transition == :blend {
-    (old @party.playing) is some(was) and (old @party).allows(was, now)
-  }
-
   // A skip always counts the song as played.
   claim if succeeds and old @party.is_skip_pending and (old @party.playing) is some(was) {
     @party.played.has(was.song.id)
@@ -595,6 +609,14 @@ export fn Mixer.tick(edit self, now: Seconds) -> Decks fails Problem {
       @party.played.get(id) == now
         and @party.is_spent(id)
         and (old @party.is_newly_reserved or @party.is_done_with(id))
+    }
+  }
+
+  // -- Asking again --
+  // Playing a song uses up every group's requests for it. The others keep their guests and places.
+  claim if succeeds {
+    every name, was in old @party.groups {
+      @party.groups[name].has_wishes_of(was, besides: (old @party).newly_played(now))
     }
   }
 
@@ -616,22 +638,33 @@ export fn Mixer.tick(edit self, now: Seconds) -> Decks fails Problem {
     }
   }
 
-  // Each change of song keeps the rules on turns, and nothing else changes who was passed over.
-  claim if succeeds {
-    if is_change_of_song and result.playing is some(track) {
-      turns.are_kept(@party, old @party, track)
-    } else {
-      turns.waives_tempo_as_before(@party, old @party)
+  // -- Silence and the preload --
+  // No music plays over a speech. Otherwise it only stops when nothing may play.
+  claim if succeeds and old @party.is_speech { result.playing is none }
+  claim if succeeds and result.playing is none and not old @party.is_speech {
+    every id, _ in @catalog {
+      if @party.schedule.reservations.get(id) is some(kept) {
+        kept.is_held or now < kept.at
+      } else {
+        @party.banned.has(id) or @party.is_spent(id)
+      }
     }
   }
 
-  // A group is charged for each second that its turn was heard, and for nothing else.
+  // There's a preload unless no song is left to follow, or the clock runs out first.
+  claim if succeeds and result.preload is none { forecast.has_no_sequel(@party, @catalog) }
+
+  // A tick does just what the forecast does to its copy, which is why a preload comes true.
   claim if succeeds {
-    every name, was in old @party.groups {
-      @party.groups.get(name) is some(group)
-        and group.seconds_played == was.seconds_played + (old @party).seconds_heard(name, now)
-    }
+    identical(@party, timeline.at_time(old @party, old @catalog, now))
+      and identical(@catalog, old @catalog)
+      and result.preload == forecast.next_track(@party, @catalog)
   }
+
+  // -- Every call --
+  // A tick is refused only if the clock would go back. Otherwise it returns what's playing now.
+  claim fails == (now < old @party.now)
+  claim if succeeds { result.playing == @party.playing and @party.now == now }
 
   if now < @party.now { fail :clock_went_back }
 
