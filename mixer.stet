@@ -492,6 +492,9 @@ export fn Mixer.lift_hold(edit self, name: Str) fails Problem {
 
   if not @party.schedule.has_moment(name) { fail :unknown_moment(name) }
   @party.schedule.lift(name, @party.now)
+
+  // All of the moment's songs changed alike. Saying so keeps the proof quick.
+  prove @party.schedule.is_sound()
 }
 
 // Calls a moment off. Its songs become ordinary ones.

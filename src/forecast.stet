@@ -60,7 +60,13 @@ pub fn next_track(party: Party, catalog: Map<Text, Song>) -> Track? {
   prove if has_other_song(party, catalog) { has_song_left(later, catalog) }
   prove keeps_schedule(later, catalog, party.schedule.under_way)
 
+  // A track that starts at the change does so no later than the last one's own end.
+  prove if later.playing is some(track) { track.starts_at == change }
+  prove if party.playing is some(track) { change <= track.starts_at + track.song.length }
   if later.playing is not none { return later.playing }
+
+  // Only a moment cuts a song short, so a silence begins at the song's own end.
+  prove if party.playing is some(track) { change == track.starts_at + track.song.length }
 
   // What the silence leaves as it was. Saying so keeps the proof quick.
   prove identical(later.banned, party.banned)
@@ -78,7 +84,12 @@ pub fn next_track(party: Party, catalog: Map<Text, Song>) -> Track? {
 
   // The songs have run out, so the silence lasts until the next moment.
   next = try later.schedule.next()
-  at_time(later, catalog, next.at).playing
+  resumed = at_time(later, catalog, next.at)
+
+  // So the track starts at the moment's time, which is after the change.
+  prove change < next.at
+  prove if resumed.playing is some(track) { track.starts_at == next.at }
+  resumed.playing
 }
 
 // When the next moment is due, given that its warm-up ends early if the songs run out.

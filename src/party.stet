@@ -157,7 +157,11 @@ pub fn Party.advance(edit self, now: Seconds) {
   @now = now
   @measure_speech()
 
+  // Measuring the speech leaves the reservations alone. Saying so keeps the proof quick.
   spec before = @schedule
+  prove identical(before, Schedule { ..old @schedule, last_speech: before.last_speech })
+  prove before.is_sound()
+
   @last_tempo = none
   if @playing is some(track) and @has_to_stop(track) { @stop(track) }
   @is_skip_pending = false
@@ -171,8 +175,11 @@ pub fn Party.advance(edit self, now: Seconds) {
   }
 
   // If the track made way for a moment, that moment is still next.
-  prove before.is_sound()
   spec stopped = if @playing is none { old @playing } else { none }
+  prove if stopped is some(track) and not (old self).ends_anyway(track, now) {
+    before.next() is some(next) and next.song.id != track.song.id and before.due(next) <= now
+  }
+
   prove if stopped is some(track) and not (old self).ends_anyway(track, now) {
     @schedule.next() == before.next()
   } by {
