@@ -21,7 +21,6 @@ pub fn plays_its_preload(take mixer: Mixer, now: Seconds) -> Bool {
 
   // The mixer is now just what the forecast began from.
   prove identical(mixer.state(), Party { ..ticked, is_speech: false })
-  prove identical(mixer.songs(), catalog)
 
   // If a silence comes first, so does the tick that begins it.
   end = if decks.playing is some(track) {

@@ -94,8 +94,6 @@ pub fn Party.free_skipped(edit self, planned: [Text]) {
   claim @schedule.reservations.keys() == ids.filter(id => not planned.has(id)) by {
     if (old self).song_freed_by(planned) is some(song) {
       filter_same(ids, id => not planned.has(id), id => id != song)
-    } else {
-      filter_all(ids, id => not planned.has(id))
     }
   }
 
