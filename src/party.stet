@@ -1,7 +1,7 @@
 // The state of the party, and what the passing of time does to it.
 
 import ./groups { Group }
-import ./schedule { Schedule, stays_next }
+import ./schedule { Schedule }
 import ./songs { Seconds, Song, Tempo }
 
 // A speech that lasts this long earns a warm-up. After a shorter one, the guests are still on the
@@ -154,12 +154,6 @@ pub fn Party.advance(edit self, now: Seconds) {
   @charge_turn(until: now)
   @now = now
   @measure_speech()
-
-  // Measuring the speech leaves the reservations alone. Saying so keeps the proof quick.
-  spec before = @schedule
-  prove identical(before, Schedule { ..old @schedule, last_speech: before.last_speech })
-  prove before.is_sound()
-
   @last_tempo = none
   if @playing is some(track) and @has_to_stop(track) { @stop(track) }
   @is_skip_pending = false
@@ -172,16 +166,8 @@ pub fn Party.advance(edit self, now: Seconds) {
     }
   }
 
-  // If the track made way for a moment, that moment is still next.
-  spec stopped = if @playing is none { old @playing } else { none }
-  prove if stopped is some(track) and not (old self).ends_anyway(track, now) {
-    before.next() is some(next) and next.song.id != track.song.id and before.due(next) <= now
-  }
-
-  prove if stopped is some(track) and not (old self).ends_anyway(track, now) {
-    @schedule.next() == before.next()
-  } by {
-    if before.next() is some(next) { stays_next(before, @schedule, next) }
+  prove every _, group in @groups {
+    every id, _ in group.wishes { @has_rested(id) and not @ever_skipped.has(id) }
   }
 }
 

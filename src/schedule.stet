@@ -115,6 +115,13 @@ pub fn Schedule.release(edit self, song: Str) {
     @reservations.get(id) == if id == song { none } else { (old @reservations).get(id) }
   }
 
+  // Any other song that was next is still next.
+  claim if (old self).is_sound() and (old self).next() is some(next) and next.song.id != song {
+    @next() == next
+  } by {
+    if (old self).next() is some(next) { stays_next(old self, self, next) }
+  }
+
   @reservations.retain((id, _) => id != song)
 }
 
