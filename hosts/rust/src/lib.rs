@@ -31,3 +31,8 @@ impl Player {
 pub fn clock(now: u32) -> String {
     format!("{}:{:02}:{:02}", 8 + now / 3600, now / 60 % 60, now % 60)
 }
+
+/// Has `cargo test` run the README's example.
+#[cfg(doctest)]
+#[doc = include_str!("../../../README.md")]
+struct Readme;
