@@ -26,119 +26,72 @@ None.
     than the preload starts.
 
 ## Other rules
+These are the ones that neither SPEC.md nor README.md gives. README.md explains the words.
+
 **Songs**
 - Songs are known by their ids alone, so each version of one has to be banned or reserved.
 - A tick may be any amount late and still blend. The song that it starts follows the tempo of the one that
   it finds over, however long ago that ended.
-- There's no tempo to follow after a speech or a silence, however short, or after a song that was cut for
-  being banned, reserved or put off.
 
-**Requests**
-- A repeat is the same guest asking for the same song before it has played. Different guests do add
-  weight, but only among their own group's songs.
-- A song is suitable if it may play, follows the last song's tempo, and doesn't spoil the coming moment.
-  Tempo holds a group back for one song at most, and never for a song that breaks the tempo too.
+**Choosing**
 - A group's song is the one that best fits the energy that's wanted, then one that blends, then the one
   nearest any tempo that's being aimed for, then the one with the most guests, then the oldest request.
-- When no song is ready, the filler that fits best plays, even if it's too long. But requests that may
-  play, are short enough for the next moment and have more energy than that filler go before it, at any
-  tempo. Of the groups that have one, that with the fewest seconds goes, and its song is chosen among those
-  as usual. With no filler, any request that may play will do.
-- A song that plays in a passed-over group's place aims for that group's tempo.
+- An empty floor prefers an energy of 4 or 5, and a packed one 3 or less. A build-up overrides both.
 - Groups with equal seconds go in the order that they were named. Equal fillers go in catalog order.
 - The tempo has cost a group a turn if it had songs ready, none of them followed the tempo, and the turn
-  went to a filler or to a group with at least as many seconds.
+  went to a filler or to a group with at least as many seconds. The song that plays in that group's place
+  aims for its tempo.
+- When no song is ready, the filler that fits best plays, even if it's too long and will be stopped. But
+  requests that may play, are short enough for the next moment and have more energy than that filler go
+  before it, at any tempo. Of the groups that have one, that with the fewest seconds goes, and its song is
+  chosen among those as usual. With no filler, any request that may play will do.
+
+**Requests**
 - A song that two groups want plays once, and only the group whose turn it was is charged.
-- Fillers and moments are charged to nobody. A group that starts asking late has had no seconds, so it
-  goes first until it has caught up.
-- A request for a song that's banned, reserved, skipped or played within the hour is refused, with the
-  first of those reasons, and isn't remembered.
-- A skipped song is refused as already played from the skip on, and for the whole party, even once a new
-  moment has played it. A moment's song is still reserved until the tick after its skip, and refused as that.
-- A request or a plan that names a banned id is refused as banned, even if the catalog doesn't have it.
-  Only the first fault is given: a request's guest comes before its song, and a plan's name before its
-  songs, which go in order.
-- A ban doesn't put a song in the catalog, or stop it from being added.
+- A group that starts asking late has had no seconds, so it goes first until it has caught up.
+- Playing a song uses up even the requests that were made while it played. If the same guests ask again
+  after the hour, those are new requests.
+
+**Refusals**
+- Only the first fault is given. A request's guest comes before its song, and a plan's name before its
+  songs, which go in order. A song is refused as banned, then as reserved, and then as already played.
+- A banned id is refused as banned, even if the catalog doesn't have it.
 - A skip has to name the song that's playing.
-
-**Asking again**
-- A song that has played, whether for a group, as a filler or in a moment, can be requested again after an
-  hour. That's 3600 seconds from the tick that found it over to the last tick before the request.
-- It never comes back by itself or as a filler. A moment can reserve it at any time.
-- Once a song counts as played, every group's requests for it are used up, even those made while it was
-  playing. The same guests may ask again, and those are new requests.
-- It then waits like any other requested song, from the new request on, and its group is charged as usual.
-- Each playing that counts as played begins another hour. One that's cut or stopped too soon doesn't.
-
-**The floor**
-- An empty floor prefers an energy of 4 or 5, and a packed one 3 or less. A build-up overrides both.
+- A song can be reserved only once at a time. Having played, even within the hour, doesn't prevent that.
+- Cueing, moving, holding, lifting or calling off a moment that isn't planned, or is over, is refused as
+  unknown.
 
 **Moments**
-- Moments start by the clock, and a cue brings one forward. To wait for a cue, hold the moment. The
-  *next* moment is always one that isn't held.
-- A moment starts at the first change of song from its time on. An ordinary song is stopped once it has
-  held a moment up for 2 minutes. A filler takes that risk before a request that's too long does.
-- A moment's songs play one after another, and only the family puts another moment between them.
-- Moments that were cued or have begun go first, the latest cue first. The rest go by their times, and
-  then in the order that they were planned. A moment that's moved counts as neither cued nor begun.
-- In each third of a build-up the preferred energy rises a step, ending at that of the moment's first
-  song, and the tempo aims for that song's. A song that's more than one step too calm isn't ready.
-- Every moment's build-up is in force from its length before the moment is due until it's due, whichever
-  moment is next.
-- Of the build-ups in force, only one counts. It's that of the moment with the earliest time, leaving
-  warm-ups aside, or in a tie the one planned first. Whichever counts, a song that's too long for the next
-  moment isn't ready.
-- If every song that's left is too calm for the build-up or too long for the next moment, the mixer
-  settles for less, so a lively one can play, and be stopped when the next moment is 2 minutes late.
-- A song can be reserved only once at a time. Banning it takes it out of its moment, and calling the
-  moment off makes it an ordinary song.
+- A moment is over once it has no song left, even if it was just held or moved. A ban takes a song out of it.
+- Only the family puts another moment between a moment's songs.
+- Of the moments that were cued or have begun, the latest cue goes first. Other moments with the same time
+  go in the order that they were planned. A moment that's moved counts as neither cued nor begun.
+- A cue gives a moment the last tick's time. During a speech, it waits for that to end.
+- Warm-ups are left aside in deciding which moment goes first, and whose build-up counts. So after a speech,
+  later moments keep their order, and their times if they can.
+- A moment that's planned around the song that's playing keeps that song, even if it's then skipped or
+  found at its end.
+- A skipped song stays in its moment until the next tick. So a request for it is refused as reserved, and the
+  moment keeps its name and can still be cued, moved or called off. But a plan that names the song takes it
+  out of that moment at once.
 
-**Holding a moment**
-- A held moment keeps its songs reserved and never starts, even in a silence. Others go past it at their
-  own times, and it makes no song count as too long.
-- Holding a moment that was cued or has begun puts off what's left of it, and it then counts as neither.
-  It keeps its time, which after a cue is that of the last tick before the cue. Its song is cut if the
-  moment is still held at the next tick.
-- A cue ends a hold, and a move keeps it. It also ends with its moment, so a new one of the same name
-  isn't held.
-- Lifting a hold lets the moment go by the clock. If its time is before the last tick, it takes that
-  tick's time, so the song that's playing still gets its 2 minutes.
-- Holding or lifting an unknown moment is refused as unknown. Holding one that's held, or lifting one
-  that isn't, is accepted and changes nothing.
-- A held moment is due when any other would be, warm-up included. Its build-up leads to that time, and
-  then stays at its last step for songs that start less than 10 minutes after it. If a move or a speech
-  makes it due later, the build-up follows, even one that had run out. With no build-up, it has no effect
-  on the choice.
+**Holds**
+- A moment keeps its time when it's held. Its song is cut only if it's still held at the next tick.
+- A hold ends with its moment, so a new one of the same name isn't held.
+- A moment that was overdue behind one that's then held becomes the next moment. If it's 2 minutes late, it
+  stops an ordinary song at the next tick, with no preload.
+- A held moment is due when any other would be, warm-up included. Its build-up counts for songs that start
+  less than 10 minutes after that. If a move or a speech makes it due later, the build-up follows, even one
+  that had run out. With no build-up, it has no effect on the choice.
 - The list of held moments goes by their times, leaving warm-ups aside, and then in the order that they
-  were planned. It gives each one's due time and first song. It shows a hold, cue, lift, move,
-  cancellation or ban at once, and a skip, a speech or the end of a song from the next tick. A plan that
-  takes a skipped song shows at once too.
+  were planned. It shows a hold, cue, lift, move, cancellation or ban at once, as it does a plan that takes
+  a skipped song. It shows a skip, a speech or the end of a song from the next tick.
 
-**Stopping a song**
-- A cue stops any other song at the next tick. So does a speech, and a cue waits for a speech to end.
-- A song that a speech or a moment stops before halfway can play again from its start, and keeps its
-  requests or its reservation.
-- A skipped song doesn't come back, even by request. The next tick counts it as played, whatever else was
-  reported and in whichever order. It then leaves the moment that it was playing for, and a moment with no
-  song left is over. If a newly planned moment reserves it, before or after that tick, it plays for that
-  moment.
-- Until that tick, the song's old moment can still be cued, moved or called off, and keeps its name. But
-  a plan that names the skipped song takes it out of that moment at once.
-- A song that's banned, reserved or put off while it's playing is cut at the next tick, with no blend.
-  It doesn't count as played, unless it was skipped or that tick finds that it has reached its end.
-- A song that a tick finds at or past its end counts as played, whatever was reported since the tick
-  before. It leaves the moment that it was playing for, and a moment with no song left is over, even if it
-  was just held or moved. A newly planned moment that reserved the song keeps it.
-
-**After a speech**
-- A speech of 60 seconds or more earns a warm-up. A moment waits until 4 minutes after it, or for the
-  length of its build-up if that's less, unless it was cued or had begun, or no ordinary song is left.
-  Later moments keep their order, and their times if they can.
-- A shorter speech stops the music, but starts no warm-up, and leaves an earlier one as it was.
+**Speeches**
 - A speech lasts from the first tick that finds it going on to the first that finds it over. Each is
   measured alone, but two with no tick between them are one. While one is going on, the preload and
   `next_moment` go by its length up to the last tick.
 - When no other ordinary song is left that may start, the warm-up that `next_moment` reports ends with the
-  song that's playing, or at the last tick if none is, where that's sooner. It never reports a moment as due
-  before its own time. A song that a report will stop counts as playing to its end until the next tick.
+  song that's playing, or at the last tick if none is, where that's sooner. A song that a report will stop
+  counts as playing to its end until the next tick.
 - That shortens only the report. The choice of songs and the list of held moments go by the whole warm-up.
