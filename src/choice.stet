@@ -8,7 +8,7 @@ import ./songs { Energy, Seconds, Song }
 import ./tempo
 import ./turns
 
-// What a song has to meet, from the strictest down. The first two words are README.md's.
+// What a song has to meet to be picked. README.md uses "suitable" and "ready" in the same way.
 type Standard =
   // It's ready, and follows the tempo.
   | suitable

@@ -77,7 +77,7 @@ pub fn Party.song_freed_by(self, planned: [Text]) -> Text? {
   if @is_skip_pending and not @is_newly_reserved and planned.has(id) { id } else { none }
 }
 
-// Releases that song, if there is one, so that none of the planned songs is reserved.
+// Releases any song that a new plan would take, so that none of the plan's songs is reserved.
 pub fn Party.free_skipped(edit self, planned: [Text]) {
   proved require @is_sound()
   proved require every id in planned {
